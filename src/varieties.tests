@@ -1,0 +1,29 @@
+import server/scenarios { anonymous }
+import ./scene { log_in, maize, with_server }
+
+with scenarios
+
+test "the office adds a variety" {
+  with_server(() => {
+    added = log_in("office").post("/varieties", maize)
+    expect added.status() == 201
+    expect added.json_at("cap") == "30.00" and added.text_at("stages.1.name") == "silking"
+    expect anonymous().post("/varieties", maize).status() == 401
+  })
+}
+
+test "a variety that makes no sense is refused" {
+  with_server(() => {
+    office = log_in("office")
+    for body in [
+      maize.replace(`"cap": 30`, `"cap": 10`),
+      maize.replace(`"cap": 30`, `"cap": 86`),
+      maize.replace(`"threshold": 20`, `"threshold": 0`),
+      maize.replace(`"threshold": 50`, `"threshold": 20`),
+      maize.replace("Maize", " "),
+      `{"name": "Maize", "base": 10, "cap": 30, "stages": []}`,
+    ] {
+      expect office.post("/varieties", body).status() == 400
+    }
+  })
+}
