@@ -27,3 +27,20 @@ test "a variety that makes no sense is refused" {
     }
   })
 }
+
+test "varieties are listed in pages, and can be removed" {
+  with_server(() => {
+    office = log_in("office")
+    first = office.post("/varieties", maize).text_at("id")
+    second = office.post("/varieties", maize).text_at("id")
+
+    page = office.get("/varieties?limit=1")
+    expect page.int_at("items.size") == 1 and page.text_at("items.0.id") == first
+    last_page = office.get("/varieties?limit=1&from={page.text_at("next")}")
+    expect last_page.text_at("items.0.id") == second and last_page.json_at("next") == "null"
+
+    expect office.delete("/varieties/{first}").status() == 204
+    expect office.delete("/varieties/{first}").status() == 404
+    expect office.get("/varieties").int_at("items.size") == 1
+  })
+}
