@@ -23,3 +23,33 @@ pub data Variety { name: Name, base: Celsius, cap: Celsius, stages: Stages }
   where base < cap, "the cap must be above the base"
 
 pub Variety is Json
+
+// One day's lowest and highest temperature.
+pub data Temperatures { min: Celsius, max: Celsius } where min <= max, "min can't be above max"
+
+// Returns what one day adds: the mean of its temperatures, each limited to the base and the cap,
+// less the base.
+pub fn Variety.degree_days(self, day: Temperatures) -> DegreeDays {
+  // A degree is 100 units of a temperature, and 1,000 of a degree-day.
+  claim 0 <= result.units <= 10 * (@cap.units - @base.units)
+  claim 2 * result.units == 10 * (@useful_warmth(day.min) + @useful_warmth(day.max))
+  claim (result == 0) == (day.max <= @base)
+
+  low = day.min.clamp(@base, @cap) - @base
+  high = day.max.clamp(@base, @cap) - @base
+  DegreeDays.units((low + high).units * 5)
+}
+
+// How many hundredths of a degree a temperature is above the base, up to the cap.
+spec fn Variety.useful_warmth(self, temperature: Celsius) -> Int {
+  if temperature <= @base { return 0 }
+  if temperature >= @cap { @cap.units - @base.units } else { temperature.units - @base.units }
+}
+
+// Returns how many of the stages a total has reached.
+pub fn Variety.stages_reached(self, total: DegreeDays) -> Size {
+  claim result <= @stages.size
+  claim every i in 0..@stages.size { (i < result) == (@stages[i].threshold <= total) }
+
+  @stages.find_where(stage => total < stage.threshold) else @stages.size
+}
