@@ -1,23 +1,92 @@
-// The accounts of the cooperative's office and its growers.
-import server/http { Anyone, NoLimit, Request, Response, SignedIn }
+// The accounts of the cooperative's office and its growers. Nobody joins by themselves: the office
+// invites a grower, who chooses a password with an emailed code. So the service only writes to
+// addresses that the office has entered.
+import json { Json }
+import server/account
+import server/http { Anyone, Created, NoLimit, Reply, Request, Response, SignedIn, Staff }
 import server/members
+import server/password_reset
 import server/verbs { Verbs }
+import ./paging { Page, Wanted }
 import ./state { database }
 
 pub const office_role = 1
 
 pub fn add_routes(edit router: http.Router<Text>) {
+  router.read("GET /growers", list)
+  router.write("POST /growers", invite)
+  router.write("DELETE /growers/:id", remove)
+  router.write("POST /password-codes", request_code)
   router.write("POST /logout", log_out)
 
   // These hash a password, so they get a longer time limit.
-  router.with(members.slow, group => { group.write("POST /login", log_in) })
+  router.with(members.slow, group => {
+    group.write("POST /password", choose_password)
+    group.write("POST /login", log_in)
+  })
 }
 
-// server/members limits guessing itself.
-fn log_in(_: Anyone<NoLimit>, request: Request) -> Response {
-  members.log_in_by_name(request, database)
+data GrowerView is Json { id: Text, email: Text, has_password: Bool }
+
+fn view(member: members.Member) -> GrowerView {
+  GrowerView { id: member.id, email: member.name, has_password: not member.invited }
+}
+
+fn list(_: Staff<Text>, wanted: Wanted) -> Page<GrowerView> {
+  page = database.members().list(wanted.from, wanted.limit)
+  Page { items: page.items.map(view), next: page.next }
+}
+
+data Address is Json { email: Text }
+
+fn invite(office: Staff<Text>, request: Request, address: Address) -> Response {
+  database.write(request, office, (_, tx) => {
+    grower = password_reset.invite(edit tx, address.email, members.as_staff(office), database)
+    Created(view(grower)).respond()
+  })
+}
+
+fn remove(office: Staff<Text>, request: Request, id: Str) -> Response {
+  database.write(request, office, (_, tx) => {
+    members.remove_account(edit tx, id, members.as_staff(office), database)
+    http.empty(204)
+  })
+}
+
+// The library limits how often these three public routes can be called.
+fn request_code(_: Anyone<NoLimit>, request: Request, address: Address) -> Response {
+  password_reset.request_code(request, address.email, database)
+  http.empty(202)
+}
+
+data NewPassword is Json { code: Text, password: account.Password }
+
+fn choose_password(_: Anyone<NoLimit>, request: Request, new: NewPassword) -> Response {
+  password_reset.finish(request, new.code, new.password, database, (_, _) => http.empty(204))
+}
+
+data Login is Json { email: Text, password: account.Password }
+
+fn log_in(_: Anyone<NoLimit>, request: Request, login: Login) -> Response {
+  members.log_in(request, members.Login(login.email, login.password), database, (_, member) => {
+    http.json_of(200, view(member))
+  })
 }
 
 fn log_out(caller: SignedIn<Text>, request: Request) -> Response {
   members.log_out(request, caller, database)
+}
+
+// Emails invitations and password codes until the server stops.
+pub fn mail_codes(sender: Str) {
+  password_reset.mail_codes(
+    sender,
+    database,
+    code_text,
+    subject: "Choose your password for the degree-day tracker",
+  )
+}
+
+fn code_text(code: Str) -> Text {
+  "To choose your password, send it to POST /password with this code:\n\n{code}\n"
 }

@@ -3,19 +3,22 @@
 
 import cores
 import settings
+import smtp
 import system
 import server/auth
 import server/config
 import server/http
+import server/mail
 import server/members
 import server/saved_state
 import ./accounts
 import ./state { database }
 import ./varieties
 
-fn add_routes(edit router: http.Router<Text>) {
+fn add_routes(edit router: http.Router<Text>, sender: smtp.Address) {
   accounts.add_routes(edit router)
   varieties.add_routes(edit router)
+  router.background(() => accounts.mail_codes(sender.as_str()))
   router.health("/healthz", () => true)
 }
 
@@ -23,10 +26,17 @@ fn sign_in(request: http.SignInRequest) -> auth.SignIn<Text> {
   members.identify_caller(request, database.members())
 }
 
+fn mail_relay() -> mail.Relay {
+  relay = mail.relay("SMTP")
+  if settings.has("SMTP_LOGIN") { relay.with_login_from_env("SMTP_LOGIN") } else { relay }
+}
+
 pub fn main() {
   system.private_file_modes()  // so that this machine's other users can't read what it saves
   host = settings.host("HOST") else "127.0.0.1"
   port = settings.port("PORT") else 8080
+  sender = settings.parsed("MAIL_FROM", smtp.Address.parse, "an email address")
+    else fail settings.invalid("MAIL_FROM", "it isn't set")
 
   http_config = http.Config {
     max_body: 65_536,
@@ -40,15 +50,17 @@ pub fn main() {
   with saved_state.Store = database.open(store_options) {
     members.add_admin_from_env("OFFICE_EMAIL", "OFFICE_PASSWORD", database, accounts.office_role)
     cores.each(config.core_count(port), _ => {
-      http.serve(
-        host,
-        port,
-        http_config,
-        sign_in,
-        http.coded_errors,
-        add_routes,
-        store: database.upkeep(),
-      )
+      with mail.Transport = mail_relay() {
+        http.serve(
+          host,
+          port,
+          http_config,
+          sign_in,
+          http.coded_errors,
+          router => add_routes(edit router, sender),
+          store: database.upkeep(),
+        )
+      }
     })
   }
 }

@@ -1,20 +1,58 @@
 // Steps that the scenes share. A scene runs the real server on a simulated network, disk and clock,
 // starting on 2027-03-01 just after 09:00 UTC.
 import json
-import server/scenarios { TestClient, anonymous, as_user }
+import server/scenarios {
+  Reply, TestClient, anonymous, as_user, becomes_true, checkpoint, last_as_reply,
+  mail_relay_address,
+}
 import ./main
 
 pub fn with_server(scene: fn()) {
   scenarios.run(
     main.main,
-    settings: ["OFFICE_EMAIL=office@example.com", "OFFICE_PASSWORD=office password"],
+    settings: [
+      "OFFICE_EMAIL=office@example.com",
+      "OFFICE_PASSWORD=office password",
+      "SMTP={mail_relay_address("smtp")}",
+      "MAIL_FROM=tracker@example.com",
+    ],
     scene,
   )
 }
 
 pub fn log_in(name: Str) -> TestClient {
-  login = json.object().put("name", "{name}@example.com").put("password", "{name} password")
+  login = json.object().put("email", "{name}@example.com").put("password", "{name} password")
   as_user(name).with_login(anonymous().post("/login", login.finish()))
+}
+
+// Returns the code in the email that `ask` causes.
+pub fn mailed_code(name: Str, ask: fn()) -> Text {
+  since = checkpoint()
+  ask()
+  expect becomes_true(20s, () => not since.outgoing_calls("MAIL {name}@example.com").is_empty())
+  mail = last_as_reply(since.outgoing_calls("MAIL {name}@example.com"))
+  mail.body.words().last() else panic("the email has a code")
+}
+
+pub fn choose_password(code: Str, password: Str) -> Reply {
+  anonymous().post("/password", json.object().put("code", code).put("password", password).finish())
+}
+
+// Invites a grower, and returns their id once they've chosen a password.
+pub fn invite(office: TestClient, name: Str) -> Text {
+  var id = ""
+  code = mailed_code(name, () => {
+    id = office.post("/growers", json.object().put("email", "{name}@example.com").finish())
+      .text_at("id")
+  })
+
+  expect choose_password(code, "{name} password").status() == 204
+  id
+}
+
+pub fn new_grower(office: TestClient, name: Str) -> TestClient {
+  _ = invite(office, name)
+  log_in(name)
 }
 
 pub const maize = """

@@ -12,6 +12,7 @@ const max_varieties = 1_000
 
 pub State is saved_state.Stored {
   keeps_members = true
+  keeps_jobs = true
 
   fn rules(_before: State, after: State, edit tx: Tx) {
     // A new table won't compile until it's listed here.
