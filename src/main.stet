@@ -13,11 +13,13 @@ import server/members
 import server/saved_state
 import ./accounts
 import ./state { database }
+import ./stations
 import ./varieties
 
 fn add_routes(edit router: http.Router<Text>, sender: smtp.Address) {
   accounts.add_routes(edit router)
   varieties.add_routes(edit router)
+  stations.add_routes(edit router)
   router.background(() => accounts.mail_codes(sender.as_str()))
   router.health("/healthz", () => true)
 }

@@ -62,3 +62,18 @@ pub const maize = """
     \{"name": "maturity", "threshold": 60}
   ]}
   """
+
+// `modem` is a client that has the station's key.
+pub data TestStation { id: Text, modem: TestClient }
+
+// Adds a station on the prime meridian.
+pub fn add_station(office: TestClient, name: Str, latitude: F64) -> TestStation {
+  details = json.object().put("name", name).put("latitude", latitude).put("longitude", 0)
+  id = office.post("/stations", details.finish()).text_at("id")
+  TestStation { id, modem: new_modem(office, id) }
+}
+
+pub fn new_modem(office: TestClient, station: Str) -> TestClient {
+  key = office.post("/stations/{station}/key", `{"password": "office password"}`).text_at("key")
+  as_user("modem").with_header("authorization", "Bearer {key}")
+}
