@@ -12,6 +12,7 @@ import server/mail
 import server/members
 import server/saved_state
 import ./accounts
+import ./readings
 import ./state { database }
 import ./stations
 import ./varieties
@@ -20,6 +21,7 @@ fn add_routes(edit router: http.Router<Text>, sender: smtp.Address) {
   accounts.add_routes(edit router)
   varieties.add_routes(edit router)
   stations.add_routes(edit router)
+  readings.add_routes(edit router)
   router.background(() => accounts.mail_codes(sender.as_str()))
   router.health("/healthz", () => true)
 }

@@ -1,4 +1,5 @@
 // Values that the tests share.
+import time { Date }
 import ./heat { Stage, Variety }
 
 pub fn maize() -> Variety {
@@ -13,3 +14,6 @@ pub fn maize() -> Variety {
     ],
   }
 }
+
+pub fn date(text: Str) -> Date { Date.parse(text) else panic("that's a date") }
+pub fn at(text: Str) -> Moment { time.parse(text) else panic("that's a time") }

@@ -5,6 +5,7 @@ import server/scenarios {
   Reply, TestClient, anonymous, as_user, becomes_true, checkpoint, last_as_reply,
   mail_relay_address,
 }
+import ./heat { Celsius }
 import ./main
 
 pub fn with_server(scene: fn()) {
@@ -76,4 +77,13 @@ pub fn add_station(office: TestClient, name: Str, latitude: F64) -> TestStation 
 pub fn new_modem(office: TestClient, station: Str) -> TestClient {
   key = office.post("/stations/{station}/key", `{"password": "office password"}`).text_at("key")
   as_user("modem").with_header("authorization", "Bearer {key}")
+}
+
+pub fn TestStation.post(self, date: Str, min: Celsius, max: Celsius) -> Reply {
+  @modem.post("/readings", json.object().put("date", date).put("min", min).put("max", max).finish())
+}
+
+// Posts a reading, which has to be accepted.
+pub fn TestStation.report(self, date: Str, min: Celsius, max: Celsius) {
+  expect @post(date, min, max).status() == 200
 }

@@ -1,11 +1,13 @@
 // The routes for weather stations, which the office manages and every grower can see.
 import error
 import json { Json }
+import time { Date }
 import server/account
 import server/api_keys
 import server/http { Created, Reply, Request, Response, SignedIn, Staff }
 import server/members
 import server/verbs { Verbs }
+import ./dates
 import ./geography { Latitude, Longitude, Position }
 import ./heat { Name }
 import ./paging { Page, Wanted }
@@ -18,11 +20,11 @@ pub fn add_routes(edit router: http.Router<Text>) {
   router.with(members.slow, group => group.write("POST /stations/:id/key", replace_key))
 }
 
-data StationView is Json { id: Text, name: Text, latitude: F64, longitude: F64 }
+data StationView is Json { id: Text, name: Text, latitude: F64, longitude: F64, first_day: Date }
 
 fn view(id: Str, station: Station) -> StationView {
   Position { latitude, longitude } = station.position
-  StationView { id, name: station.name, latitude, longitude }
+  StationView { id, name: station.name, latitude, longitude, first_day: station.first_day }
 }
 
 fn list(_: SignedIn<Text>, request: Request, wanted: Wanted) -> Page<StationView> {
@@ -40,7 +42,8 @@ fn Details.position(self) -> Position { Position { latitude: @latitude, longitud
 fn add(office: Staff<Text>, request: Request, details: Details) -> Response {
   database.write(request, office, (state, tx) => {
     id = tx.new_id()
-    station = Station { name: details.name, position: details.position() }
+    first_day = dates.first_day_on_record(tx.now)
+    station = Station { name: details.name, position: details.position(), first_day }
     state.stations.insert(id, station)
     Created(view(id, station)).respond()
   })

@@ -1,0 +1,53 @@
+// The route at which stations post their temperatures, and the one that shows a station's record.
+import error
+import json { Json }
+import time { Date }
+import server/api_keys
+import server/http { Request, Response, SignedIn }
+import server/verbs { Verbs }
+import ./dates
+import ./heat { Celsius, Temperatures }
+import ./paging { Page, Wanted }
+import ./state { database }
+import ./weather { Day }
+
+pub fn add_routes(edit router: http.Router<Text>) {
+  router.read("GET /stations/:id/days", list)
+  router.with(http.Options { caller_kinds: ["team_key"] }, group => {
+    group.write("POST /readings", post)
+  })
+}
+
+pub data DayView { date: Date, min: Celsius, max: Celsius }
+pub DayView is Json { writes_null = true }
+
+pub fn view(day: Day) -> DayView {
+  DayView { date: day.date, min: day.temperatures.min, max: day.temperatures.max }
+}
+
+fn list(_: SignedIn<Text>, request: Request, id: Str, wanted: Wanted) -> Page<DayView> {
+  database.read(request, state => {
+    if not state.stations.has(id) { fail error.not_found() }
+    paging.reply(state.days.all().under(id).page(wanted.from, wanted.limit, (_, day) => view(day)))
+  })
+}
+
+data Reading { date: Date, min: Celsius, max: Celsius } where min <= max, "min can't be above max"
+Reading is Json
+
+// The key alone says which station this is, so no station can post for another.
+fn post(modem: SignedIn<Text>, request: Request, reading: Reading) -> Response {
+  database.write(request, modem, (state, tx) => {
+    id = api_keys.team_of(tx.members, modem) else fail error.forbidden()
+    station = state.stations.get(id) else panic("keys are for stations, which are never removed")
+    if not dates.has_begun_anywhere(reading.date, tx.now) {
+      fail error.bad_request("that day hasn't begun", code: "future_date")
+    }
+
+    station.check_on_record(reading.date)
+    temperatures = Temperatures { min: reading.min, max: reading.max }
+    day = Day { station: id, date: reading.date, temperatures }
+    state.days.put(day.key(), day)
+    http.json_of(200, view(day))
+  })
+}
