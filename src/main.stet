@@ -12,6 +12,7 @@ import server/mail
 import server/members
 import server/saved_state
 import ./accounts
+import ./fields
 import ./readings
 import ./state { database }
 import ./stations
@@ -22,6 +23,7 @@ fn add_routes(edit router: http.Router<Text>, sender: smtp.Address) {
   varieties.add_routes(edit router)
   stations.add_routes(edit router)
   readings.add_routes(edit router)
+  fields.add_routes(edit router)
   router.background(() => accounts.mail_codes(sender.as_str()))
   router.health("/healthz", () => true)
 }

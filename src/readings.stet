@@ -47,7 +47,7 @@ fn post(modem: SignedIn<Text>, request: Request, reading: Reading) -> Response {
     station.check_on_record(reading.date)
     temperatures = Temperatures { min: reading.min, max: reading.max }
     day = Day { station: id, date: reading.date, temperatures }
-    state.days.put(day.key(), day)
+    state.record_reading(day)
     http.json_of(200, view(day))
   })
 }

@@ -87,3 +87,31 @@ pub fn TestStation.post(self, date: Str, min: Celsius, max: Celsius) -> Reply {
 pub fn TestStation.report(self, date: Str, min: Celsius, max: Celsius) {
   expect @post(date, min, max).status() == 200
 }
+
+pub fn field_json(name: Str, station: Str, variety: Str, planted_on: Str) -> Text {
+  json.object()
+    .put("name", name)
+    .put("station", station)
+    .put("variety", variety)
+    .put("planted_on", planted_on)
+    .finish()
+}
+
+// A cooperative with one variety, maize, and one grower, Ann.
+pub data Cooperative { office: TestClient, ann: TestClient, maize: Text }
+
+pub fn set_up() -> Cooperative {
+  office = log_in("office")
+  Cooperative {
+    office,
+    ann: new_grower(office, "ann"),
+    maize: office.post("/varieties", maize).text_at("id"),
+  }
+}
+
+// Adds a field of maize for Ann, and returns its path.
+pub fn Cooperative.plant(self, station: TestStation, on: Str) -> Text {
+  "/fields/{@ann.post("/fields", field_json("Long Acre", station.id, @maize, on)).text_at("id")}"
+}
+
+pub fn Cooperative.total(self, field: Str) -> Text { @ann.get(field).json_at("degree_days") }

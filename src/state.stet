@@ -1,8 +1,11 @@
 // The stored data, and the rules that every change to it has to follow.
+part tracking
+
 import error
 import time { Date }
 import server/saved_state { Tx }
 import server/store
+import ./crop { Crop }
 import ./geography { Position }
 import ./heat { Name, Variety }
 import ./weather { Day }
@@ -15,10 +18,23 @@ pub fn Station.check_on_record(self, date: Date) {
   }
 }
 
+pub data Field { grower: Text, name: Name, station: Text, crop: Crop }
+
+pub data FieldIndexes { grower: store.Index<Text>, station: store.Index<Text> }
+
+pub FieldIndexes is store.Indexes<Text, Field> {
+  fn add_keys(edit self, _id: Text, field: Field) {
+    @grower.add(field.grower)
+    @station.add(field.station)
+  }
+}
+
+// Days and fields have to change together, so only tracking.stet edits them.
 pub type State {
   pub varieties: store.Table<Text, Variety> = store.Table(),
   pub stations: store.Table<Text, Station> = store.Table(),
-  pub days: store.Table<(Text, Date), Day> = store.Table(),  // by station and date
+  pub readonly days: store.Table<(Text, Date), Day> = store.Table(),  // by station and date
+  pub readonly fields: store.Table<Text, Field, store.InMemory, FieldIndexes> = store.Table(),
 }
 
 pub State is store.Tables
@@ -27,6 +43,8 @@ pub const database = saved_state.Database<State>.new()
 
 const max_varieties = 1_000
 const max_stations = 500
+const max_fields = 10_000
+const max_fields_per_grower = 500
 
 pub State is saved_state.Stored {
   keeps_members = true
@@ -34,7 +52,7 @@ pub State is saved_state.Stored {
 
   fn rules(_before: State, after: State, edit tx: Tx) {
     // A new table won't compile until it's listed here.
-    State { varieties, stations, days: _ } = after
+    State { varieties, stations, days: _, fields } = after
 
     tx.guard_rule(
       "varieties are within their quota",
@@ -46,6 +64,13 @@ pub State is saved_state.Stored {
       "stations are within their quota",
       stations.size() <= max_stations,
       message: "There are too many stations.",
+    )
+
+    tx.guard_rule(
+      "fields are within their quotas",
+      fields.size() <= max_fields
+        and fields.count_by(it => it.grower, tx.user_id) <= max_fields_per_grower,
+      message: "There are too many fields.",
     )
   }
 }

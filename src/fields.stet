@@ -1,0 +1,99 @@
+// The routes for each grower's own fields.
+import error
+import format { Flat }
+import json { Json }
+import time { Date }
+import server/http { Created, Reply, Request, Response, SignedIn }
+import server/members
+import server/verbs { Verbs }
+import ./crop { Crop }
+import ./heat { DegreeDays, Name, Stage, Variety }
+import ./paging { Page, Wanted }
+import ./readings { DayView }
+import ./state { Field, database }
+
+pub fn add_routes(edit router: http.Router<Text>) {
+  router.read("GET /fields", list)
+  router.read("GET /fields/:id", show)
+  router.read("GET /fields/:id/days", list_days)
+  router.write("POST /fields", add)
+  router.write("DELETE /fields/:id", remove)
+  members.on_removed(edit router, database, (state, tx, _) => state.remove_fields_of(tx.user_id))
+}
+
+data FieldView {
+  id: Text,
+  name: Text,
+  station: Text,
+  planted_on: Date,
+  degree_days: DegreeDays,
+  stage: Stage?,
+  next_stage: Stage?,
+  variety: Variety,
+}
+
+FieldView is Json { writes_null = true }
+
+fn view(id: Str, field: Field) -> FieldView {
+  crop = field.crop
+  FieldView {
+    id,
+    name: field.name,
+    station: field.station,
+    planted_on: crop.planted_on,
+    degree_days: crop.total,
+    stage: crop.stage(),
+    next_stage: crop.next_stage(),
+    variety: crop.variety,
+  }
+}
+
+fn list(grower: SignedIn<Text>, request: Request, wanted: Wanted) -> Page<FieldView> {
+  database.read(request, state => {
+    fields = state.fields.all_with_key(it => it.grower, grower.id)
+    paging.reply(fields.page(wanted.from, wanted.limit, (id, field) => view(id, field)))
+  })
+}
+
+fn show(grower: SignedIn<Text>, request: Request, id: Str) -> FieldView {
+  database.read(request, state => view(id, state.field_of(grower.id, id)))
+}
+
+data CountedDay is Json { day: Flat<DayView>, degree_days: DegreeDays }
+
+fn list_days(
+  grower: SignedIn<Text>,
+  request: Request,
+  id: Str,
+  wanted: Wanted,
+) -> Page<CountedDay> {
+  database.read(request, state => {
+    Field { station, crop, .. } = state.field_of(grower.id, id)
+    days = state.days.all().under(station).from((station, crop.planted_on))
+    paging.reply(days.page(wanted.from, wanted.limit, (_, day) => {
+      CountedDay { day: Flat(readings.view(day)), degree_days: crop.heat_from(day) }
+    }))
+  })
+}
+
+data NewField is Json { name: Name, station: Text, variety: Text, planted_on: Date }
+
+fn add(grower: SignedIn<Text>, request: Request, new: NewField) -> Response {
+  database.write(request, grower, (state, tx) => {
+    station = error.check_field("station", state.stations.get(new.station), "isn't a station's id")
+    variety = error.check_field("variety", state.varieties.get(new.variety), "isn't a variety's id")
+    station.check_on_record(new.planted_on)
+
+    id = tx.new_id()
+    crop = Crop(variety, new.planted_on)
+    state.add_field(id, Field { grower: tx.user_id, name: new.name, station: new.station, crop })
+    Created(view(id, state.field_of(tx.user_id, id))).respond()
+  })
+}
+
+fn remove(grower: SignedIn<Text>, request: Request, id: Str) -> Response {
+  database.write(request, grower, (state, tx) => {
+    state.remove_field(tx.user_id, id)
+    http.empty(204)
+  })
+}

@@ -1,0 +1,100 @@
+import tasks
+import server/scenarios { becomes_true, stored_rows }
+import ./scene { add_station, field_json, new_grower, set_up, with_server }
+
+with scenarios
+
+test "a field counts its own station's days since planting, whenever they were posted" {
+  with_server(() => {
+    coop = set_up()
+    north = add_station(coop.office, "North", 52.5)
+    north.report("2027-02-25", 20, 30)
+    north.report("2027-02-26", 12, 24)
+    field = coop.plant(north, "2027-02-26")
+    expect coop.total(field) == "8.000" and coop.ann.get(field).json_at("stage") == "null"
+
+    north.report("2027-02-28", 20, 40)
+    north.report("2027-02-24", 20, 30)
+    add_station(coop.office, "South", 50.0).report("2027-03-01", 20, 30)
+    shown = coop.ann.get(field)
+    expect shown.json_at("degree_days") == "23.000"
+    expect shown.text_at("stage.name") == "emergence"
+      and shown.text_at("next_stage.name") == "silking"
+
+    days = coop.ann.get("{field}/days")
+    expect days.int_at("items.size") == 2
+    expect days.text_at("items.1.date") == "2027-02-28"
+      and days.json_at("items.1.degree_days") == "15.000"
+  })
+}
+
+test "a day counts once, though it's posted several times while a field is being added" {
+  with_server(() => {
+    coop = set_up()
+    north = add_station(coop.office, "North", 52.5)
+    early = coop.plant(north, "2027-02-01")
+    _ = simulate(only: [], () => tasks.map_index(4, i => {
+      if i == 0 { _ = coop.plant(north, "2027-02-01") } else { north.report("2027-02-28", 12, 24) }
+    }))
+
+    expect coop.total(early) == "8.000"
+    expect coop.ann.get("/fields").json_at("items.1.degree_days") == "8.000"
+  })
+}
+
+test "a field needs a station, a variety and a date that's on record" {
+  with_server(() => {
+    coop = set_up()
+    north = add_station(coop.office, "North", 52.5)
+    for body in [
+      field_json("Long Acre", "unknown", coop.maize, "2027-02-01"),
+      field_json("Long Acre", north.id, "unknown", "2027-02-01"),
+      field_json("Long Acre", north.id, coop.maize, "2026-02-28"),
+    ] {
+      expect coop.ann.post("/fields", body).status() == 400
+    }
+
+    expect coop.total(coop.plant(north, "9999-12-31")) == "0.000"
+  })
+}
+
+test "a field goes on after its variety has left the list" {
+  with_server(() => {
+    coop = set_up()
+    north = add_station(coop.office, "North", 52.5)
+    field = coop.plant(north, "2027-02-01")
+    expect coop.office.delete("/varieties/{coop.maize}").status() == 204
+    north.report("2027-02-28", 12, 24)
+    expect coop.total(field) == "8.000"
+  })
+}
+
+test "only its grower can see or remove a field" {
+  with_server(() => {
+    coop = set_up()
+    field = coop.plant(add_station(coop.office, "North", 52.5), "2027-02-01")
+    for other in [new_grower(coop.office, "bo"), coop.office] {
+      expect other.get("/fields").int_at("items.size") == 0
+      expect other.get(field).status() == 404 and other.get("{field}/days").status() == 404
+      expect other.delete(field).status() == 404
+    }
+
+    expect coop.ann.delete(field).status() == 204
+    expect coop.ann.get(field).status() == 404
+  })
+}
+
+test "a removed grower's fields are deleted, and nobody else's are" {
+  with_server(() => {
+    coop = set_up()
+    north = add_station(coop.office, "North", 52.5)
+    field = coop.plant(north, "2027-02-01")
+    bo = scene.invite(coop.office, "bo")
+    body = field_json("Bo's", north.id, coop.maize, "2027-02-01")
+    expect scene.log_in("bo").post("/fields", body).status() == 201
+
+    expect coop.office.delete("/growers/{bo}").status() == 204
+    expect becomes_true(1m, () => stored_rows("fields").size == 1)
+    expect coop.ann.get(field).status() == 200
+  })
+}
