@@ -10,6 +10,7 @@ pub type Crop {
   pub readonly planted_on: Date,
   pub readonly total: DegreeDays = 0,
   pub readonly stages_reached: Size = 0,
+  pub readonly estimated_days: Int = 0,  // how many of the days in `total` are estimates
 }
   claim @stages_reached <= @variety.stages.size
 
@@ -22,6 +23,10 @@ pub fn Crop.heat_from(self, day: Day) -> DegreeDays {
   claim result == if day.date < @planted_on { 0 } else { @variety.degree_days(day.temperatures) }
 
   if day.date >= @planted_on { @variety.degree_days(day.temperatures) } else { 0 }
+}
+
+fn Crop.relies_on_estimate(self, day: Day) -> Bool {
+  day.date >= @planted_on and day.is_estimated()
 }
 
 // Counts `day`, in place of whatever was counted for its date before.
@@ -41,8 +46,13 @@ pub fn Crop.count(edit self, day: Day, replaces: Day?) {
 
   claim @stages_reached >= old @stages_reached
 
-  if replaces is some(earlier) { @total -= @heat_from(earlier) }
+  if replaces is some(earlier) {
+    @total -= @heat_from(earlier)
+    if @relies_on_estimate(earlier) { @estimated_days -= 1 }
+  }
+
   @total += @heat_from(day)
+  if @relies_on_estimate(day) { @estimated_days += 1 }
   @stages_reached = max(@stages_reached, @variety.stages_reached(@total))
 }
 

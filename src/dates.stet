@@ -7,3 +7,6 @@ pub fn has_begun_anywhere(date: Date, now: Moment) -> Bool { date.start_of_day()
 // Returns the first day in the record of a station that's added now. It's a year earlier, so that
 // a station can serve a crop that's already in the ground.
 pub fn first_day_on_record(now: Moment) -> Date { time.date(now - 24h * 365) }
+
+// Returns when a day with no reading counts as missed, which is when it has ended everywhere.
+pub fn missed_at(date: Date) -> Moment { date.start_of_day() + 24h + 12h }

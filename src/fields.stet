@@ -27,6 +27,7 @@ data FieldView {
   station: Text,
   planted_on: Date,
   degree_days: DegreeDays,
+  estimated_days: Int,
   stage: Stage?,
   next_stage: Stage?,
   variety: Variety,
@@ -42,6 +43,7 @@ fn view(id: Str, field: Field) -> FieldView {
     station: field.station,
     planted_on: crop.planted_on,
     degree_days: crop.total,
+    estimated_days: crop.estimated_days,
     stage: crop.stage(),
     next_stage: crop.next_stage(),
     variety: crop.variety,

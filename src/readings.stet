@@ -1,9 +1,10 @@
-// The route at which stations post their temperatures, and the one that shows a station's record.
+// Each station's record: the readings that it posts, and the deadline after which a day is filled.
 import error
 import json { Json }
 import time { Date }
 import server/api_keys
 import server/http { Request, Response, SignedIn }
+import server/jobs
 import server/verbs { Verbs }
 import ./dates
 import ./heat { Celsius, Temperatures }
@@ -16,13 +17,34 @@ pub fn add_routes(edit router: http.Router<Text>) {
   router.with(http.Options { caller_kinds: ["team_key"] }, group => {
     group.write("POST /readings", post)
   })
+
+  router.background(() => {
+    jobs.when_due(
+      database,
+      state => state.stations.times(it => it.deadline),
+      (state, _, id) => { state.close_awaited_day(id) },
+    )
+  })
 }
 
-pub data DayView { date: Date, min: Celsius, max: Celsius }
+pub data DayView {
+  date: Date,
+  min: Celsius,
+  max: Celsius,
+  is_estimated: Bool,
+  estimated_from: Text?,
+}
+
 pub DayView is Json { writes_null = true }
 
 pub fn view(day: Day) -> DayView {
-  DayView { date: day.date, min: day.temperatures.min, max: day.temperatures.max }
+  DayView {
+    date: day.date,
+    min: day.temperatures.min,
+    max: day.temperatures.max,
+    is_estimated: day.is_estimated(),
+    estimated_from: day.estimated_from,
+  }
 }
 
 fn list(_: SignedIn<Text>, request: Request, id: Str, wanted: Wanted) -> Page<DayView> {
@@ -39,15 +61,13 @@ Reading is Json
 fn post(modem: SignedIn<Text>, request: Request, reading: Reading) -> Response {
   database.write(request, modem, (state, tx) => {
     id = api_keys.team_of(tx.members, modem) else fail error.forbidden()
-    station = state.stations.get(id) else panic("keys are for stations, which are never removed")
     if not dates.has_begun_anywhere(reading.date, tx.now) {
       fail error.bad_request("that day hasn't begun", code: "future_date")
     }
 
-    station.check_on_record(reading.date)
+    state.station(id).check_on_record(reading.date)
     temperatures = Temperatures { min: reading.min, max: reading.max }
-    day = Day { station: id, date: reading.date, temperatures }
-    state.record_reading(day)
-    http.json_of(200, view(day))
+    state.record_reading(id, reading.date, temperatures)
+    http.json_of(200, reading)
   })
 }

@@ -1,6 +1,6 @@
 import tasks
-import server/scenarios { anonymous, power_loss, start }
-import ./scene { add_station, log_in, new_grower, new_modem, with_server }
+import server/scenarios { anonymous, day, kill, power_loss, start, wait }
+import ./scene { add_station, log_in, new_grower, new_modem, set_up, with_server }
 
 with scenarios
 
@@ -78,5 +78,75 @@ test "when two keys are made at once, only one works" {
     id = add_station(office, "North", 52.5).id
     modems = simulate(only: [], () => tasks.map_index(2, _ => new_modem(office, id)))
     expect modems.map(modem => modem.post("/readings", reading).status()).sorted() == [200, 401]
+  })
+}
+
+test "a missed day is filled from the nearest neighbour, until its real reading comes" {
+  with_server(() => {
+    coop = set_up()
+    far = add_station(coop.office, "Far", 50.0)
+    near = add_station(coop.office, "Near", 52.0)
+    home = add_station(coop.office, "Home", 52.5)
+    field = coop.plant(home, "2027-02-01")
+    far.report("2027-02-28", 10, 14)
+    near.report("2027-02-28", 30, 30)
+
+    wait(2h + 58m)  // It's not yet noon.
+    expect coop.total(field) == "0.000"
+    wait(3m)
+    expect coop.total(field) == "20.000" and coop.ann.get(field).int_at("estimated_days") == 1
+    filled = coop.ann.get("{field}/days")
+    expect filled.json_at("items.0.is_estimated") == "true"
+    expect filled.text_at("items.0.estimated_from") == near.id
+
+    home.report("2027-02-28", 12, 24)
+    near.report("2027-02-28", 29, 29)
+    expect coop.total(field) == "8.000" and coop.ann.get(field).int_at("estimated_days") == 0
+    expect coop.ann.get("{field}/days").json_at("items.0.is_estimated") == "false"
+    expect coop.ann.get(field).text_at("stage.name") == "emergence"
+  })
+}
+
+test "an estimate follows late and corrected readings at the neighbours" {
+  with_server(() => {
+    coop = set_up()
+    far = add_station(coop.office, "Far", 50.0)
+    near = add_station(coop.office, "Near", 52.0)
+    field = coop.plant(add_station(coop.office, "Home", 52.5), "2027-02-01")
+
+    far.report("2027-02-20", 10, 14)
+    expect coop.ann.get("{field}/days").text_at("items.0.estimated_from") == far.id
+    expect coop.total(field) == "2.000"
+    near.report("2027-02-20", 10, 16)
+    expect coop.total(field) == "3.000"
+    far.report("2027-02-20", 20, 30)
+    expect coop.total(field) == "3.000"
+    near.report("2027-02-20", 10, 18)
+    expect coop.total(field) == "4.000"
+  })
+}
+
+test "a new station starts with its neighbours' past days" {
+  with_server(() => {
+    coop = set_up()
+    old_station = add_station(coop.office, "Old", 52.0)
+    for date in ["2026-03-01", "2027-02-27"] { old_station.report(date, 12, 24) }
+    field = coop.plant(add_station(coop.office, "New", 52.5), "2026-03-01")
+    expect coop.total(field) == "16.000" and coop.ann.get(field).int_at("estimated_days") == 2
+  })
+}
+
+test "days that were missed while the service was down are filled when it starts" {
+  with_server(() => {
+    coop = set_up()
+    near = add_station(coop.office, "Near", 52.0)
+    field = coop.plant(add_station(coop.office, "Home", 52.5), "2027-02-01")
+    for date in ["2027-02-28", "2027-03-01"] { near.report(date, 12, 24) }
+
+    kill()
+    wait(day * 5)
+    start([])
+    wait(10s)
+    expect coop.total(field) == "16.000"
   })
 }

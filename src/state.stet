@@ -6,15 +6,25 @@ import time { Date }
 import server/saved_state { Tx }
 import server/store
 import ./crop { Crop }
+import ./dates
 import ./geography { Position }
-import ./heat { Name, Variety }
-import ./weather { Day }
+import ./heat { Name, Temperatures, Variety }
+import ./weather { Day, Neighbour }
 
-pub data Station { name: Name, position: Position, first_day: Date }
+// `awaited_day` is the first day that it's still too soon to count as missed.
+pub data Station { name: Name, position: Position, first_day: Date, awaited_day: Date }
 
 pub fn Station.check_on_record(self, date: Date) {
   if date < @first_day {
     fail error.bad_request("that's before the station's first day", code: "before_first_day")
+  }
+}
+
+pub data StationIndexes { deadline: store.Due }
+
+pub StationIndexes is store.Indexes<Text, Station> {
+  fn add_keys(edit self, _id: Text, station: Station) {
+    @deadline.add(dates.missed_at(station.awaited_day))
   }
 }
 
@@ -29,10 +39,10 @@ pub FieldIndexes is store.Indexes<Text, Field> {
   }
 }
 
-// Days and fields have to change together, so only tracking.stet edits them.
+// Stations, days and fields have to change together, so only tracking.stet edits them.
 pub type State {
   pub varieties: store.Table<Text, Variety> = store.Table(),
-  pub stations: store.Table<Text, Station> = store.Table(),
+  pub readonly stations: store.Table<Text, Station, store.InMemory, StationIndexes> = store.Table(),
   pub readonly days: store.Table<(Text, Date), Day> = store.Table(),  // by station and date
   pub readonly fields: store.Table<Text, Field, store.InMemory, FieldIndexes> = store.Table(),
 }

@@ -7,7 +7,6 @@ import server/api_keys
 import server/http { Created, Reply, Request, Response, SignedIn, Staff }
 import server/members
 import server/verbs { Verbs }
-import ./dates
 import ./geography { Latitude, Longitude, Position }
 import ./heat { Name }
 import ./paging { Page, Wanted }
@@ -42,20 +41,15 @@ fn Details.position(self) -> Position { Position { latitude: @latitude, longitud
 fn add(office: Staff<Text>, request: Request, details: Details) -> Response {
   database.write(request, office, (state, tx) => {
     id = tx.new_id()
-    first_day = dates.first_day_on_record(tx.now)
-    station = Station { name: details.name, position: details.position(), first_day }
-    state.stations.insert(id, station)
-    Created(view(id, station)).respond()
+    state.add_station(id, details.name, details.position(), tx.now)
+    Created(view(id, state.station(id))).respond()
   })
 }
 
 fn correct(office: Staff<Text>, request: Request, id: Str, details: Details) -> Response {
   database.write(request, office, (state, _) => {
-    var station = error.found(state.stations.get(id))
-    station.name = details.name
-    station.position = details.position()
-    state.stations.put(id, station)
-    http.json_of(200, view(id, station))
+    state.correct_station(id, details.name, details.position())
+    http.json_of(200, view(id, state.station(id)))
   })
 }
 

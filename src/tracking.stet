@@ -1,8 +1,69 @@
-// Keeps each field's crop in step with the days at its station.
+// Fills the days that stations miss, and keeps each field's crop in step with its station's days.
 part of state
 
-// Saves a station's reading, in place of anything that it had for that date.
-pub fn State.record_reading(edit self, day: Day) { @put_day(day) }
+// Adds a station, whose record starts with its neighbours' days from the past year.
+pub fn State.add_station(edit self, id: Str, name: Name, position: Position, now: Moment) {
+  first_day = dates.first_day_on_record(now)
+  @stations.insert(id, Station { name, position, first_day, awaited_day: first_day })
+  while dates.missed_at(@station(id).awaited_day) <= now { @close_awaited_day(id) }
+}
+
+// Estimates that were already made stay as they are, until their day gets another reading.
+pub fn State.correct_station(edit self, id: Str, name: Name, position: Position) {
+  station = error.found(@stations.get(id))
+  @stations.put(id, Station { ..station, name, position })
+}
+
+// For an id that the service itself has stored.
+pub fn State.station(self, id: Str) -> Station {
+  @stations.get(id) else panic("stations are never removed")
+}
+
+// Saves a station's reading, in place of anything that it had for that date. It may be a better
+// source for the stations that missed that date, so their estimates are made again.
+pub fn State.record_reading(edit self, id: Str, date: Date, temperatures: Temperatures) {
+  @put_day(Day { station: id, date, temperatures })
+
+  neighbours = @stations_that_measured(date)
+  for other in @stations.all().keys() {
+    if @has_missed(other, date) { @fill(other, date, neighbours) }
+  }
+}
+
+// Stops waiting for a station's awaited day, and fills it if no reading has come.
+pub fn State.close_awaited_day(edit self, id: Str) {
+  station = @station(id)
+  date = station.awaited_day
+  awaited_day = date.plus_days(1) else panic("the clock is before the year 10000")
+  @stations.put(id, Station { ..station, awaited_day })
+  if @has_missed(id, date) { @fill(id, date, @stations_that_measured(date)) }
+}
+
+fn State.reading(self, id: Str, date: Date) -> Temperatures? {
+  day = try @days.get((id, date))
+  if day.is_estimated() { none } else { day.temperatures }
+}
+
+fn State.has_missed(self, id: Str, date: Date) -> Bool {
+  station = @station(id)
+  station.first_day <= date < station.awaited_day and @reading(id, date) is none
+}
+
+// Returns them in the order that they were added, which settles a tie for the nearest.
+fn State.stations_that_measured(self, date: Date) -> List<Neighbour> {
+  var found = List<Neighbour>()
+  for row in @stations.all() {
+    temperatures = @reading(row.key(), date) else continue
+    found.push(Neighbour { station: row.key(), position: row.value().position, temperatures })
+  }
+
+  found
+}
+
+// If no station measured the day, it stays empty until one does.
+fn State.fill(edit self, id: Str, date: Date, neighbours: [Neighbour]) {
+  if weather.estimate(id, @station(id).position, date, neighbours) is some(day) { @put_day(day) }
+}
 
 // Every day is saved through this, so that no field misses one or counts one twice.
 fn State.put_day(edit self, day: Day) {
