@@ -14,6 +14,7 @@ import server/saved_state
 import ./accounts
 import ./fields
 import ./readings
+import ./stage_mail
 import ./state { database }
 import ./stations
 import ./varieties
@@ -25,6 +26,7 @@ fn add_routes(edit router: http.Router<Text>, sender: smtp.Address) {
   readings.add_routes(edit router)
   fields.add_routes(edit router)
   router.background(() => accounts.mail_codes(sender.as_str()))
+  router.background(() => stage_mail.send_queued(sender))
   router.health("/healthz", () => true)
 }
 

@@ -9,6 +9,7 @@ import ./crop { Crop }
 import ./dates
 import ./geography { Position }
 import ./heat { Name, Temperatures, Variety }
+import ./stage_mail
 import ./weather { Day, Neighbour }
 
 // `awaited_day` is the first day that it's still too soon to count as missed.
@@ -59,6 +60,10 @@ const max_fields_per_grower = 500
 pub State is saved_state.Stored {
   keeps_members = true
   keeps_jobs = true
+
+  fn add_to_change(before: State, edit after: State, edit tx: Tx) {
+    stage_mail.queue_for_change(before, after, edit tx)
+  }
 
   fn rules(_before: State, after: State, edit tx: Tx) {
     // A new table won't compile until it's listed here.

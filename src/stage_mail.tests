@@ -1,0 +1,110 @@
+import tasks
+import server/scenarios {
+  Checkpoint, becomes_true, checkpoint, last_as_reply, power_loss, set_peer, start, wait,
+}
+import ./scene { add_station, new_grower, set_up, with_server }
+
+with scenarios
+
+// Waits for queued emails to go out, and returns the subjects of all that anyone was sent.
+fn subjects(since: Checkpoint) -> List<Text> {
+  wait(5s)
+  since.outgoing_calls("MAIL").map(call => call.header("subject"))
+}
+
+test "a field's grower is told of each stage once, though the total falls and rises again" {
+  with_server(() => {
+    coop = set_up()
+    _ = new_grower(coop.office, "bo")
+    north = add_station(coop.office, "North", 52.5)
+    _ = coop.plant(north, "2027-02-01")
+    since = checkpoint()
+
+    north.report("2027-02-10", 29, 29)
+    expect subjects(since) == []
+    north.report("2027-02-11", 11, 11)
+    expect subjects(since) == ["Long Acre has reached emergence"]
+    expect since.outgoing_calls("MAIL ann@example.com").size == 1
+
+    north.report("2027-02-11", 11, 11)
+    north.report("2027-02-11", 0, 0)
+    north.report("2027-02-11", 30, 30)
+    north.report("2027-02-12", 21, 21)
+    expect subjects(since) == ["Long Acre has reached emergence", "Long Acre has reached silking"]
+  })
+}
+
+test "one email lists the stages that are passed together, and says what was estimated" {
+  with_server(() => {
+    coop = set_up()
+    near = add_station(coop.office, "Near", 52.0)
+    home = add_station(coop.office, "Home", 52.5)
+    for date in ["2027-02-26", "2027-02-27"] { home.report(date, 30, 30) }
+    near.report("2027-02-28", 30, 30)
+    _ = coop.plant(home, "2027-02-26")
+    wait(5s)
+
+    since = checkpoint()
+    wait(3h)
+    expect subjects(since) == ["Long Acre has reached maturity"]
+    expect last_as_reply(since.outgoing_calls("MAIL")).body.lines() == [
+      "Long Acre (Maize, planted on 2027-02-26) has reached:",
+      "",
+      "- silking, at 50 degree-days",
+      "- maturity, at 60 degree-days",
+      "",
+      "Its total came to 60 degree-days.",
+      "That includes 1 day estimated from a neighbouring station.",
+    ]
+  })
+}
+
+test "an email outlasts an outage and a power loss, unless its field is removed" {
+  with_server(() => {
+    coop = set_up()
+    north = add_station(coop.office, "North", 52.5)
+    north.report("2027-02-10", 30, 30)
+
+    set_peer("smtp", :down)
+    _ = coop.plant(north, "2027-02-01")
+    expect coop.ann.delete(coop.plant(north, "2027-02-01")).status() == 204
+    wait(1h)
+    power_loss()
+    start([])
+
+    since = checkpoint()
+    set_peer("smtp", :ok)
+    wait(30m)
+    expect subjects(since) == ["Long Acre has reached emergence"]
+  })
+}
+
+test "whatever fails, an acknowledged day is kept, a retry counts once, and the email arrives" {
+  set_time_limit(5m)
+  with_server(() => {
+    coop = set_up()
+    north = add_station(coop.office, "North", 52.5)
+    field = coop.plant(north, "2027-02-01")
+    dates = ["2027-02-10", "2027-02-11"]
+    since = checkpoint()
+    replies = simulate(() => {
+      sent = tasks.map(dates, date => north.post(date, 20, 24))
+      wait(1s)
+      sent
+    })
+
+    saved = coop.ann.get("{field}/days")
+    for i, reply in replies {
+      if reply.end is :status(200) { expect saved.contains(dates[i]) }
+    }
+
+    for date in dates { north.report(date, 20, 24) }
+    expect coop.total(field) == "24.000"
+
+    // A crash can repeat an email, but a mailbox can tell by its id that it's the same one.
+    expect becomes_true(30m, () => not since.outgoing_calls("MAIL").is_empty())
+    wait(1m)
+    ids = since.outgoing_calls("MAIL").map(call => call.header("message-id"))
+    expect ids.all(id => id == ids[0])
+  })
+}
