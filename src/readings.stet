@@ -14,7 +14,9 @@ import ./weather { Day }
 
 pub fn add_routes(edit router: http.Router<Text>) {
   router.read("GET /stations/:id/days", list)
-  router.with(http.Options { caller_kinds: ["team_key"] }, group => {
+
+  // At the quotas, a late reading that every other station missed takes half a second.
+  router.with(http.Options { caller_kinds: ["team_key"], cpu: 5s }, group => {
     group.write("POST /readings", post)
   })
 
