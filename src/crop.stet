@@ -19,24 +19,22 @@ pub Crop is store.Row
 pub fn Crop.new(take variety: Variety, planted_on: Date) -> Crop { Crop { variety, planted_on } }
 
 // Returns what a day at the crop's station adds to it. The day of planting is the first to count.
-pub fn Crop.heat_from(self, day: Day) -> DegreeDays {
-  claim result == if day.date < @planted_on { 0 } else { @variety.degree_days(day.temperatures) }
+pub fn Crop.heat_from(self, date: Date, day: Day?) -> DegreeDays {
+  claim if date < @planted_on or day is none { result == 0 }
+  claim if date >= @planted_on and day is some(known) {
+    result == @variety.degree_days(known.temperatures)
+  }
 
-  if day.date >= @planted_on { @variety.degree_days(day.temperatures) } else { 0 }
-}
-
-fn Crop.relies_on_estimate(self, day: Day) -> Bool {
-  day.date >= @planted_on and day.is_estimated()
+  match day {
+    some(known) if date >= @planted_on => @variety.degree_days(known.temperatures)
+    else => 0
+  }
 }
 
 // Counts `day`, in place of whatever was counted for its date before.
-pub fn Crop.count(edit self, day: Day, replaces: Day?) {
+pub fn Crop.count(edit self, date: Date, day: Day, replaces: Day?) {
   claim @total.units - (old @total).units
-    == @heat_from(day).units - match replaces {
-      some(earlier) => @heat_from(earlier).units
-      none => 0
-    }
-
+    == @heat_from(date, day).units - @heat_from(date, replaces).units
   claim @variety == old @variety and @planted_on == old @planted_on
 
   // The crop is in a stage exactly if it was already, or its total has now reached the threshold.
@@ -46,14 +44,12 @@ pub fn Crop.count(edit self, day: Day, replaces: Day?) {
 
   claim @stages_reached >= old @stages_reached
 
-  if replaces is some(earlier) {
-    @total -= @heat_from(earlier)
-    if @relies_on_estimate(earlier) { @estimated_days -= 1 }
-  }
-
-  @total += @heat_from(day)
-  if @relies_on_estimate(day) { @estimated_days += 1 }
+  @total += @heat_from(date, day) - @heat_from(date, replaces)
   @stages_reached = max(@stages_reached, @variety.stages_reached(@total))
+  if date >= @planted_on {
+    if day.is_estimated() { @estimated_days += 1 }
+    if replaces is some(earlier) and earlier.is_estimated() { @estimated_days -= 1 }
+  }
 }
 
 // Returns none until the first stage is reached.

@@ -72,8 +72,8 @@ fn list_days(
   database.read(request, state => {
     Field { station, crop, .. } = state.field_of(grower.id, id)
     days = state.days.all().under(station).from((station, crop.planted_on))
-    paging.reply(days.page(wanted.from, wanted.limit, (_, day) => {
-      CountedDay { day: Flat(readings.view(day)), degree_days: crop.heat_from(day) }
+    paging.reply(days.page(wanted.from, wanted.limit, ((_, date), day) => {
+      CountedDay { day: Flat(readings.view(date, day)), degree_days: crop.heat_from(date, day) }
     }))
   })
 }

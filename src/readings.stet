@@ -39,9 +39,9 @@ pub data DayView {
 
 pub DayView is Json { writes_null = true }
 
-pub fn view(day: Day) -> DayView {
+pub fn view(date: Date, day: Day) -> DayView {
   DayView {
-    date: day.date,
+    date,
     min: day.temperatures.min,
     max: day.temperatures.max,
     is_estimated: day.is_estimated(),
@@ -52,7 +52,11 @@ pub fn view(day: Day) -> DayView {
 fn list(_: SignedIn<Text>, request: Request, id: Str, wanted: Wanted) -> Page<DayView> {
   database.read(request, state => {
     if not state.stations.has(id) { fail error.not_found() }
-    paging.reply(state.days.all().under(id).page(wanted.from, wanted.limit, (_, day) => view(day)))
+    paging.reply(
+      state.days.all()
+        .under(id)
+        .page(wanted.from, wanted.limit, ((_, date), day) => view(date, day))
+    )
   })
 }
 

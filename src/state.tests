@@ -123,7 +123,7 @@ test "totals, stages and estimates agree with the model after every step" (steps
     for station in 0..model.latitudes.size {
       for day in 0..=5 {
         source = state.days.get((id_of(station), day_numbered(day)))
-          .map(it => it.estimated_from else it.station)
+          .map(it => it.estimated_from else id_of(station))
         expect source == model.source(station, day).map(id_of)
       }
     }

@@ -22,7 +22,7 @@ pub fn State.station(self, id: Str) -> Station {
 // Saves a station's reading, in place of anything that it had for that date. It may be a better
 // source for the stations that missed that date, so their estimates are made again.
 pub fn State.record_reading(edit self, id: Str, date: Date, temperatures: Temperatures) {
-  @put_day(Day { station: id, date, temperatures })
+  @put_day(id, date, Day { temperatures })
 
   neighbours = @stations_that_measured(date)
   for other in @stations.all().keys() {
@@ -62,23 +62,27 @@ fn State.stations_that_measured(self, date: Date) -> List<Neighbour> {
 
 // If no station measured the day, it stays empty until one does.
 fn State.fill(edit self, id: Str, date: Date, neighbours: [Neighbour]) {
-  if weather.estimate(id, @station(id).position, date, neighbours) is some(day) { @put_day(day) }
+  if weather.estimate(@station(id).position, neighbours) is some(day) { @put_day(id, date, day) }
 }
 
 // Every day is saved through this, so that no field misses one or counts one twice.
-fn State.put_day(edit self, day: Day) {
-  earlier = @days.get(day.key())
+fn State.put_day(edit self, station: Str, date: Date, day: Day) {
+  earlier = @days.get((station, date))
   if earlier == day { return }
 
-  @days.put(day.key(), day)
-  for id in @fields.all_with_key(it => it.station, day.station).keys() {
-    _ = @fields.update(id, field => field.crop.count(day, replaces: earlier))
+  @days.put((station, date), day)
+  for id in @fields.all_with_key(it => it.station, station).keys() {
+    _ = @fields.update(id, field => field.crop.count(date, day, replaces: earlier))
   }
 }
 
 // Adds a field whose crop is new, and counts the days that its station already has.
 pub fn State.add_field(edit self, id: Str, take field: Field) {
-  for row in @days.all().under(field.station) { field.crop.count(row.value(), replaces: none) }
+  for row in @days.all().under(field.station) {
+    (_, date) = row.key()
+    field.crop.count(date, row.value(), replaces: none)
+  }
+
   @fields.insert(id, field)
 }
 

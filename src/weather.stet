@@ -1,25 +1,19 @@
 // What's known about one day at one station, and how a missed day is estimated.
-import time { Date }
 import ./geography { Position, metres_between }
 import ./heat { Temperatures }
 
 // `estimated_from` is the neighbour that the temperatures came from, or none for a real reading.
-pub data Day { station: Text, date: Date, temperatures: Temperatures, estimated_from: Text? = none }
+pub data Day { temperatures: Temperatures, estimated_from: Text? = none }
 
-pub fn Day.key(self) -> (Text, Date) { (@station, @date) }
 pub fn Day.is_estimated(self) -> Bool { @estimated_from is not none }
 
 // A station that measured the day in question.
 pub data Neighbour { station: Text, position: Position, temperatures: Temperatures }
 
-// Returns the day of the nearest neighbour to `here`, as an estimate for `station`. If several are
-// as near, it's the first of them.
-pub fn estimate(station: Str, here: Position, date: Date, neighbours: [Neighbour]) -> Day? {
+// Returns the day of the nearest neighbour to `here`, marked as an estimate. If several are as
+// near, it's the first of them.
+pub fn estimate(here: Position, neighbours: [Neighbour]) -> Day? {
   claim (result is none) == neighbours.is_empty()
-  claim if result is some(day) {
-    day.station == station and day.date == date and day.is_estimated()
-  }
-
   claim if result is some(day) {
     any source in neighbours {
       day.estimated_from == source.station
@@ -31,5 +25,5 @@ pub fn estimate(station: Str, here: Position, date: Date, neighbours: [Neighbour
   }
 
   nearest = try neighbours.min_by(neighbour => metres_between(here, neighbour.position))
-  Day { station, date, temperatures: nearest.temperatures, estimated_from: nearest.station }
+  Day { temperatures: nearest.temperatures, estimated_from: nearest.station }
 }

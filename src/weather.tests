@@ -1,5 +1,4 @@
 import ./geography { Latitude, Longitude }
-import ./samples { date }
 
 fn neighbour(station: Str, latitude: Latitude, longitude: Longitude) -> Neighbour {
   Neighbour {
@@ -11,7 +10,7 @@ fn neighbour(station: Str, latitude: Latitude, longitude: Longitude) -> Neighbou
 
 fn chosen(neighbours: [Neighbour]) -> Text? {
   here = Position { latitude: 60.0, longitude: 0.0 }
-  (try estimate("here", here, date("2027-02-28"), neighbours)).estimated_from
+  (try estimate(here, neighbours)).estimated_from
 }
 
 test "the nearest neighbour is the nearest on the ground, and not in degrees" {
