@@ -31,6 +31,13 @@ pub StationIndexes is store.Indexes<Text, Station> {
 
 pub data Field { grower: Text, name: Name, station: Text, crop: Crop }
 
+fn Field.is_same_planting(self, other: Field) -> Bool {
+  @grower == other.grower
+    and @station == other.station
+    and @crop.planted_on == other.crop.planted_on
+    and @crop.variety == other.crop.variety
+}
+
 pub data FieldIndexes { grower: store.Index<Text>, station: store.Index<Text> }
 
 pub FieldIndexes is store.Indexes<Text, Field> {
@@ -65,9 +72,43 @@ pub State is saved_state.Stored {
     stage_mail.queue_for_change(before, after, edit tx)
   }
 
-  fn rules(_before: State, after: State, edit tx: Tx) {
+  fn rules(before: State, after: State, edit tx: Tx) {
     // A new table won't compile until it's listed here.
-    State { varieties, stations, days: _, fields } = after
+    State { varieties, stations, days, fields } = after
+
+    stages_hold = fields.all_changes(before.fields, (_, old_field, new_field) => {
+      match (old_field, new_field) {
+        (some(was), some(now)) => now.crop.stages_reached >= was.crop.stages_reached
+        else => true
+      }
+    })
+
+    kept_stages = tx.keeps_rule("a crop's stage never moves backwards", stages_hold)
+    proved require kept_stages
+
+    readings_hold = days.all_changes(before.days, (_, old_day, new_day) => {
+      match (old_day, new_day) {
+        (none, _) => true
+        (some(_), none) => false
+        (some(was), some(now)) => was.is_estimated() or not now.is_estimated()
+      }
+    })
+
+    kept_readings =
+      tx.keeps_rule("no day is lost, and no estimate replaces a reading", readings_hold)
+    proved require kept_readings
+
+    // A station's reading edits other people's fields, but only the heat in them.
+    owners_hold = fields.all_changes(before.fields, (_, old_field, new_field) => {
+      match (old_field, new_field) {
+        (some(was), some(now)) => was.is_same_planting(now)
+        (some(field), none) | (none, some(field)) => field.grower == tx.user_id
+        (none, none) => true
+      }
+    })
+
+    kept_owners = tx.keeps_rule("only its grower adds or removes a field", owners_hold)
+    proved require kept_owners
 
     tx.guard_rule(
       "varieties are within their quota",

@@ -1,6 +1,56 @@
 import ./heat { Celsius }
 import ./samples { at, date, maize }
 
+// ## The rules
+// The routes never break one, so these tests do it on purpose.
+
+const first_of_february: (Text, Date) = ("north", Date { year: 2027, month: 2, day: 1 })
+
+fn new_field(grower: Str) -> Field {
+  Field { grower, name: "Long Acre", station: "north", crop: Crop(maize(), first_of_february.1) }
+}
+
+// Returns whether the rules let a user make this edit, where Ann has a field that one real reading
+// has brought to its first stage.
+fn is_allowed(user_id: Str, make_edit: fn(edit State)) -> Bool {
+  var before = State {}
+  before.days.put(first_of_february, Day { temperatures: Temperatures { min: 30, max: 30 } })
+  before.add_field("field", new_field("ann"))
+
+  var after = copy before, tx = saved_state.fake_tx(user_id, Moment.epoch())
+  make_edit(edit after)
+  saved_state.run_rules(before, after, edit tx)
+  tx.broken_rule is none
+}
+
+test "a crop's stage can't be moved backwards" {
+  expect not is_allowed("ann", state => state.fields.put("field", new_field("ann")))
+}
+
+test "a reading can be corrected, but not removed or replaced by an estimate" {
+  cooler = Day { temperatures: Temperatures { min: 4, max: 12 } }
+  expect is_allowed("", state => state.put_day("north", first_of_february.1, cooler))
+  expect not is_allowed("", state => state.days.remove(first_of_february))
+  expect not is_allowed("", state => state.days.put(first_of_february, Day {
+    ..cooler,
+    estimated_from: "south",
+  }))
+}
+
+test "only its grower can add or remove a field, and nobody can take it over" {
+  expect is_allowed("ann", state => state.fields.remove("field"))
+  expect not is_allowed("bo", state => state.fields.remove("field"))
+  expect not is_allowed("bo", state => state.add_field("another", new_field("ann")))
+  expect not is_allowed("bo", state => {
+    _ = state.fields.update("field", field => field.grower = "bo")
+  })
+}
+
+test "a grower has at most 500 fields" {
+  expect is_allowed("bo", state => for i in 0..500 { state.add_field("{i}", new_field("bo")) })
+  expect not is_allowed("bo", state => for i in 0..501 { state.add_field("{i}", new_field("bo")) })
+}
+
 // ## A model, written from SPEC.md and NOTES.md
 // It keeps only the readings, and works everything else out afresh, in whole degrees. Its stations
 // are on one meridian, and are numbered in the order that they were added.

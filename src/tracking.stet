@@ -5,7 +5,11 @@ part of state
 pub fn State.add_station(edit self, id: Str, name: Name, position: Position, now: Moment) {
   first_day = dates.first_day_on_record(now)
   @stations.insert(id, Station { name, position, first_day, awaited_day: first_day })
-  while dates.missed_at(@station(id).awaited_day) <= now { @close_awaited_day(id) }
+  while dates.missed_at(@station(id).awaited_day) <= now {
+    invariant @has_days_of(old self)
+
+    @close_awaited_day(id)
+  }
 }
 
 // Estimates that were already made stay as they are, until their day gets another reading.
@@ -22,10 +26,14 @@ pub fn State.station(self, id: Str) -> Station {
 // Saves a station's reading, in place of anything that it had for that date. It may be a better
 // source for the stations that missed that date, so their estimates are made again.
 pub fn State.record_reading(edit self, id: Str, date: Date, temperatures: Temperatures) {
+  claim @has_counted(old self, id, date, Day { temperatures })
+
   @put_day(id, date, Day { temperatures })
 
   neighbours = @stations_that_measured(date)
   for other in @stations.all().keys() {
+    invariant @has_days_of(old self) and @has_counted(old self, id, date, Day { temperatures })
+
     if @has_missed(other, date) { @fill(other, date, neighbours) }
   }
 }
@@ -37,6 +45,24 @@ pub fn State.close_awaited_day(edit self, id: Str) {
   awaited_day = date.plus_days(1) else panic("the clock is before the year 10000")
   @stations.put(id, Station { ..station, awaited_day })
   if @has_missed(id, date) { @fill(id, date, @stations_that_measured(date)) }
+}
+
+// Whether a station has this day, and each of its fields has moved by just that day's difference.
+spec fn State.has_counted(self, earlier: State, station: Str, date: Date, day: Day) -> Bool {
+  @days.row((station, date)) == day and every id: Text {
+    if earlier.fields.row(id) is some(was) and was.station == station {
+      moved_by_day(was, @fields.row(id), date, day, earlier.days.row((station, date)))
+    }
+  }
+}
+
+// Whether every day that `earlier` had is still here, and each real reading is still one.
+spec fn State.has_days_of(self, earlier: State) -> Bool {
+  every key: (Text, Date) {
+    if earlier.days.row(key) is some(was) {
+      @days.row(key) is some(now) and (was.is_estimated() or not now.is_estimated())
+    }
+  }
 }
 
 fn State.reading(self, id: Str, date: Date) -> Temperatures? {
@@ -67,13 +93,42 @@ fn State.fill(edit self, id: Str, date: Date, neighbours: [Neighbour]) {
 
 // Every day is saved through this, so that no field misses one or counts one twice.
 fn State.put_day(edit self, station: Str, date: Date, day: Day) {
+  spec replaced = (old @days).row((station, date))
+  claim @days.row((station, date)) == day
+  claim @days.differs_only_at(old @days, (station, date))
+
+  // Each of the station's fields moves by that day's difference, and no other field changes.
+  claim every id: Text {
+    match (old @fields).row(id) {
+      some(was) if was.station == station => moved_by_day(was, @fields.row(id), date, day, replaced)
+      untouched => @fields.row(id) == untouched
+    }
+  }
+
   earlier = @days.get((station, date))
   if earlier == day { return }
 
   @days.put((station, date), day)
-  for id in @fields.all_with_key(it => it.station, station).keys() {
+  ids = @fields.all_with_key(it => it.station, station).keys()
+  for done, id in ids {
+    invariant every other: Text {
+      match (old @fields).row(other) {
+        some(was) if ids[..done].has(other) =>
+          moved_by_day(was, @fields.row(other), date, day, replaced)
+        untouched => @fields.row(other) == untouched
+      }
+    }
+
     _ = @fields.update(id, field => field.crop.count(date, day, replaces: earlier))
   }
+}
+
+spec fn moved_by_day(was: Field, now: Field?, date: Date, day: Day, replaced: Day?) -> Bool {
+  difference = was.crop.heat_from(date, day).units - was.crop.heat_from(date, replaced).units
+  now is some(field)
+    and was.is_same_planting(field)
+    and field.crop.total.units == was.crop.total.units + difference
+    and field.crop.stages_reached >= was.crop.stages_reached
 }
 
 // Adds a field whose crop is new, and counts the days that its station already has.
