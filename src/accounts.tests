@@ -52,3 +52,15 @@ test "the office can't remove itself" {
     expect office.delete("/growers/{id}").status() == 403
   })
 }
+
+test "growers are listed in pages" {
+  with_server(() => {
+    office = scene.log_in("office")
+    _ = scene.invite(office, "ann")
+    first = office.get("/growers?limit=1")
+    second = office.get("/growers?limit=1&from={first.text_at("next")}")
+    emails = [first, second].map(page => page.text_at("items.0.email"))
+    expect emails.sorted() == ["ann@example.com", "office@example.com"]
+    expect second.json_at("next") == "null"
+  })
+}

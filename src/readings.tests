@@ -150,3 +150,21 @@ test "days that were missed while the service was down are filled when it starts
     expect coop.total(field) == "16.000"
   })
 }
+
+test "a corrected position counts for the estimates that are made after it" {
+  with_server(() => {
+    coop = set_up()
+    north = add_station(coop.office, "North", 53.0)
+    south = add_station(coop.office, "South", 50.0)
+    home = add_station(coop.office, "Home", 52.5)
+    for station in [north, south] { station.report("2027-02-20", 12, 24) }
+
+    moved = `{"name": "Home", "latitude": 50.5, "longitude": 0}`
+    expect coop.office.put("/stations/{home.id}", moved).status() == 200
+    for station in [north, south] { station.report("2027-02-21", 12, 24) }
+
+    days = coop.ann.get("/stations/{home.id}/days")
+    expect days.text_at("items.0.estimated_from") == north.id
+    expect days.text_at("items.1.estimated_from") == south.id
+  })
+}
