@@ -2,7 +2,7 @@
 
 ## Open questions
 - **How far away may a neighbour be?** SPEC.md gives no limit, so there's none: if only a distant
-  station has a reading for the day, it's used.
+  station has a reading for the day, it's used. A stage that such an estimate brings on stays.
 - **Which reading counts when a station posts one day twice, with different temperatures?** The
   later to arrive does, as a correction.
 - **Should a grower be told when a total falls back below a stage that was announced?** It can
@@ -20,3 +20,23 @@
 6. Only a station's current key can post its readings, and no other grower can see or change my
    fields.
 7. I get an email when my field reaches a new stage.
+
+## Other rules
+- A field is one crop for one season, at one station. For the next crop, add it again.
+- The day of planting counts. It may be in the future.
+- A field keeps its variety as it was when the field was added, even if the office removes that.
+- A station's record starts 365 days before it's added, and is filled from its neighbours. A reading
+  or a planting date before that is refused, and so is a reading for a day that hasn't begun anywhere.
+- Temperatures run from -90 to 60 °C, with at most two decimal places. Nothing is rounded.
+- An estimate copies a real reading, and never another estimate. Of two stations that are as near, to
+  the metre, the one that was added first is used.
+- An estimate is made again whenever any station posts that day, so it follows a nearer station's
+  late reading, a correction, or a corrected position.
+- A day that no station measured adds nothing, and isn't listed, until one does.
+- Stations are never removed. One that falls silent goes on being estimated.
+- Stages that a field passes at once share one email, as do those it has already passed when it's
+  added. A failing email is tried for three days, and is dropped if its field is removed. After a
+  crash it may be sent twice, with the same Message-ID.
+- The office can't see growers' fields.
+- There may be 500 stations, 1,000 varieties of up to 30 stages, and 10,000 fields, of which 500 may
+  be one grower's. Past that, a request gets 409. A name has at most 100 bytes.
