@@ -31,12 +31,12 @@ fn add_station(number: Int, now: Moment) -> Text {
 
 // Each day adds 8 degree-days to a crop whose base is 10.
 fn add_readings(station: Str, days: Int) {
-  database.change(rules.no_caller(), (state, _) => {
-    for day in 0..days {
+  for day in 0..days {
+    database.change(rules.no_caller(), (state, _) => {
       date = state.station(station).awaited_day.plus_days(day) else panic("that's a date")
       state.record_reading(station, date, Temperatures { min: 12, max: 24 })
-    }
-  })
+    })
+  }
 }
 
 fn add_fields(operator: saved_state.Operator, grower: Str, stations: [Text]) {

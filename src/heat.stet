@@ -32,12 +32,18 @@ pub data Temperatures { min: Celsius, max: Celsius } where min <= max, "min can'
 pub fn Variety.degree_days(self, day: Temperatures) -> DegreeDays {
   // A degree is 100 units of a temperature, and 1,000 of a degree-day.
   claim 0 <= result.units <= 10 * (@cap.units - @base.units)
-  claim 2 * result.units == 10 * (@useful_warmth(day.min) + @useful_warmth(day.max))
+  claim result.units == @exact_units(day)
   claim (result == 0) == (day.max <= @base)
 
   low = day.min.clamp(@base, @cap) - @base
   high = day.max.clamp(@base, @cap) - @base
   DegreeDays.units((low + high).units * 5)
+}
+
+// The same in thousandths of a degree-day, for claims. Ten times a mean of two is five times the
+// sum.
+pub spec fn Variety.exact_units(self, day: Temperatures) -> Int {
+  5 * (@useful_warmth(day.min) + @useful_warmth(day.max))
 }
 
 // How many hundredths of a degree a temperature is above the base, up to the cap.

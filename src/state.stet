@@ -1,5 +1,5 @@
 // The stored data, and the rules that every change to it has to follow.
-part tracking
+part tracking, totals
 
 import error
 import time { Date }
@@ -128,5 +128,13 @@ pub State is saved_state.Stored {
         and fields.count_by(it => it.grower, tx.user_id) <= max_fields_per_grower,
       message: "There are too many fields.",
     )
+
+    // These are about rows that a change may not read, so they're proved and never run.
+    if not tx.skips_proof {
+      proved require if before.totals_add_up() { after.totals_add_up() }
+    }
   }
 }
+
+// A new service starts out with all that `rules` proves every change to keep.
+pub proof fn new_state_is_valid() { claim State {}.totals_add_up() }

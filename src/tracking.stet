@@ -7,6 +7,7 @@ pub fn State.add_station(edit self, id: Str, name: Name, position: Position, now
   @stations.insert(id, Station { name, position, first_day, awaited_day: first_day })
   while dates.missed_at(@station(id).awaited_day) <= now {
     invariant @has_days_of(old self)
+    invariant if (old self).totals_add_up() { @totals_add_up() }
 
     @close_awaited_day(id)
   }
@@ -26,13 +27,18 @@ pub fn State.station(self, id: Str) -> Station {
 // Saves a station's reading, in place of anything that it had for that date. It may be a better
 // source for the stations that missed that date, so their estimates are made again.
 pub fn State.record_reading(edit self, id: Str, date: Date, temperatures: Temperatures) {
-  claim @has_counted(old self, id, date, Day { temperatures })
+  claim @days.row((id, date)) == Day { temperatures }
+  claim @follows_days(old self, date)
+  claim if (old self).totals_add_up() { @totals_add_up() } by {
+    totals_still_add_up(old self, self, date)
+  }
 
   @put_day(id, date, Day { temperatures })
 
   neighbours = @stations_that_measured(date)
   for other in @stations.all().keys() {
-    invariant @has_days_of(old self) and @has_counted(old self, id, date, Day { temperatures })
+    invariant @has_days_of(old self) and @follows_days(old self, date)
+    invariant @days.row((id, date)) == Day { temperatures }
 
     if @has_missed(other, date) { @fill(other, date, neighbours) }
   }
@@ -40,20 +46,17 @@ pub fn State.record_reading(edit self, id: Str, date: Date, temperatures: Temper
 
 // Stops waiting for a station's awaited day, and fills it if no reading has come.
 pub fn State.close_awaited_day(edit self, id: Str) {
+  spec closed = (old self).station(id).awaited_day
+  claim @follows_days(old self, closed)
+  claim if (old self).totals_add_up() { @totals_add_up() } by {
+    totals_still_add_up(old self, self, closed)
+  }
+
   station = @station(id)
   date = station.awaited_day
   awaited_day = date.plus_days(1) else panic("the clock is before the year 10000")
   @stations.put(id, Station { ..station, awaited_day })
   if @has_missed(id, date) { @fill(id, date, @stations_that_measured(date)) }
-}
-
-// Whether a station has this day, and each of its fields has moved by just that day's difference.
-spec fn State.has_counted(self, earlier: State, station: Str, date: Date, day: Day) -> Bool {
-  @days.row((station, date)) == day and every id: Text {
-    if earlier.fields.row(id) is some(was) and was.station == station {
-      moved_by_day(was, @fields.row(id), date, day, earlier.days.row((station, date)))
-    }
-  }
 }
 
 // Whether every day that `earlier` had is still here, and each real reading is still one.
@@ -123,21 +126,36 @@ fn State.put_day(edit self, station: Str, date: Date, day: Day) {
   }
 }
 
-spec fn moved_by_day(was: Field, now: Field?, date: Date, day: Day, replaced: Day?) -> Bool {
-  difference = was.crop.heat_from(date, day).units - was.crop.heat_from(date, replaced).units
-  now is some(field)
-    and was.is_same_planting(field)
-    and field.crop.total.units == was.crop.total.units + difference
-    and field.crop.stages_reached >= was.crop.stages_reached
-}
-
 // Adds a field whose crop is new, and counts the days that its station already has.
 pub fn State.add_field(edit self, id: Str, take field: Field) {
+  proved require field.crop.total == 0 and field.crop.estimated_days == 0
+  claim @fields.row(id) is some(added)
+    and (old field).is_same_planting(added)
+    and added.adds_up(@days.contents())
+  claim @fields.differs_only_at(old @fields, id)
+
+  spec var counted = SpecMap<(Text, Date), Day>()
+  proof new_crop_adds_up(field)
   for row in @days.all().under(field.station) {
+    invariant (old field).is_same_planting(field) and field.adds_up(counted)
+    invariant every date: Date {
+      counted.get((field.station, date))
+        == if _rest.rows_left().has((field.station, date)) {
+          none
+        } else {
+          @days.row((field.station, date))
+        }
+    }
+
     (_, date) = row.key()
+    spec was = field
+    spec earlier = counted
     field.crop.count(date, row.value(), replaces: none)
+    spec counted = counted.with_entry((field.station, date), row.value())
+    proof field_still_adds_up(was, field, earlier, counted, date)
   }
 
+  proof field_still_adds_up(field, field, counted, @days.contents(), field.crop.planted_on)
   @fields.insert(id, field)
 }
 
