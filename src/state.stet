@@ -1,5 +1,5 @@
 // The stored data, and the rules that every change to it has to follow.
-part tracking, totals
+part tracking, totals, filling
 
 import error
 import time { Date }
@@ -7,7 +7,7 @@ import server/saved_state { Tx }
 import server/store
 import ./crop { Crop }
 import ./dates
-import ./geography { Position }
+import ./geography { Position, distance }
 import ./heat { Name, Temperatures, Variety }
 import ./stage_mail
 import ./weather { Day, Neighbour }
@@ -132,9 +132,13 @@ pub State is saved_state.Stored {
     // These are about rows that a change may not read, so they're proved and never run.
     if not tx.skips_proof {
       proved require if before.totals_add_up() { after.totals_add_up() }
+      proved require if before.missed_days_are_filled() { after.missed_days_are_filled() }
+      proved require if before.missed_days_are_filled() { after.estimates_are_nearest(before) }
     }
   }
 }
 
 // A new service starts out with all that `rules` proves every change to keep.
-pub proof fn new_state_is_valid() { claim State {}.totals_add_up() }
+pub proof fn new_state_is_valid() {
+  claim State {}.totals_add_up() and State {}.missed_days_are_filled()
+}

@@ -1,6 +1,9 @@
 // What it means for a field's figures to be right, and why they stay so. Only proofs use this.
 part of state
 
+type DayKey = (Text, Date)  // a station and a date
+type Days = SpecMap<DayKey, Day>
+
 // Whether every field's total, and its count of estimates, is the sum over its station's days.
 spec fn State.totals_add_up(self) -> Bool {
   every id: Text {
@@ -8,7 +11,7 @@ spec fn State.totals_add_up(self) -> Bool {
   }
 }
 
-spec fn Field.adds_up(self, days: SpecMap<(Text, Date), Day>) -> Bool {
+spec fn Field.adds_up(self, days: Days) -> Bool {
   @crop.total.units == sum_of_days(:heat, days, @station, @crop.variety, @crop.planted_on)
     and @crop.estimated_days
       == sum_of_days(:estimates, days, @station, @crop.variety, @crop.planted_on)
@@ -17,7 +20,7 @@ spec fn Field.adds_up(self, days: SpecMap<(Text, Date), Day>) -> Bool {
 // Goes through the whole calendar, and counts each date once.
 spec fn sum_of_days(
   figure: Figure,
-  days: SpecMap<(Text, Date), Day>,
+  days: Days,
   station: Str,
   variety: Variety,
   planted_on: Date,
@@ -49,7 +52,7 @@ spec fn calendar() -> [Date] {
 // Whether only this date's days have changed, and every field has moved by the difference at its
 // own station.
 spec fn State.follows_days(self, earlier: State, date: Date) -> Bool {
-  (every key: (Text, Date) { key.1 == date or @days.row(key) == earlier.days.row(key) })
+  (every key: DayKey { key.1 == date or @days.row(key) == earlier.days.row(key) })
     and every id: Text {
       match earlier.fields.row(id) {
         some(was) => moved_by_day(
@@ -96,8 +99,8 @@ proof fn calendar_has_each_date_once(date: Date) {
 
 proof fn sum_moves_by_one_day(
   figure: Figure,
-  was: SpecMap<(Text, Date), Day>,
-  now: SpecMap<(Text, Date), Day>,
+  was: Days,
+  now: Days,
   station: Str,
   variety: Variety,
   planted_on: Date,
@@ -121,13 +124,7 @@ proof fn sum_moves_by_one_day(
   )
 }
 
-proof fn field_still_adds_up(
-  was: Field,
-  now: Field,
-  old_days: SpecMap<(Text, Date), Day>,
-  days: SpecMap<(Text, Date), Day>,
-  date: Date,
-) {
+proof fn field_still_adds_up(was: Field, now: Field, old_days: Days, days: Days, date: Date) {
   require was.adds_up(old_days)
   require every other: Date {
     other == date or days.get((was.station, other)) == old_days.get((was.station, other))
@@ -167,5 +164,5 @@ proof fn totals_still_add_up(before: State, after: State, date: Date) {
 
 proof fn new_crop_adds_up(field: Field) {
   require field.crop.total == 0 and field.crop.estimated_days == 0
-  claim field.adds_up(SpecMap<(Text, Date), Day>())
+  claim field.adds_up(Days())
 }

@@ -3,11 +3,25 @@ part of state
 
 // Adds a station, whose record starts with its neighbours' days from the past year.
 pub fn State.add_station(edit self, id: Str, name: Name, position: Position, now: Moment) {
+  claim @stations.row(id) is some(added)
+    and added.first_day == dates.first_day_on_record(now)
+    and now < dates.missed_at(added.awaited_day)
+  claim @has_days_of(old self) and @has_fields_of(old self)
+  claim if (old self).totals_add_up() { @totals_add_up() }
+  claim if (old self).missed_days_are_filled() {
+    @missed_days_are_filled() and @estimates_are_nearest(old self)
+  }
+
   first_day = dates.first_day_on_record(now)
   @stations.insert(id, Station { name, position, first_day, awaited_day: first_day })
   while dates.missed_at(@station(id).awaited_day) <= now {
-    invariant @has_days_of(old self)
+    invariant @has_days_of(old self) and @has_fields_of(old self)
     invariant if (old self).totals_add_up() { @totals_add_up() }
+    invariant if (old self).missed_days_are_filled() {
+      @missed_days_are_filled() and @estimates_are_nearest(old self)
+    }
+
+    invariant every day: Date { @has_readings_of(old self, day) }
 
     @close_awaited_day(id)
   }
@@ -27,7 +41,25 @@ pub fn State.station(self, id: Str) -> Station {
 // Saves a station's reading, in place of anything that it had for that date. It may be a better
 // source for the stations that missed that date, so their estimates are made again.
 pub fn State.record_reading(edit self, id: Str, date: Date, temperatures: Temperatures) {
+  proved require @stations.row(id) is not none
   claim @days.row((id, date)) == Day { temperatures }
+  claim identical(@stations, old @stations)
+
+  // Each station that missed the date is filled from the nearest, and no other's day changes.
+  claim if (old self).missed_days_are_filled() {
+    every other: Text {
+      if @is_missed((other, date)) {
+        @is_filled((other, date)) and @has_nearest_source((other, date))
+      } else {
+        other == id or @days.row((other, date)) == (old @days).row((other, date))
+      }
+    }
+  }
+
+  claim if (old self).missed_days_are_filled() {
+    @missed_days_are_filled() and @estimates_are_nearest(old self)
+  }
+
   claim @follows_days(old self, date)
   claim if (old self).totals_add_up() { @totals_add_up() } by {
     totals_still_add_up(old self, self, date)
@@ -36,9 +68,18 @@ pub fn State.record_reading(edit self, id: Str, date: Date, temperatures: Temper
   @put_day(id, date, Day { temperatures })
 
   neighbours = @stations_that_measured(date)
-  for other in @stations.all().keys() {
+  spec posted = self
+  ids = @stations.all().keys()
+  for done, other in ids {
     invariant @has_days_of(old self) and @follows_days(old self, date)
-    invariant @days.row((id, date)) == Day { temperatures }
+    invariant @has_readings_of(posted, date)
+    invariant every station: Text {
+      if ids[..done].has(station) and posted.is_missed((station, date)) {
+        is_estimate_from(neighbours, posted.stations.row(station), @days.row((station, date)))
+      } else {
+        @days.row((station, date)) == posted.days.row((station, date))
+      }
+    }
 
     if @has_missed(other, date) { @fill(other, date, neighbours) }
   }
@@ -48,6 +89,20 @@ pub fn State.record_reading(edit self, id: Str, date: Date, temperatures: Temper
 pub fn State.close_awaited_day(edit self, id: Str) {
   spec closed = (old self).station(id).awaited_day
   claim @follows_days(old self, closed)
+  claim every key: DayKey {
+    key == (id, closed) or @days.row(key) == (old @days).row(key)
+  }
+
+  claim every day: Date { @has_readings_of(old self, day) }
+  claim @stations.differs_only_at(old @stations, id)
+  claim @stations.row(id) is some(now)
+    and (old @stations).row(id) is some(was)
+    and closed.plus_days(1) == now.awaited_day
+    and identical(now, Station { ..was, awaited_day: now.awaited_day })
+  claim if (old self).missed_days_are_filled() {
+    @missed_days_are_filled() and @estimates_are_nearest(old self)
+  }
+
   claim if (old self).totals_add_up() { @totals_add_up() } by {
     totals_still_add_up(old self, self, closed)
   }
@@ -55,15 +110,35 @@ pub fn State.close_awaited_day(edit self, id: Str) {
   station = @station(id)
   date = station.awaited_day
   awaited_day = date.plus_days(1) else panic("the clock is before the year 10000")
+  proof no_date_is_between(date, awaited_day)
   @stations.put(id, Station { ..station, awaited_day })
-  if @has_missed(id, date) { @fill(id, date, @stations_that_measured(date)) }
+  if @has_missed(id, date) {
+    neighbours = @stations_that_measured(date)
+    @fill(id, date, neighbours)
+    prove every day: Date { @has_readings_of(old self, day) }
+    prove @are_neighbours(neighbours, date)
+    prove neighbours.is_empty() or @has_nearest_source((id, date))
+  }
+
+  prove every day: Date { @has_readings_of(old self, day) }
 }
 
 // Whether every day that `earlier` had is still here, and each real reading is still one.
 spec fn State.has_days_of(self, earlier: State) -> Bool {
-  every key: (Text, Date) {
+  every key: DayKey {
     if earlier.days.row(key) is some(was) {
       @days.row(key) is some(now) and (was.is_estimated() or not now.is_estimated())
+    }
+  }
+}
+
+// Whether it has just the fields that `earlier` had, and none has gone back a stage.
+spec fn State.has_fields_of(self, earlier: State) -> Bool {
+  every id: Text {
+    match (earlier.fields.row(id), @fields.row(id)) {
+      (some(was), some(now)) =>
+        was.is_same_planting(now) and now.crop.stages_reached >= was.crop.stages_reached
+      (was, now) => was is none and now is none
     }
   }
 }
@@ -74,14 +149,25 @@ fn State.reading(self, id: Str, date: Date) -> Temperatures? {
 }
 
 fn State.has_missed(self, id: Str, date: Date) -> Bool {
+  claim result == @is_missed((id, date))
+
   station = @station(id)
   station.first_day <= date < station.awaited_day and @reading(id, date) is none
 }
 
 // Returns them in the order that they were added, which settles a tie for the nearest.
 fn State.stations_that_measured(self, date: Date) -> List<Neighbour> {
+  claim @are_neighbours(result, date)
+
   var found = List<Neighbour>()
   for row in @stations.all() {
+    invariant every neighbour in found { @is_neighbour(neighbour, date) }
+    invariant every station: Text {
+      if @stations.row(station) is not none and @measured((station, date)) is not none {
+        _rest.rows_left().has(station) or found.any(neighbour => neighbour.station == station)
+      }
+    }
+
     temperatures = @reading(row.key(), date) else continue
     found.push(Neighbour { station: row.key(), position: row.value().position, temperatures })
   }
@@ -91,6 +177,15 @@ fn State.stations_that_measured(self, date: Date) -> List<Neighbour> {
 
 // If no station measured the day, it stays empty until one does.
 fn State.fill(edit self, id: Str, date: Date, neighbours: [Neighbour]) {
+  claim if neighbours.is_empty() {
+    identical(self, old self)
+  } else {
+    is_estimate_from(neighbours, @stations.row(id), @days.row((id, date)))
+  }
+
+  claim every key: DayKey { key == (id, date) or @days.row(key) == (old @days).row(key) }
+  claim @follows_days(old self, date)
+
   if weather.estimate(@station(id).position, neighbours) is some(day) { @put_day(id, date, day) }
 }
 
@@ -134,7 +229,7 @@ pub fn State.add_field(edit self, id: Str, take field: Field) {
     and added.adds_up(@days.contents())
   claim @fields.differs_only_at(old @fields, id)
 
-  spec var counted = SpecMap<(Text, Date), Day>()
+  spec var counted = Days()
   proof new_crop_adds_up(field)
   for row in @days.all().under(field.station) {
     invariant (old field).is_same_planting(field) and field.adds_up(counted)

@@ -1,0 +1,114 @@
+// What it means for missed days to be filled. Only proofs use this, and it doesn't call the code
+// that decides what to fill, or a slip there would change the rule too.
+part of state
+
+// A station's real reading for a date.
+spec fn State.measured(self, key: DayKey) -> Temperatures? {
+  day = try @days.row(key)
+  if day.estimated_from is none { day.temperatures } else { none }
+}
+
+// Whether the service has stopped waiting for this day, and has no real reading for it.
+spec fn State.is_missed(self, key: DayKey) -> Bool {
+  (id, date) = key
+  @stations.row(id) is some(station)
+    and station.first_day <= date < station.awaited_day
+    and @measured(key) is none
+}
+
+// Whether a day is a copy of a real reading, and names its source. It may be empty only if no
+// station measured it.
+spec fn State.is_filled(self, key: DayKey) -> Bool {
+  (_, date) = key
+  match @days.row(key) {
+    some(day) =>
+      day.estimated_from is some(source) and @measured((source, date)) == day.temperatures
+    none => every other: Text { @measured((other, date)) is none }
+  }
+}
+
+// Whether no station that measured a day is nearer than the one that it's estimated from.
+spec fn State.has_nearest_source(self, key: DayKey) -> Bool {
+  (id, date) = key
+  source = @days.row(key)?.estimated_from else return true
+  here = @stations.row(id) else return false
+  chosen = @stations.row(source) else return false
+  every other: Text {
+    if @measured((other, date)) is not none and @stations.row(other) is some(rival) {
+      not is_nearer(here.position, rival.position, chosen.position)
+    }
+  }
+}
+
+spec fn is_nearer(here: Position, a: Position, b: Position) -> Bool {
+  distance(here, a) is some(to_a) and distance(here, b) is some(to_b) and to_a < to_b
+}
+
+// Whether every missed day is filled, and every other day is a real reading of a known station.
+spec fn State.missed_days_are_filled(self) -> Bool {
+  every key: DayKey {
+    if @is_missed(key) {
+      @is_filled(key)
+    } else if @days.row(key) is some(day) {
+      day.estimated_from is none and @stations.row(key.0) is not none
+    } else {
+      true
+    }
+  }
+}
+
+// An estimate stays when a station is moved, so it's the nearest as of when it was last due to be
+// made. That's when the day was missed, or any station's reading for that date changed.
+spec fn State.estimates_are_nearest(self, earlier: State) -> Bool {
+  every key: DayKey {
+    if @days.row(key) != earlier.days.row(key) or not @has_readings_of(earlier, key.1) {
+      @has_nearest_source(key)
+    }
+  }
+}
+
+spec fn State.has_readings_of(self, earlier: State, date: Date) -> Bool {
+  every station: Text {
+    @measured((station, date)) == earlier.measured((station, date))
+  }
+}
+
+// Whether these are all the stations that measured a date, with their real readings, and no others.
+spec fn State.are_neighbours(self, neighbours: [Neighbour], date: Date) -> Bool {
+  (every neighbour in neighbours { @is_neighbour(neighbour, date) }) and every station: Text {
+    if @stations.row(station) is not none and @measured((station, date)) is not none {
+      neighbours.any(neighbour => neighbour.station == station)
+    }
+  }
+}
+
+spec fn State.is_neighbour(self, neighbour: Neighbour, date: Date) -> Bool {
+  @measured((neighbour.station, date)) == neighbour.temperatures
+    and @stations.row(neighbour.station) is some(station)
+    and identical(station.position, neighbour.position)
+}
+
+spec fn is_estimate_from(neighbours: [Neighbour], station: Station?, day: Day?) -> Bool {
+  station is some(here) and day is some(estimate) and any source in neighbours {
+    estimate.estimated_from == source.station
+      and estimate.temperatures == source.temperatures
+      and every other in neighbours {
+        not is_nearer(here.position, other.position, source.position)
+      }
+  }
+}
+
+// ## Lemmas
+
+proof fn no_date_is_between(date: Date, next: Date) {
+  require date.plus_days(1) == next
+  claim every other: Date { (other < next) == (other < date or other == date) }
+
+  time.epoch_day_round_trip(date)
+  time.date_round_trip_from_day(time.epoch_day(date) + 1)
+  prove every other: Date { (other < next) == (other < date or other == date) } by {
+    time.epoch_day_round_trip(other)
+    time.epoch_day_is_monotonic(other, next)
+    time.epoch_day_is_monotonic(other, date)
+  }
+}
