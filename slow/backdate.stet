@@ -40,15 +40,14 @@ fn add_readings(station: Str, days: Int) {
 }
 
 fn add_fields(operator: saved_state.Operator, grower: Str, stations: [Text]) {
-  database.change(rules.no_caller(), (state, tx) => {
-    tx.act_for(operator, grower)
-    variety = state.varieties.all().values()[0]
-    for i in 0..500 {
-      station = stations[i % stations.size]
-      crop = Crop(variety, state.station(station).first_day)
+  for i in 0..500 {
+    station = stations[i % stations.size]
+    database.change(rules.no_caller(), (state, tx) => {
+      tx.act_for(operator, grower)
+      crop = Crop(state.varieties.all().values()[0], state.station(station).first_day)
       state.add_field(tx.new_id(), Field { grower: tx.user_id, name: longest_name, station, crop })
-    }
-  })
+    })
+  }
 }
 
 fn main() {

@@ -37,12 +37,7 @@ pub fn Crop.count(edit self, date: Date, day: Day, replaces: Day?) {
     == @heat_from(date, day).units - @heat_from(date, replaces).units
   claim @variety == old @variety and @planted_on == old @planted_on
 
-  // The crop is in a stage exactly if it was already, or its total has now reached the threshold.
-  claim every i in 0..@variety.stages.size {
-    (i < @stages_reached) == (i < old @stages_reached or @variety.stages[i].threshold <= @total)
-  }
-
-  claim @stages_reached >= old @stages_reached
+  claim @has_advanced_from(old @stages_reached) and @stages_reached >= old @stages_reached
 
   @total += @heat_from(date, day) - @heat_from(date, replaces)
   @stages_reached = max(@stages_reached, @variety.stages_reached(@total))
@@ -51,6 +46,16 @@ pub fn Crop.count(edit self, date: Date, day: Day, replaces: Day?) {
     if replaces is some(earlier) and earlier.is_estimated() { @estimated_days -= 1 }
   }
 }
+
+// Whether it's in a stage exactly if that's one of the first `reached`, or its total has reached
+// the threshold.
+pub spec fn Crop.has_advanced_from(self, reached: Int) -> Bool {
+  every i, stage in @variety.stages {
+    (i < @stages_reached) == (i < reached or stage.threshold <= @total)
+  }
+}
+
+pub spec fn Crop.is_up_to_date(self) -> Bool { @has_advanced_from(@stages_reached) }
 
 // Returns none until the first stage is reached.
 pub fn Crop.stage(self) -> Stage? { @variety.stages[..@stages_reached].last() }

@@ -1,5 +1,5 @@
 // The stored data, and the rules that every change to it has to follow.
-part tracking, totals, filling
+part tracking, totals, stages, filling
 
 import error
 import time { Date }
@@ -132,6 +132,8 @@ pub State is saved_state.Stored {
     // These are about rows that a change may not read, so they're proved and never run.
     if not tx.skips_proof {
       proved require if before.totals_add_up() { after.totals_add_up() }
+      proved require if before.fields_are_up_to_date() { after.fields_are_up_to_date() }
+      proved require if before.fields_are_up_to_date() { after.stages_follow_totals(before) }
       proved require if before.missed_days_are_filled() { after.missed_days_are_filled() }
       proved require if before.missed_days_are_filled() { after.estimates_are_nearest(before) }
     }
@@ -140,5 +142,6 @@ pub State is saved_state.Stored {
 
 // A new service starts out with all that `rules` proves every change to keep.
 pub proof fn new_state_is_valid() {
-  claim State {}.totals_add_up() and State {}.missed_days_are_filled()
+  claim State {}.totals_add_up() and State {}.fields_are_up_to_date()
+  claim State {}.missed_days_are_filled()
 }

@@ -80,6 +80,7 @@ spec fn moved_by_day(was: Field, now: Field?, date: Date, day: Day?, replaced: D
       == share(:estimates, variety, planted_on, date, day)
         - share(:estimates, variety, planted_on, date, replaced)
     and field.crop.stages_reached >= was.crop.stages_reached
+    and (if was.crop.is_up_to_date() { field.crop.has_advanced_from(was.crop.stages_reached) })
 }
 
 // ## Lemmas

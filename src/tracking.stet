@@ -7,6 +7,10 @@ pub fn State.add_station(edit self, id: Str, name: Name, position: Position, now
     and added.first_day == dates.first_day_on_record(now)
     and now < dates.missed_at(added.awaited_day)
   claim @has_days_of(old self) and @has_fields_of(old self)
+  claim if (old self).fields_are_up_to_date() {
+    @fields_are_up_to_date() and @stages_follow_totals(old self)
+  }
+
   claim if (old self).totals_add_up() { @totals_add_up() }
   claim if (old self).missed_days_are_filled() {
     @missed_days_are_filled() and @estimates_are_nearest(old self)
@@ -16,6 +20,11 @@ pub fn State.add_station(edit self, id: Str, name: Name, position: Position, now
   @stations.insert(id, Station { name, position, first_day, awaited_day: first_day })
   while dates.missed_at(@station(id).awaited_day) <= now {
     invariant @has_days_of(old self) and @has_fields_of(old self)
+    invariant @leaves_fields_elsewhere(old self, id)
+    invariant every other: Text {
+      other == id or identical(@stations.row(other), (old @stations).row(other))
+    }
+
     invariant if (old self).totals_add_up() { @totals_add_up() }
     invariant if (old self).missed_days_are_filled() {
       @missed_days_are_filled() and @estimates_are_nearest(old self)
@@ -88,7 +97,7 @@ pub fn State.record_reading(edit self, id: Str, date: Date, temperatures: Temper
 // Stops waiting for a station's awaited day, and fills it if no reading has come.
 pub fn State.close_awaited_day(edit self, id: Str) {
   spec closed = (old self).station(id).awaited_day
-  claim @follows_days(old self, closed)
+  claim @follows_days(old self, closed) and @leaves_fields_elsewhere(old self, id)
   claim every key: DayKey {
     key == (id, closed) or @days.row(key) == (old @days).row(key)
   }
@@ -143,6 +152,12 @@ spec fn State.has_fields_of(self, earlier: State) -> Bool {
   }
 }
 
+spec fn State.leaves_fields_elsewhere(self, earlier: State, station: Str) -> Bool {
+  every id: Text {
+    if earlier.fields.row(id) is some(was) and was.station != station { @fields.row(id) == was }
+  }
+}
+
 fn State.reading(self, id: Str, date: Date) -> Temperatures? {
   day = try @days.get((id, date))
   if day.is_estimated() { none } else { day.temperatures }
@@ -184,7 +199,7 @@ fn State.fill(edit self, id: Str, date: Date, neighbours: [Neighbour]) {
   }
 
   claim every key: DayKey { key == (id, date) or @days.row(key) == (old @days).row(key) }
-  claim @follows_days(old self, date)
+  claim @follows_days(old self, date) and @leaves_fields_elsewhere(old self, id)
 
   if weather.estimate(@station(id).position, neighbours) is some(day) { @put_day(id, date, day) }
 }
@@ -223,16 +238,20 @@ fn State.put_day(edit self, station: Str, date: Date, day: Day) {
 
 // Adds a field whose crop is new, and counts the days that its station already has.
 pub fn State.add_field(edit self, id: Str, take field: Field) {
-  proved require field.crop.total == 0 and field.crop.estimated_days == 0
+  proved require field.crop.total == 0
+    and field.crop.estimated_days == 0
+    and field.crop.stages_reached == 0
   claim @fields.row(id) is some(added)
     and (old field).is_same_planting(added)
     and added.adds_up(@days.contents())
+    and added.crop.has_advanced_from(0)
   claim @fields.differs_only_at(old @fields, id)
 
   spec var counted = Days()
   proof new_crop_adds_up(field)
   for row in @days.all().under(field.station) {
     invariant (old field).is_same_planting(field) and field.adds_up(counted)
+    invariant field.crop.has_advanced_from(0)
     invariant every date: Date {
       counted.get((field.station, date))
         == if _rest.rows_left().has((field.station, date)) {
