@@ -4,6 +4,7 @@ import json { Json }
 import smtp
 import server/jobs
 import server/mail
+import server/members
 import server/saved_state { Tx }
 import ./heat { DegreeDays }
 import ./state { Field, State, database }
@@ -23,10 +24,26 @@ Advances is jobs.Queue {
 // Queues an email for each field that a change has advanced. It's saved with that change, so a
 // crash can't lose it.
 pub fn queue_for_change(before: State, after: State, edit tx: Tx) {
-  _ = after.fields.all_changes(before.fields, (id, old_field, new_field) => {
-    from = old_field?.crop.stages_reached else 0
-    if new_field is some(Field { grower, crop, .. }) and crop.stages_reached > from {
-      Advances {}.add(edit tx, grower, Advance {
+  // No advance goes untold, and nobody is told of anything else.
+  claim every id: Text {
+    if has_advanced(before, after, id) {
+      any queue(_, _, advance) returned _ { advance.field == id }
+    }
+  }
+
+  claim before queue(_, grower, advance) { is_news(before, after, grower, advance) }
+
+  ids = advanced_fields(before, after).keys()
+  for done, id in ids {
+    invariant every earlier in ids[..done] {
+      if has_advanced(before, after, earlier) {
+        any queue(_, _, advance) returned _ { advance.field == earlier }
+      }
+    }
+
+    from = before.fields.get(id)?.crop.stages_reached else 0
+    if after.fields.get(id) is some(Field { grower, crop, .. }) and crop.stages_reached > from {
+      queue(edit tx, grower, Advance {
         field: id,
         from,
         to: crop.stages_reached,
@@ -34,10 +51,55 @@ pub fn queue_for_change(before: State, after: State, edit tx: Tx) {
         estimated_days: crop.estimated_days,
       })
     }
+  }
+}
 
+// A claim can't read the arguments of the library's `add`, so it reads this function's.
+fn queue(edit tx: Tx, grower: Str, advance: Advance) {
+  claim jobs.Queue.add called
+
+  Advances {}.add(edit tx, grower, advance)
+}
+
+// The first part says that both states are from one change, which `add_to_change` proves.
+spec fn has_advanced(before: State, after: State, id: Str) -> Bool {
+  after.fields.has_same_origin(before.fields)
+    and after.fields.row(id) is some(field)
+    and field.crop.stages_reached > (before.fields.row(id)?.crop.stages_reached else 0)
+}
+
+// Whether a change has made just this advance, in one of this grower's fields.
+spec fn is_news(before: State, after: State, grower: Str, advance: Advance) -> Bool {
+  after.fields.row(advance.field) is some(field)
+    and grower == field.grower
+    and advance.from == (before.fields.row(advance.field)?.crop.stages_reached else 0)
+    and advance.from < advance.to
+    and advance.to == field.crop.stages_reached
+    and advance.total == field.crop.total
+    and advance.estimated_days == field.crop.estimated_days
+}
+
+fn advanced_fields(before: State, after: State) -> Set<Text> {
+  claim every id: Text {
+    if has_advanced(before, after, id) { result.has(id) }
+  }
+
+  var found = Set<Text>()
+  _ = after.fields.all_changes(before.fields, (id, was, now) => {
+    if stages_of(now) > stages_of(was) { found.add(id) }
     true
   })
+
+  // A proof only knows that `all_changes` visits every row if its closure edits nothing.
+  has_all = after.fields.all_changes(before.fields, (id, was, now) => {
+    stages_of(now) <= stages_of(was) or found.has(id)
+  })
+
+  if not has_all { panic("each changed field was visited") }
+  found
 }
+
+fn stages_of(field: Field?) -> Size { field?.crop.stages_reached else 0 }
 
 // Sends the queued emails until the server stops.
 pub fn send_queued(sender: smtp.Address) {
@@ -45,9 +107,17 @@ pub fn send_queued(sender: smtp.Address) {
 }
 
 fn send(sender: smtp.Address, job: jobs.Job<Advance>) {
-  // The field or its grower may have been removed since, and then there's nothing to tell.
-  field = database.state().fields.get(job.value.field) else return
-  grower = database.members().get(field.grower) else return
+  // The job is finished only once the relay has taken the email, or there's nobody to tell.
+  claim if succeeds { mail.try_send returned :done(_) or recipient returned none }
+
+  // It goes to that field's grower alone.
+  claim before mail.try_send(_, email) {
+    last recipient(job.value.field) returned some((_, grower))
+      and email.to.size == 1
+      and smtp.Address.parse_international(grower.name) == email.to[0].address
+  }
+
+  (field, grower) = recipient(job.value.field) else return
   address = smtp.Address.parse_international(grower.name)
     else fail jobs.give_up(error.other("the grower's address isn't valid"))
 
@@ -60,6 +130,12 @@ fn send(sender: smtp.Address, job: jobs.Job<Advance>) {
   }
 
   jobs.require_sent(mail.try_send(job.idempotency_key, email))
+}
+
+// Returns a field and its grower, unless either has been removed since the email was queued.
+fn recipient(id: Str) -> (Field, members.Member)? {
+  field = try database.state().fields.get(id)
+  (field, try database.members().get(field.grower))
 }
 
 // Returns the email's subject and text.

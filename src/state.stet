@@ -69,6 +69,12 @@ pub State is saved_state.Stored {
   keeps_jobs = true
 
   fn add_to_change(before: State, edit after: State, edit tx: Tx) {
+    proved require after.fields.has_same_origin(before.fields)
+
+    claim any stage_mail.queue_for_change(was, now, _) returned _ {
+      identical(was, before) and identical(now, after)
+    }
+
     stage_mail.queue_for_change(before, after, edit tx)
   }
 
