@@ -40,12 +40,16 @@ pub data ModelField {
   is_removed: Bool = false,
 }
 
+// `stages` are the names of those that the field has just reached.
+pub data Email { grower: Grower, field: Int, stages: List<Text> }
+
 pub data Model {
   latitudes: List<Int> = [],
   readings: Map<(Int, Int), (Int, Int)> = Map(),  // by station and day
   neighbours: Map<(Int, Int), Int> = Map(),  // the source that was last chosen for each of those
   fields: List<ModelField> = [],
   days_over: Int = 2,
+  emails: List<Email> = [],
 }
 
 // Returns the station whose reading counts for this one.
@@ -110,5 +114,7 @@ fn Model.advance(edit self, number: Size) {
   reached = stages.count(((_, threshold)) => 2 * threshold <= halves)
   if field.is_removed or reached <= field.stages_reached { return }
 
+  names = stages[field.stages_reached..reached].map(((name, _)) => name)
+  @emails.push(Email { grower: field.grower, field: number, stages: names })
   @fields[number].stages_reached = reached
 }

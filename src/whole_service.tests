@@ -1,0 +1,172 @@
+// Takes the model's steps through the whole server, with its own clock, job and mail.
+import json
+import server/scenarios { Checkpoint, TestClient, checkpoint, day, kill, power_loss, start, wait }
+import ./heat { Celsius }
+import ./model { Email, Grower, Model, Step, day_numbered, opening }
+import ./scene {
+  Cooperative, TestStation, add_station, field_json, new_grower, set_up, with_server,
+}
+
+with scenarios
+
+type Event = step(Step) | two_days_down | power_cut
+
+// A session lasts 30 days, which this many events can't use up.
+type Events = List<Event> where it.size <= 14
+
+data Service {
+  coop: Cooperative,
+  growers: List<TestClient>,
+  stations: List<TestStation> = [],
+  fields: List<Text> = [],  // their paths
+  plain: Model = Model {},
+}
+
+fn Service.take_step(edit self, step: Step) {
+  count = @stations.size
+  match step {
+    :add_station(latitude) =>
+      @stations.push(add_station(@coop.office, "Station", F64(50 + latitude)))
+    :move_station(station, latitude) => {
+      details =
+        json.object().put("name", "Moved").put("latitude", 50 + latitude).put("longitude", 0)
+      expect @coop.office.put("/stations/{@stations[station % count].id}", details.finish())
+          .status()
+        == 200
+    }
+    :add_field(grower, station, planted) => {
+      name = "Field {@fields.size}"
+      body = field_json(name, @stations[station % count].id, @coop.maize, "{day_numbered(planted)}")
+      @fields.push("/fields/{@growers[Int(grower)].post("/fields", body).text_at("id")}")
+    }
+    :remove_field(number) => {
+      field = @plain.fields[number % @fields.size]
+      reply = @growers[Int(field.grower)].delete(@fields[number % @fields.size])
+      expect reply.status() == if field.is_removed { 404 } else { 204 }
+    }
+    :post(station, on, a, b) => {
+      reply = @stations[station % count].post(
+        "{day_numbered(on)}",
+        Celsius(min(a, b)),
+        Celsius(max(a, b)),
+      )
+
+      // It's always just after 09:00, when yesterday is still awaited and tomorrow hasn't begun.
+      has_begun = on <= @plain.days_over + 1
+      expect reply.status() == if has_begun { 200 } else { 400 }
+      if not has_begun { return }
+    }
+    :next_noon => wait(day)
+  }
+
+  @plain.take_step(step)
+}
+
+fn Service.check_fields(self) {
+  for i, field in @plain.fields {
+    shown = @growers[Int(field.grower)].get(@fields[i])
+    expect shown.status() == if field.is_removed { 404 } else { 200 }
+    if field.is_removed { continue }
+
+    (halves, estimates) = @plain.add_up(field)
+    expect shown.json_at("degree_days") == "{halves / 2}.{(halves % 2 * 500).zero_pad(3)}"
+    expect shown.int_at("estimated_days") == estimates
+    stage = if shown.json_at("stage") == "null" { "none" } else { shown.text_at("stage.name") }
+    expect stage == ["none", "emergence", "silking", "maturity"][field.stages_reached]
+  }
+}
+
+fn Service.check_days(self) {
+  for number, station in @stations {
+    listed = @coop.ann.get("/stations/{station.id}/days")
+    var row = 0
+    for on in 0..=5 {
+      source = @plain.source(number, on) else continue
+      (low, high) = @plain.readings.get((source, on)) else panic("a source has a reading")
+      expect listed.text_at("items.{row}.date") == "{day_numbered(on)}"
+      expect listed.json_at("items.{row}.min") == "{low}.00"
+        and listed.json_at("items.{row}.max") == "{high}.00"
+      expect listed.json_at("items.{row}.estimated_from")
+        == if source == number { "null" } else { json.quote(@stations[source].id) }
+      row += 1
+    }
+
+    expect listed.int_at("items.size") == row
+  }
+}
+
+// Emails may go out in any order, so both sides are sorted.
+fn Service.check_emails(self, since: Checkpoint) {
+  expect since.outgoing_calls("MAIL").size == @plain.emails.size
+  for grower in Grower.all {
+    sent = since.outgoing_calls("MAIL {grower.name}@example.com").map(call => {
+      stages =
+        call.body.lines().filter_map(line => line.strip_prefix("- ").map(it => copy it.cut(',').0))
+      "{call.header("subject")}: {stages.join(", ")}"
+    })
+
+    expect sent.sorted()
+      == @plain.emails.filter(email => email.grower == grower).map(summary).sorted()
+  }
+}
+
+fn summary(email: Email) -> Text {
+  latest = email.stages.last() else panic("an email has a stage")
+  "Field {email.field} has reached {latest}: {email.stages.join(", ")}"
+}
+
+fn play(events: [Event]) {
+  with_server(() => {
+    coop = set_up()
+    var service = Service { coop, growers: [coop.ann, new_grower(coop.office, "bo")] }
+    since = checkpoint()
+    for step in opening { service.take_step(step) }
+
+    for event in events {
+      match event {
+        :step(step) => service.take_step(step)
+        :two_days_down => {
+          kill()
+          wait(day * 2)
+          start([])
+          for _ in 0..2 { service.plain.take_step(:next_noon) }
+        }
+        :power_cut => {
+          power_loss()
+          start([])
+        }
+      }
+
+      wait(10s)
+      service.check_fields()
+      service.check_days()
+      service.check_emails(since)
+    }
+  })
+}
+
+test "fields, days and emails agree with the model after every event" (events: Events) {
+  set_time_limit(120s)
+
+  // These bring both fields close to their first stage, so that the rest often cause an email.
+  warm_start: List<Event> = [:step(:post(0, 1, 25, 30)), :step(:post(1, 2, 12, 12))]
+  play(warm_start + events)
+}
+
+test "emails come from a late reading, the noon job, downtime, a move and a new field" {
+  play([
+    :step(:post(2, 1, 30, 30)),
+    :step(:post(2, 2, 30, 30)),
+    :step(:next_noon),
+    :step(:post(2, 3, 20, 20)),
+    :step(:post(2, 4, 30, 30)),
+    :two_days_down,
+    :step(:add_field(:bo, 2, 0)),
+    :step(:add_field(:ann, 0, 5)),
+    :step(:post(1, 5, 10, 10)),
+    :step(:post(2, 5, 30, 30)),
+    :step(:move_station(0, 3)),
+    :power_cut,
+    :step(:post(1, 5, 10, 10)),
+  ])
+}
