@@ -10,7 +10,7 @@ import ./crop { Crop }
 import ./heat { DegreeDays, Name, Stage, Variety }
 import ./paging { Page, Wanted }
 import ./readings { DayView }
-import ./state { Field, database }
+import ./state { Field, State, database }
 
 pub fn add_routes(edit router: http.Router<Text>) {
   router.read("GET /fields", list)
@@ -51,10 +51,20 @@ fn view(id: Str, field: Field) -> FieldView {
 }
 
 fn list(grower: SignedIn<Text>, request: Request, wanted: Wanted) -> Page<FieldView> {
-  database.read(request, state => {
-    fields = state.fields.all_with_key(it => it.grower, grower.id)
-    paging.reply(fields.page(wanted.from, wanted.limit, (id, field) => view(id, field)))
-  })
+  database.read(request, state => page_of_fields(state, grower.id, wanted))
+}
+
+fn page_of_fields(state: State, grower: Str, wanted: Wanted) -> Page<FieldView> {
+  claim if succeeds {
+    every item in result.items {
+      state.fields.row(item.id) is some(field)
+        and field.grower == grower
+        and item == view(item.id, field)
+    }
+  }
+
+  fields = state.fields.all_with_key(it => it.grower, grower)
+  paging.reply(fields.page(wanted.from, wanted.limit, (id, field) => view(id, field)))
 }
 
 fn show(grower: SignedIn<Text>, request: Request, id: Str) -> FieldView {

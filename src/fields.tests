@@ -1,5 +1,6 @@
 import tasks
-import server/scenarios { becomes_true, stored_rows }
+import server/scenarios { anonymous, becomes_true, stored_rows }
+import server/two_worlds
 import ./scene { add_station, field_json, new_grower, set_up, with_server }
 
 with scenarios
@@ -96,5 +97,24 @@ test "a removed grower's fields are deleted, and nobody else's are" {
     expect coop.office.delete("/growers/{bo}").status() == 204
     expect becomes_true(1m, () => stored_rows("fields").size == 1)
     expect coop.ann.get(field).status() == 200
+  })
+}
+
+test "nobody else can tell that Ann has a field, or that it has advanced" {
+  set_time_limit(5m)
+  two_worlds.run(with_server, worlds => {
+    coop = set_up()
+    bo = new_grower(coop.office, "bo")
+    north = add_station(coop.office, "North", 52.5)
+    expect bo.post("/fields", field_json("Bo's", north.id, coop.maize, "2027-02-01")).status()
+      == 201
+    _ = worlds.secretly(
+      owner: coop.ann,
+      outsiders: [bo, coop.office, north.modem, anonymous()],
+      () => coop.ann.post("/fields", field_json("Long Acre", north.id, coop.maize, "2027-02-01")),
+    )
+
+    north.report("2027-02-10", 30, 30)
+    worlds.also_get(["/fields?limit=1"])
   })
 }

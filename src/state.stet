@@ -1,5 +1,5 @@
 // The stored data, and the rules that every change to it has to follow.
-part tracking, totals, stages, filling
+part tracking, totals, stages, filling, privacy
 
 import error
 import time { Date }

@@ -275,7 +275,8 @@ pub fn State.add_field(edit self, id: Str, take field: Field) {
 
 // Another grower's field gets 404, as if it didn't exist.
 pub fn State.field_of(self, grower: Str, id: Str) -> Field {
-  claim if succeeds { result.grower == grower }
+  claim succeeds == (@fields.row(id)?.grower == grower)
+  claim if succeeds { result.grower == grower and @fields.row(id) == result }
 
   field = error.found(@fields.get(id))
   if field.grower != grower { fail error.not_found() }
