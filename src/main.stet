@@ -15,9 +15,13 @@ import ./accounts
 import ./fields
 import ./readings
 import ./stage_mail
-import ./state { database }
+import ./state { State, database }
 import ./stations
 import ./varieties
+
+// A real reading is saved only by its route, and any other day only as an estimate.
+claim never uses State.record_reading except [readings.post]
+claim never uses State.put_day except [State.record_reading, State.fill]
 
 fn add_routes(edit router: http.Router<Text>, sender: smtp.Address) {
   accounts.add_routes(edit router)

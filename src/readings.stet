@@ -9,7 +9,7 @@ import server/verbs { Verbs }
 import ./dates
 import ./heat { Celsius, Temperatures }
 import ./paging { Page, Wanted }
-import ./state { database }
+import ./state { State, database }
 import ./weather { Day }
 
 pub fn add_routes(edit router: http.Router<Text>) {
@@ -65,6 +65,13 @@ Reading is Json
 
 // The key alone says which station this is, so no station can post for another.
 fn post(modem: SignedIn<Text>, request: Request, reading: Reading) -> Response {
+  claim before State.record_reading(_, station, date, temperatures) {
+    (any api_keys.team_of(_, caller) returned team { identical(caller, modem) and team == station })
+      and date == reading.date
+      and temperatures.min == reading.min
+      and temperatures.max == reading.max
+  }
+
   database.write(request, modem, (state, tx) => {
     id = api_keys.team_of(tx.members, modem) else fail error.forbidden()
     if not dates.has_begun_anywhere(reading.date, tx.now) {
