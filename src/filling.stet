@@ -108,7 +108,5 @@ proof fn no_date_is_between(date: Date, next: Date) {
   time.date_round_trip_from_day(time.epoch_day(date) + 1)
   prove every other: Date { (other < next) == (other < date or other == date) } by {
     time.epoch_day_round_trip(other)
-    time.epoch_day_is_monotonic(other, next)
-    time.epoch_day_is_monotonic(other, date)
   }
 }

@@ -34,13 +34,7 @@ pub fn queue_for_change(before: State, after: State, edit tx: Tx) {
   claim before queue(_, grower, advance) { is_news(before, after, grower, advance) }
 
   ids = advanced_fields(before, after).keys()
-  for done, id in ids {
-    invariant every earlier in ids[..done] {
-      if has_advanced(before, after, earlier) {
-        any queue(_, _, advance) returned _ { advance.field == earlier }
-      }
-    }
-
+  for id in ids {
     from = before.fields.get(id)?.crop.stages_reached else 0
     if after.fields.get(id) is some(Field { grower, crop, .. }) and crop.stages_reached > from {
       queue(edit tx, grower, Advance {

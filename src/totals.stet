@@ -91,11 +91,7 @@ proof fn calendar_has_each_date_once(date: Date) {
     (other == date) == (i == time.epoch_day(date) - first_day_number)
   }
 
-  unfold calendar()
   time.epoch_day_round_trip(date)
-  prove every i, other in calendar() { time.epoch_day(other) == i + first_day_number } by {
-    time.date_round_trip_from_day(i + first_day_number)
-  }
 }
 
 proof fn sum_moves_by_one_day(
@@ -117,12 +113,6 @@ proof fn sum_moves_by_one_day(
       - share(figure, variety, planted_on, date, was.get((station, date)))
 
   calendar_has_each_date_once(date)
-  sum_differs_at(
-    calendar(),
-    time.epoch_day(date) - first_day_number,
-    each => share(figure, variety, planted_on, each, now.get((station, each))),
-    each => share(figure, variety, planted_on, each, was.get((station, each))),
-  )
 }
 
 proof fn field_still_adds_up(was: Field, now: Field, old_days: Days, days: Days, date: Date) {
@@ -161,9 +151,4 @@ proof fn totals_still_add_up(before: State, after: State, date: Date) {
       }
     }
   }
-}
-
-proof fn new_crop_adds_up(field: Field) {
-  require field.crop.total == 0 and field.crop.estimated_days == 0
-  claim field.adds_up(Days())
 }

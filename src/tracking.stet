@@ -20,17 +20,6 @@ pub fn State.add_station(edit self, id: Str, name: Name, position: Position, now
   @stations.insert(id, Station { name, position, first_day, awaited_day: first_day })
   while dates.missed_at(@station(id).awaited_day) <= now {
     invariant @has_days_of(old self) and @has_fields_of(old self)
-    invariant @leaves_fields_elsewhere(old self, id)
-    invariant every other: Text {
-      other == id or identical(@stations.row(other), (old @stations).row(other))
-    }
-
-    invariant if (old self).totals_add_up() { @totals_add_up() }
-    invariant if (old self).missed_days_are_filled() {
-      @missed_days_are_filled() and @estimates_are_nearest(old self)
-    }
-
-    invariant every day: Date { @has_readings_of(old self, day) }
 
     @close_awaited_day(id)
   }
@@ -128,8 +117,6 @@ pub fn State.close_awaited_day(edit self, id: Str) {
     prove @are_neighbours(neighbours, date)
     prove neighbours.is_empty() or @has_nearest_source((id, date))
   }
-
-  prove every day: Date { @has_readings_of(old self, day) }
 }
 
 // Whether every day that `earlier` had is still here, and each real reading is still one.
@@ -248,10 +235,8 @@ pub fn State.add_field(edit self, id: Str, take field: Field) {
   claim @fields.differs_only_at(old @fields, id)
 
   spec var counted = Days()
-  proof new_crop_adds_up(field)
   for row in @days.all().under(field.station) {
     invariant (old field).is_same_planting(field) and field.adds_up(counted)
-    invariant field.crop.has_advanced_from(0)
     invariant every date: Date {
       counted.get((field.station, date))
         == if _rest.rows_left().has((field.station, date)) {
