@@ -67,6 +67,16 @@ spec fn State.estimates_are_nearest(self, earlier: State) -> Bool {
   }
 }
 
+// Whether every day that `earlier` had is still here, and each real reading is still one.
+spec fn State.has_days_of(self, earlier: State) -> Bool {
+  every key: DayKey {
+    if earlier.days.row(key) is some(was) {
+      @days.row(key) is some(now) and (was.is_estimated() or not now.is_estimated())
+    }
+  }
+}
+
+// Whether every station has the same real reading for a date as it had, or still has none.
 spec fn State.has_readings_of(self, earlier: State, date: Date) -> Bool {
   every station: Text {
     @measured((station, date)) == earlier.measured((station, date))
@@ -88,6 +98,7 @@ spec fn State.is_neighbour(self, neighbour: Neighbour, date: Date) -> Bool {
     and identical(station.position, neighbour.position)
 }
 
+// Whether a day is estimated from one of these neighbours, and none is nearer to the station.
 spec fn is_estimate_from(neighbours: [Neighbour], station: Station?, day: Day?) -> Bool {
   station is some(here) and day is some(estimate) and any source in neighbours {
     estimate.estimated_from == source.station

@@ -19,3 +19,21 @@ spec fn State.fields_are_up_to_date(self) -> Bool {
     }
   }
 }
+
+// Whether it has just the fields that `earlier` had, and none has gone back a stage.
+spec fn State.has_fields_of(self, earlier: State) -> Bool {
+  every id: Text {
+    match (earlier.fields.row(id), @fields.row(id)) {
+      (some(was), some(now)) =>
+        was.is_same_planting(now) and now.crop.stages_reached >= was.crop.stages_reached
+      (was, now) => was is none and now is none
+    }
+  }
+}
+
+// Whether the fields at every other station are just as they were.
+spec fn State.leaves_fields_elsewhere(self, earlier: State, station: Str) -> Bool {
+  every id: Text {
+    if earlier.fields.row(id) is some(was) and was.station != station { @fields.row(id) == was }
+  }
+}

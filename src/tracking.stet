@@ -58,6 +58,7 @@ pub fn State.record_reading(edit self, id: Str, date: Date, temperatures: Temper
     @missed_days_are_filled() and @estimates_are_nearest(old self)
   }
 
+  // Every field, here or at a station whose estimate changed, moves by its own day's difference.
   claim @follows_days(old self, date)
   claim if (old self).totals_add_up() { @totals_add_up() } by {
     totals_still_add_up(old self, self, date)
@@ -86,7 +87,8 @@ pub fn State.record_reading(edit self, id: Str, date: Date, temperatures: Temper
 // Stops waiting for a station's awaited day, and fills it if no reading has come.
 pub fn State.close_awaited_day(edit self, id: Str) {
   spec closed = (old self).station(id).awaited_day
-  claim @follows_days(old self, closed) and @leaves_fields_elsewhere(old self, id)
+
+  // Only that day can change, and never a real reading. The station then awaits the next one.
   claim every key: DayKey {
     key == (id, closed) or @days.row(key) == (old @days).row(key)
   }
@@ -97,10 +99,12 @@ pub fn State.close_awaited_day(edit self, id: Str) {
     and (old @stations).row(id) is some(was)
     and closed.plus_days(1) == now.awaited_day
     and identical(now, Station { ..was, awaited_day: now.awaited_day })
+
   claim if (old self).missed_days_are_filled() {
     @missed_days_are_filled() and @estimates_are_nearest(old self)
   }
 
+  claim @follows_days(old self, closed) and @leaves_fields_elsewhere(old self, id)
   claim if (old self).totals_add_up() { @totals_add_up() } by {
     totals_still_add_up(old self, self, closed)
   }
@@ -116,32 +120,6 @@ pub fn State.close_awaited_day(edit self, id: Str) {
     prove every day: Date { @has_readings_of(old self, day) }
     prove @are_neighbours(neighbours, date)
     prove neighbours.is_empty() or @has_nearest_source((id, date))
-  }
-}
-
-// Whether every day that `earlier` had is still here, and each real reading is still one.
-spec fn State.has_days_of(self, earlier: State) -> Bool {
-  every key: DayKey {
-    if earlier.days.row(key) is some(was) {
-      @days.row(key) is some(now) and (was.is_estimated() or not now.is_estimated())
-    }
-  }
-}
-
-// Whether it has just the fields that `earlier` had, and none has gone back a stage.
-spec fn State.has_fields_of(self, earlier: State) -> Bool {
-  every id: Text {
-    match (earlier.fields.row(id), @fields.row(id)) {
-      (some(was), some(now)) =>
-        was.is_same_planting(now) and now.crop.stages_reached >= was.crop.stages_reached
-      (was, now) => was is none and now is none
-    }
-  }
-}
-
-spec fn State.leaves_fields_elsewhere(self, earlier: State, station: Str) -> Bool {
-  every id: Text {
-    if earlier.fields.row(id) is some(was) and was.station != station { @fields.row(id) == was }
   }
 }
 
@@ -234,7 +212,7 @@ pub fn State.add_field(edit self, id: Str, take field: Field) {
     and added.crop.has_advanced_from(0)
   claim @fields.differs_only_at(old @fields, id)
 
-  spec var counted = Days()
+  spec var counted = Days()  // the days that the walk has passed
   for row in @days.all().under(field.station) {
     invariant (old field).is_same_planting(field) and field.adds_up(counted)
     invariant every date: Date {
