@@ -33,10 +33,13 @@
 - An estimate is made again whenever any station posts that day, so it follows a nearer station's
   late reading, a correction, or a corrected position.
 - A day that no station measured adds nothing, and isn't listed, until one does.
+- After downtime, the days that were missed are filled one at a time while requests are served, so
+  a total can lag briefly, and stages that are passed on different days get separate emails.
 - Stations are never removed. One that falls silent goes on being estimated.
 - Stages that a field passes at once share one email, as do those it has already passed when it's
   added. A failing email is tried for three days, and is dropped if its field is removed. After a
   crash it may be sent twice, with the same Message-ID.
-- The office can't see growers' fields.
+- The office can't see growers' fields. No reply tells anyone of another's field, except the 409 that
+  says the cooperative has reached its quota of them.
 - There may be 500 stations, 1,000 varieties of up to 30 stages, and 10,000 fields, of which 500 may
   be one grower's. Past that, a request gets 409. A name has at most 100 bytes.
