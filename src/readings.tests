@@ -168,3 +168,22 @@ test "a corrected position counts for the estimates that are made after it" {
     expect days.text_at("items.1.estimated_from") == south.id
   })
 }
+
+test "a station that was added with a mistyped position is filled from its real neighbour" {
+  with_server(() => {
+    coop = set_up()
+    cool = add_station(coop.office, "Cool", 52.0)
+    warm = add_station(coop.office, "Warm", 25.0)
+    for date in ["2027-02-20", "2027-02-21"] {
+      cool.report(date, 10, 18)
+      warm.report(date, 30, 30)
+    }
+
+    home = add_station(coop.office, "Home", 25.5)
+    corrected = `{"name": "Home", "latitude": 52.5, "longitude": 0}`
+    expect coop.office.put("/stations/{home.id}", corrected).status() == 200
+
+    field = coop.plant(home, "2027-02-01")
+    expect coop.total(field) == "8.000" and coop.ann.get(field).json_at("stage") == "null"
+  })
+}
