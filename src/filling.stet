@@ -44,25 +44,16 @@ spec fn is_nearer(here: Position, a: Position, b: Position) -> Bool {
   distance(here, a) is some(to_a) and distance(here, b) is some(to_b) and to_a < to_b
 }
 
-// Whether every missed day is filled, and every other day is a real reading of a known station.
+// Whether every missed day is filled from the nearest station that measured it, and every other day
+// is a real reading of a known station.
 spec fn State.missed_days_are_filled(self) -> Bool {
   every key: DayKey {
     if @is_missed(key) {
-      @is_filled(key)
+      @is_filled(key) and @has_nearest_source(key)
     } else if @days.row(key) is some(day) {
       day.estimated_from is none and @stations.row(key.0) is not none
     } else {
       true
-    }
-  }
-}
-
-// An estimate stays when a station is moved, so it's the nearest as of when it was last due to be
-// made. That's when the day was missed, or any station's reading for that date changed.
-spec fn State.estimates_are_nearest(self, earlier: State) -> Bool {
-  every key: DayKey {
-    if @days.row(key) != earlier.days.row(key) or not @has_readings_of(earlier, key.1) {
-      @has_nearest_source(key)
     }
   }
 }

@@ -1,6 +1,7 @@
-// A plain model of the service, written from SPEC.md and NOTES.md. It works each total out afresh,
-// in whole degrees. Its stations are on one meridian, and are numbered in the order that they were
-// added. So are its fields, which are all maize. It starts on 2027-03-01 before noon.
+// A plain model of the service, written from SPEC.md and NOTES.md. It works each estimate and
+// total out afresh, in whole degrees. Its stations are on one meridian, and are numbered in the
+// order that they were added. So are its fields, which are all maize. It starts on 2027-03-01
+// before noon.
 import time { Date }
 import ./samples { date }
 
@@ -46,7 +47,6 @@ pub data Email { grower: Grower, field: Int, stages: List<Text> }
 pub data Model {
   latitudes: List<Int> = [],
   readings: Map<(Int, Int), (Int, Int)> = Map(),  // by station and day
-  neighbours: Map<(Int, Int), Int> = Map(),  // the source that was last chosen for each of those
   fields: List<ModelField> = [],
   days_over: Int = 2,
   emails: List<Email> = [],
@@ -54,21 +54,17 @@ pub data Model {
 
 // Returns the station whose reading counts for this one.
 pub fn Model.source(self, station: Size, day: Int) -> Int? {
-  if @readings.has((station, day)) { station } else { @neighbours.get((station, day)) }
-}
-
-fn Model.choose_neighbour(edit self, station: Size, day: Int) {
-  if day >= @days_over { return }
+  if @readings.has((station, day)) { return station }
+  if day >= @days_over { return none }
 
   for distance in 0..=3 {
     for other in 0..@latitudes.size {
       is_that_far = (@latitudes[other] - @latitudes[station]).abs() == distance
-      if is_that_far and @readings.has((other, day)) {
-        @neighbours[(station, day)] = other
-        return
-      }
+      if is_that_far and @readings.has((other, day)) { return other }
     }
   }
+
+  none
 }
 
 // Returns a field's total in half degree-days, and how many of its days are estimates.
@@ -87,22 +83,13 @@ pub fn Model.add_up(self, field: ModelField) -> (Int, Int) {
 pub fn Model.take_step(edit self, step: Step) {
   count = @latitudes.size
   match step {
-    :add_station(latitude) => {
-      @latitudes.push(latitude)
-      for day in 0..=5 { @choose_neighbour(count, day) }
-    }
+    :add_station(latitude) => @latitudes.push(latitude)
     :move_station(station, latitude) => @latitudes[station % count] = latitude
     :add_field(grower, station, planted) =>
       @fields.push(ModelField { grower, station: station % count, planted })
     :remove_field(field) => @fields[field % @fields.size].is_removed = true
-    :post(station, day, a, b) => {
-      @readings[(station % count, day)] = (min(a, b), max(a, b))
-      for other in 0..count { @choose_neighbour(other, day) }
-    }
-    :next_noon => {
-      @days_over += 1
-      for station in 0..count { @choose_neighbour(station, @days_over - 1) }
-    }
+    :post(station, day, a, b) => @readings[(station % count, day)] = (min(a, b), max(a, b))
+    :next_noon => @days_over += 1
   }
 
   for i in 0..@fields.size { @advance(i) }

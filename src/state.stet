@@ -141,7 +141,6 @@ pub State is saved_state.Stored {
       proved require if before.fields_are_up_to_date() { after.fields_are_up_to_date() }
       proved require if before.fields_are_up_to_date() { after.stages_follow_totals(before) }
       proved require if before.missed_days_are_filled() { after.missed_days_are_filled() }
-      proved require if before.missed_days_are_filled() { after.estimates_are_nearest(before) }
     }
   }
 }

@@ -12,9 +12,7 @@ pub fn State.add_station(edit self, id: Str, name: Name, position: Position, now
   }
 
   claim if (old self).totals_add_up() { @totals_add_up() }
-  claim if (old self).missed_days_are_filled() {
-    @missed_days_are_filled() and @estimates_are_nearest(old self)
-  }
+  claim if (old self).missed_days_are_filled() { @missed_days_are_filled() }
 
   first_day = dates.first_day_on_record(now)
   @stations.insert(id, Station { name, position, first_day, awaited_day: first_day })
@@ -54,9 +52,7 @@ pub fn State.record_reading(edit self, id: Str, date: Date, temperatures: Temper
     }
   }
 
-  claim if (old self).missed_days_are_filled() {
-    @missed_days_are_filled() and @estimates_are_nearest(old self)
-  }
+  claim if (old self).missed_days_are_filled() { @missed_days_are_filled() }
 
   // Every field, here or at a station whose estimate changed, moves by its own day's difference.
   claim @follows_days(old self, date)
@@ -100,9 +96,7 @@ pub fn State.close_awaited_day(edit self, id: Str) {
     and closed.plus_days(1) == now.awaited_day
     and identical(now, Station { ..was, awaited_day: now.awaited_day })
 
-  claim if (old self).missed_days_are_filled() {
-    @missed_days_are_filled() and @estimates_are_nearest(old self)
-  }
+  claim if (old self).missed_days_are_filled() { @missed_days_are_filled() }
 
   claim @follows_days(old self, closed) and @leaves_fields_elsewhere(old self, id)
   claim if (old self).totals_add_up() { @totals_add_up() } by {
