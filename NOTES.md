@@ -9,6 +9,9 @@
   happen when an estimate was too warm. The stage stays, as SPEC.md says, and no email is sent.
 - **When is a day missed?** The service knows no time zone, so it waits until noon UTC on the
   following day, when that day has ended everywhere.
+- **Can a station really move, as opposed to having its position corrected?** A new position is
+  taken as a correction, so past estimates are made again. For a mast that moves, add a new station.
+  The alternative is for a position to have a date from which it counts.
 
 ## What must always hold
 1. A single day adds no less than zero to my field, and no more than the cap minus the base.
@@ -30,8 +33,9 @@
 - Temperatures run from -90 to 60 °C, with at most two decimal places. Nothing is rounded.
 - An estimate copies a real reading, and never another estimate. Of two stations that are as near, to
   the metre, the one that was added first is used.
-- An estimate is made again whenever any station posts that day, so it follows a nearer station's
-  late reading, a correction, or a corrected position.
+- An estimate follows a nearer station's late reading, and a correction to its source's reading.
+- A corrected position counts for all of the past too. Estimates and totals change at once, and a
+  field enters only the stages that its new total reaches.
 - A day that no station measured adds nothing, and isn't listed, until one does.
 - After downtime, the days that were missed are filled one at a time while requests are served, so
   a total can lag briefly, and stages that are passed on different days get separate emails.

@@ -47,6 +47,12 @@ pub fn Crop.count(edit self, date: Date, day: Day, replaces: Day?) {
   }
 }
 
+// Goes back to having counted no days, but stays in its stage.
+pub fn Crop.forget_days(edit self) {
+  @total = 0
+  @estimated_days = 0
+}
+
 // Whether it's in a stage exactly if that's one of the first `reached`, or its total has reached
 // the threshold.
 pub spec fn Crop.has_advanced_from(self, reached: Int) -> Bool {

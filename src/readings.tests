@@ -151,7 +151,7 @@ test "days that were missed while the service was down are filled when it starts
   })
 }
 
-test "a corrected position counts for the estimates that are made after it" {
+test "a corrected position counts for the estimates before it and after it" {
   with_server(() => {
     coop = set_up()
     north = add_station(coop.office, "North", 53.0)
@@ -164,8 +164,31 @@ test "a corrected position counts for the estimates that are made after it" {
     for station in [north, south] { station.report("2027-02-21", 12, 24) }
 
     days = coop.ann.get("/stations/{home.id}/days")
-    expect days.text_at("items.0.estimated_from") == north.id
+    expect days.text_at("items.0.estimated_from") == south.id
     expect days.text_at("items.1.estimated_from") == south.id
+  })
+}
+
+test "correcting a neighbour's position brings on only the stages that the new total reaches" {
+  with_server(() => {
+    coop = set_up()
+    near = add_station(coop.office, "Near", 52.0)
+    other = add_station(coop.office, "Other", 25.0)
+
+    // Either station's days add up to less than the first stage, but a mix of them may not.
+    near.report("2027-02-20", 10, 10)
+    near.report("2027-02-21", 25, 25)
+    near.report("2027-02-22", 10, 10)
+    other.report("2027-02-20", 19, 19)
+    other.report("2027-02-21", 10, 10)
+    other.report("2027-02-22", 19, 19)
+    field = coop.plant(add_station(coop.office, "Home", 52.5), "2027-02-01")
+
+    for (latitude, total) in [("52.4", "18.000"), ("25", "15.000")] {
+      details = `{"name": "Other", "latitude": X, "longitude": 0}`.replace("X", latitude)
+      expect coop.office.put("/stations/{other.id}", details).status() == 200
+      expect coop.total(field) == total and coop.ann.get(field).json_at("stage") == "null"
+    }
   })
 }
 

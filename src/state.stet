@@ -1,5 +1,5 @@
 // The stored data, and the rules that every change to it has to follow.
-part tracking, totals, stages, filling, privacy
+part tracking, corrections, totals, stages, filling, privacy
 
 import error
 import time { Date }
@@ -7,7 +7,7 @@ import server/saved_state { Tx }
 import server/store
 import ./crop { Crop }
 import ./dates
-import ./geography { Position, distance }
+import ./geography { Position, distance, metres_between }
 import ./heat { Name, Temperatures, Variety }
 import ./stage_mail
 import ./weather { Day, Neighbour }
@@ -47,7 +47,7 @@ pub FieldIndexes is store.Indexes<Text, Field> {
   }
 }
 
-// Stations, days and fields have to change together, so only tracking.stet edits them.
+// Stations, days and fields have to change together, so only this module edits them.
 pub type State {
   pub varieties: store.Table<Text, Variety> = store.Table(),
   pub readonly stations: store.Table<Text, Station, store.InMemory, StationIndexes> = store.Table(),

@@ -14,10 +14,12 @@ import ./state { Station, database }
 
 pub fn add_routes(edit router: http.Router<Text>) {
   router.read("GET /stations", list)
-  router.write("PUT /stations/:id", correct)
 
   // At the quota, filling a new station's past year takes half a second.
   router.with(http.Options { cpu: 5s }, group => group.write("POST /stations", add))
+
+  // A correction goes through every year on record.
+  router.with(http.Options { cpu: 20s }, group => group.write("PUT /stations/:id", correct))
   router.with(members.slow, group => group.write("POST /stations/:id/key", replace_key))
 }
 

@@ -23,12 +23,6 @@ pub fn State.add_station(edit self, id: Str, name: Name, position: Position, now
   }
 }
 
-// Estimates that were already made stay as they are, until their day gets another reading.
-pub fn State.correct_station(edit self, id: Str, name: Name, position: Position) {
-  station = error.found(@stations.get(id))
-  @stations.put(id, Station { ..station, name, position })
-}
-
 // For an id that the service itself has stored.
 pub fn State.station(self, id: Str) -> Station {
   @stations.get(id) else panic("stations are never removed")
@@ -163,7 +157,7 @@ fn State.fill(edit self, id: Str, date: Date, neighbours: [Neighbour]) {
   if weather.estimate(@station(id).position, neighbours) is some(day) { @put_day(id, date, day) }
 }
 
-// Every day is saved through this, so that no field misses one or counts one twice.
+// Saves one day, and counts it in each of the station's fields, in place of the one before.
 fn State.put_day(edit self, station: Str, date: Date, day: Day) {
   spec replaced = (old @days).row((station, date))
   claim @days.row((station, date)) == day
@@ -197,18 +191,30 @@ fn State.put_day(edit self, station: Str, date: Date, day: Day) {
 
 // Adds a field whose crop is new, and counts the days that its station already has.
 pub fn State.add_field(edit self, id: Str, take field: Field) {
-  proved require field.crop.total == 0
-    and field.crop.estimated_days == 0
-    and field.crop.stages_reached == 0
+  proved require field.crop.stages_reached == 0
   claim @fields.row(id) is some(added)
     and (old field).is_same_planting(added)
     and added.adds_up(@days.contents())
     and added.crop.has_advanced_from(0)
   claim @fields.differs_only_at(old @fields, id)
 
+  @count_afresh(edit field)
+  @fields.insert(id, field)
+}
+
+// Works out a field's figures from all of its station's days. The total only rises on the way, so
+// it brings on no stage that the final total wouldn't.
+fn State.count_afresh(self, edit field: Field) {
+  claim (old field).is_same_planting(field) and field.adds_up(@days.contents())
+  claim field.crop.has_advanced_from((old field).crop.stages_reached)
+  claim field.crop.stages_reached >= (old field).crop.stages_reached
+
+  field.crop.forget_days()
   spec var counted = Days()  // the days that the walk has passed
   for row in @days.all().under(field.station) {
     invariant (old field).is_same_planting(field) and field.adds_up(counted)
+    invariant field.crop.has_advanced_from((old field).crop.stages_reached)
+    invariant field.crop.stages_reached >= (old field).crop.stages_reached
     invariant every date: Date {
       counted.get((field.station, date))
         == if _rest.rows_left().has((field.station, date)) {
@@ -227,7 +233,6 @@ pub fn State.add_field(edit self, id: Str, take field: Field) {
   }
 
   proof field_still_adds_up(field, field, counted, @days.contents(), field.crop.planted_on)
-  @fields.insert(id, field)
 }
 
 // Another grower's field gets 404, as if it didn't exist.

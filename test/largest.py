@@ -52,6 +52,14 @@ try:
     post(keys[0], 363, 30, 30)
     finished("one reading that changes every field")
 
+    # The second station becomes the source for most of the others, until it's put far away.
+    post(keys[1], 363, 30, 30)
+    for latitude, source in [(50, stations[1]), (0, stations[0])]:
+        call("PUT", f"/stations/{stations[1]}", {"name": "n", "latitude": latitude, "longitude": 0.1}, office)
+        oldest = call("GET", f"/stations/{stations[-1]}/days?limit=1", token=office)["items"][0]
+        assert oldest["estimated_from"] == source
+    finished("a corrected position that has most fields counted again")
+
     server.kill()
     server.wait()
     server = start()
