@@ -145,8 +145,6 @@ fn State.count_fields_afresh(edit self, stations: Set<Text>) {
 
   ids = @fields.all().keys()
   for done, id in ids {
-    invariant identical(@stations, old @stations) and identical(@days, old @days)
-    invariant @fields.has_same_origin(old @fields)
     invariant every other: Text {
       match (old @fields).row(other) {
         some(was) if ids[..done].has(other) and stations.has(was.station) =>

@@ -91,6 +91,7 @@ proof fn calendar_has_each_date_once(date: Date) {
     (other == date) == (i == time.epoch_day(date) - first_day_number)
   }
 
+  // Each date has its own day number, which is its place in the calendar.
   time.epoch_day_round_trip(date)
 }
 

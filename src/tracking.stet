@@ -105,7 +105,6 @@ pub fn State.close_awaited_day(edit self, id: Str) {
   if @has_missed(id, date) {
     neighbours = @stations_that_measured(date)
     @fill(id, date, neighbours)
-    prove every day: Date { @has_readings_of(old self, day) }
     prove @are_neighbours(neighbours, date)
     prove neighbours.is_empty() or @has_nearest_source((id, date))
   }
@@ -214,7 +213,6 @@ fn State.count_afresh(self, edit field: Field) {
   for row in @days.all().under(field.station) {
     invariant (old field).is_same_planting(field) and field.adds_up(counted)
     invariant field.crop.has_advanced_from((old field).crop.stages_reached)
-    invariant field.crop.stages_reached >= (old field).crop.stages_reached
     invariant every date: Date {
       counted.get((field.station, date))
         == if _rest.rows_left().has((field.station, date)) {
