@@ -1,4 +1,6 @@
+import json
 import server/scenarios { anonymous }
+import ./main
 import ./scene { maize, mailed_code, new_grower, with_server }
 
 with scenarios
@@ -62,5 +64,30 @@ test "growers are listed in pages" {
     emails = [first, second].map(page => page.text_at("items.0.email"))
     expect emails.sorted() == ["ann@example.com", "office@example.com"]
     expect second.json_at("next") == "null"
+  })
+}
+
+test "an address is invited only if its invitation can be sent" {
+  with_server(() => {
+    office = scene.log_in("office")
+    for email in ["ann@-example.com", "ann%farm@example.com", "ann!@example.com"] {
+      expect office.post("/growers", json.object().put("email", email).finish()).status() == 400
+    }
+
+    expect office.get("/growers").int_at("items.size") == 1
+    for name in ["ann+farm", "o'neil"] { _ = scene.invite(office, name) }
+  })
+}
+
+test "the service doesn't start if the office's address can't be mailed" {
+  settings = [
+    "OFFICE_EMAIL=office@-example.com",
+    "OFFICE_PASSWORD=office password",
+    "SMTP=log",
+    "MAIL_FROM=tracker@example.com",
+  ]
+
+  scenarios.run(main.main, autostart: false, settings, () => {
+    expect scenarios.start_command("").wait_for_exit(1m) == 2
   })
 }
