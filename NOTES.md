@@ -43,6 +43,7 @@
 - Stages that a field passes at once share one email, as do those it has already passed when it's
   added. A failing email is tried for three days, and is dropped if its field is removed. After a
   crash it may be sent twice, with the same Message-ID.
+- An address whose form rules out sending to it is refused, in an invitation or as `OFFICE_EMAIL`.
 - The office can't see growers' fields. No reply tells anyone of another's field, except the 409 that
   says the cooperative has reached its quota of them.
 - There may be 500 stations, 1,000 varieties of up to 30 stages, and 10,000 fields, of which 500 may

@@ -1,7 +1,9 @@
 // The accounts of the cooperative's office and its growers. Nobody joins by themselves: the office
 // invites a grower, who chooses a password with an emailed code. So the service only writes to
 // addresses that the office has entered.
+import error
 import json { Json }
+import smtp
 import server/account
 import server/http { Anyone, Created, NoLimit, Reply, Request, Response, SignedIn, Staff }
 import server/members
@@ -40,6 +42,10 @@ fn list(_: Staff<Text>, wanted: Wanted) -> Page<GrowerView> {
 data Address is Json { email: Text }
 
 fn invite(office: Staff<Text>, request: Request, address: Address) -> Response {
+  // An account's name may be an address that mail can't be sent to, so that's checked here.
+  mailable = smtp.Address.parse_international(address.email)
+  _ = error.check_field("email", mailable, "isn't an address that mail can be sent to")
+
   database.write(request, office, (_, tx) => {
     grower = password_reset.invite(edit tx, address.email, members.as_staff(office), database)
     Created(view(grower)).respond()

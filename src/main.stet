@@ -49,6 +49,7 @@ pub fn main() {
   port = settings.port("PORT") else 8080
   sender = settings.parsed("MAIL_FROM", smtp.Address.parse, "an email address")
     else fail settings.invalid("MAIL_FROM", "it isn't set")
+  _ = settings.parsed("OFFICE_EMAIL", smtp.Address.parse_international, "an email address")
 
   http_config = http.Config {
     max_body: 65_536,
