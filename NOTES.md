@@ -1,6 +1,11 @@
 # Notes
 
 ## Open questions
+- **Should a short-lived estimate be able to advance a stage?** It can now. After an outage that
+  spans noon UTC, the first station to send its backlog fills those days for all the others, however
+  far away it is. Their own readings may come seconds later, but a stage that was reached meanwhile
+  stays, and its email is sent early and never again. The alternatives are to wait an hour or so
+  before a late reading fills other stations, or to advance stages on real readings alone.
 - **How far away may a neighbour be?** SPEC.md gives no limit, so there's none: if only a distant
   station has a reading for the day, it's used. A stage that such an estimate brings on stays.
 - **Which reading counts when a station posts one day twice, with different temperatures?** The
@@ -12,6 +17,12 @@
 - **Can a station really move, as opposed to having its position corrected?** A new position is
   taken as a correction, so past estimates are made again. For a mast that moves, add a new station.
   The alternative is for a position to have a date from which it counts.
+- **Should a field show how many of its days no station measured?** They add nothing and aren't in
+  `estimated_days`, so the total is low and its stages are late, with no sign but a gap in its days.
+- **Should an email be tried for longer than three days?** After that it's lost, with only a line in
+  the log, and no route sends it again.
+- **How is the office's account handed over?** A new `OFFICE_EMAIL` adds a second one. The first
+  keeps all its rights, and neither can remove the other.
 
 ## What must always hold
 1. A single day adds no less than zero to my field, and no more than the cap minus the base.
@@ -41,8 +52,9 @@
   a total can lag briefly, and stages that are passed on different days get separate emails.
 - Stations are never removed. One that falls silent goes on being estimated.
 - Stages that a field passes at once share one email, as do those it has already passed when it's
-  added. A failing email is tried for three days, and is dropped if its field is removed. After a
-  crash it may be sent twice, with the same Message-ID.
+  added. A failing email is tried for three days, unless the relay rejects its address or its text
+  for good, and is dropped if its field is removed. After a crash it may be sent twice, with the
+  same Message-ID.
 - An address whose form rules out sending to it is refused, in an invitation or as `OFFICE_EMAIL`.
 - The office can't see growers' fields. No reply tells anyone of another's field, except the 409 that
   says the cooperative has reached its quota of them.
