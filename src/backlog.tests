@@ -1,4 +1,5 @@
 // What happens when the whole network has been down, and the stations send their backlogs.
+import tasks
 import server/scenarios { Checkpoint, checkpoint, day, kill, start, wait }
 import ./heat { Celsius }
 import ./scene { Cooperative, TestStation, add_station, log_in, new_grower, with_server }
@@ -93,5 +94,46 @@ test "the first station to send its backlog doesn't decide the others' stages" {
     expect net.coop.ann.get(ridge.field).int_at("estimated_days") == 3
     expect net.sources(ridge) == List.filled(3, hill.station.id)
     expect net.subjects() == ["Valley has reached spray"]
+  })
+}
+
+type SiteNumber = Int where 0 <= it <= 2
+type DayNumber = Int where 0 <= it <= 2
+type Event = send(SiteNumber, DayNumber) | four_minutes | restart | move(SiteNumber)
+
+// This many pauses still fit in the hour.
+type Events = List<Event> where it.size <= 14
+
+test "if every backlog comes within the hour, only a field's own readings advance it" (
+  is_warm: [Bool; 3],
+  events: Events,
+) {
+  set_time_limit(120s)
+  with_server(() => {
+    net = silent_network()
+    sites = [net.hill, net.ridge, net.valley]
+    highs: List<Celsius> = is_warm.map(warm => if warm { Celsius(30) } else { Celsius(12) })
+    for event in events {
+      match event {
+        :send(site, on) => sites[site].station.report(silent_days[on], highs[site], highs[site])
+        :four_minutes => wait(4m)
+        :restart => start([])
+        :move(site) => {
+          moved = `{"name": "Moved", "latitude": 52.3, "longitude": 0}`
+          expect net.coop.office.put("/stations/{sites[site].station.id}", moved).status() == 200
+        }
+      }
+    }
+
+    // The modems all reconnect at once.
+    _ = tasks.map_index(3, site => sites[site].send_backlog(highs[site], highs[site]))
+    wait(2h)
+    for i, site in sites {
+      expect net.progress(site)
+        == if is_warm[i] { ("60.000", some("spray")) } else { ("6.000", none) }
+    }
+
+    expect net.subjects().size == is_warm.count(warm => warm)
+    expect net.since.outgoing_calls("MAIL").all(mail => not mail.body.contains("estimated"))
   })
 }

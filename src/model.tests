@@ -1,7 +1,7 @@
 // A plain model of the service, written from SPEC.md and NOTES.md. It works each estimate and
 // total out afresh, in whole degrees. Its stations are on one meridian, and are numbered in the
-// order that they were added. So are its fields, which are all maize. It starts on 2027-03-01
-// before noon.
+// order that they were added. So are its fields, which are all maize. It starts on 2027-03-01 at
+// 09:00, and counts time in minutes.
 import time { Date }
 import ./samples { date }
 
@@ -10,6 +10,11 @@ pub type DayNumber = Int where 0 <= it <= 5
 pub type Degrees = Int where 5 <= it <= 35
 pub type Grower = ann | bo
 
+pub table BacklogWait | minutes: Int {
+  an_hour             | 60
+  no_wait             | 0
+}
+
 // A step's station or field wraps around, so it's always one that exists.
 pub type Step =
   | add_station(latitude: Place)
@@ -17,7 +22,11 @@ pub type Step =
   | add_field(Grower, station: Place, planted: DayNumber)
   | remove_field(field: Place)
   | post(station: Place, day: DayNumber, Degrees, Degrees)
-  | next_noon
+  | forty_minutes
+  | next_day
+
+// The model's clock moves in these steps, and each of its deadlines falls on one.
+const tick = 20
 
 pub const opening: List<Step> = [
   :add_station(1),
@@ -45,17 +54,25 @@ pub data ModelField {
 pub data Email { grower: Grower, field: Int, stages: List<Text> }
 
 pub data Model {
+  backlog_wait: BacklogWait,
   latitudes: List<Int> = [],
   readings: Map<(Int, Int), (Int, Int)> = Map(),  // by station and day
   fields: List<ModelField> = [],
-  days_over: Int = 2,
+  minutes: Int = 9 * 60,        // since 2027-03-01 began
+  held: List<(Int, Int)> = [],  // each day that's in its extra hour, and when that ends
   emails: List<Email> = [],
 }
+
+// Returns how many days are past their deadline, at noon on the next day.
+fn Model.days_over(self) -> Int { 2 + (@minutes + 12 * 60) / (24 * 60) }
+
+// A day begins at 10:00 UTC on the one before, in the earliest time zone.
+pub fn Model.has_begun(self, day: Int) -> Bool { day <= 3 + (@minutes + 14 * 60) / (24 * 60) }
 
 // Returns the station whose reading counts for this one.
 pub fn Model.source(self, station: Size, day: Int) -> Int? {
   if @readings.has((station, day)) { return station }
-  if day >= @days_over { return none }
+  if day >= @days_over() or @held.any(((held_day, _)) => held_day == day) { return none }
 
   for distance in 0..=3 {
     for other in 0..@latitudes.size {
@@ -88,10 +105,34 @@ pub fn Model.take_step(edit self, step: Step) {
     :add_field(grower, station, planted) =>
       @fields.push(ModelField { grower, station: station % count, planted })
     :remove_field(field) => @fields[field % @fields.size].is_removed = true
-    :post(station, day, a, b) => @readings[(station % count, day)] = (min(a, b), max(a, b))
-    :next_noon => @days_over += 1
+    :post(station, day, a, b) => {
+      is_first = not @readings.any(((_, measured), _) => measured == day)
+      if is_first and day < @days_over() and @backlog_wait is :an_hour {
+        @held.push((day, @minutes + @backlog_wait.minutes))
+      }
+
+      @readings[(station % count, day)] = (min(a, b), max(a, b))
+    }
+    :forty_minutes => @pass(40)
+    :next_day => @pass(24 * 60)
   }
 
+  @advance_all()
+}
+
+// Each noon, and each end of an extra hour, is a change of its own, with its own emails.
+fn Model.pass(edit self, minutes: Int) {
+  for _ in 0..minutes by tick {
+    @minutes += tick
+    if @minutes % (24 * 60) == 12 * 60 { @advance_all() }
+    while @held.first() is some((_, until)) and until <= @minutes {
+      _ = @held.remove(0)
+      @advance_all()
+    }
+  }
+}
+
+fn Model.advance_all(edit self) {
   for i in 0..@fields.size { @advance(i) }
 }
 

@@ -1,5 +1,5 @@
 import ./heat { Celsius }
-import ./model { Model, Step, day_numbered, opening }
+import ./model { BacklogWait, Model, Step, day_numbered, opening }
 import ./samples { at, date, maize }
 
 // ## The rules
@@ -80,16 +80,25 @@ fn State.take_step(edit self, edit now: Moment, plain: Model, step: Step) {
       temperatures = Temperatures { min: Celsius(min(a, b)), max: Celsius(max(a, b)) }
       @record_reading(id_of(station % count), day_numbered(day), temperatures)
     }
-    :next_noon => {
-      now += 24h
-      for id in @stations.all().keys() { @close_awaited_day(id) }
-    }
+    :forty_minutes => now += 40m
+    :next_day => now += 24h
+  }
+
+  @run_jobs(now)
+}
+
+fn State.run_jobs(edit self, now: Moment) {
+  for id in @stations.all().keys() {
+    if dates.missed_at(@station(id).awaited_day) <= now { @close_awaited_day(id) }
   }
 }
 
-test "totals, stages and estimates agree with the model after every step" (steps: List<Step>) {
+test "totals, stages and estimates agree with the model after every step" (
+  backlog_wait: BacklogWait,
+  steps: List<Step>,
+) {
   set_time_limit(120s)
-  var state = State {}, plain = Model {}, now = at("2027-02-28T12:00:00Z")
+  var state = State {}, plain = Model { backlog_wait }, now = at("2027-03-01T09:00:00Z")
   for step in opening + steps {
     state.take_step(edit now, plain, step)
     plain.take_step(step)

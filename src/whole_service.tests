@@ -2,7 +2,7 @@
 import json
 import server/scenarios { Checkpoint, TestClient, checkpoint, day, kill, power_loss, start, wait }
 import ./heat { Celsius }
-import ./model { Email, Grower, Model, Step, day_numbered, opening }
+import ./model { BacklogWait, Email, Grower, Model, Step, day_numbered, opening }
 import ./scene {
   Cooperative, TestStation, add_station, field_json, new_grower, set_up, with_server,
 }
@@ -19,7 +19,7 @@ data Service {
   growers: List<TestClient>,
   stations: List<TestStation> = [],
   fields: List<Text> = [],  // their paths
-  plain: Model = Model {},
+  plain: Model,
 }
 
 fn Service.take_step(edit self, step: Step) {
@@ -51,12 +51,12 @@ fn Service.take_step(edit self, step: Step) {
         Celsius(max(a, b)),
       )
 
-      // It's always just after 09:00, when yesterday is still awaited and tomorrow hasn't begun.
-      has_begun = on <= @plain.days_over + 1
+      has_begun = @plain.has_begun(on)
       expect reply.status() == if has_begun { 200 } else { 400 }
       if not has_begun { return }
     }
-    :next_noon => wait(day)
+    :forty_minutes => wait(40m)
+    :next_day => wait(day)
   }
 
   @plain.take_step(step)
@@ -115,10 +115,16 @@ fn summary(email: Email) -> Text {
   "Field {email.field} has reached {latest}: {email.stages.join(", ")}"
 }
 
-fn play(events: [Event]) {
+fn play(backlog_wait: BacklogWait, events: [Event]) {
   with_server(() => {
+    if backlog_wait is :no_wait { start(["BACKLOG_WAIT=0"]) }
     coop = set_up()
-    var service = Service { coop, growers: [coop.ann, new_grower(coop.office, "bo")] }
+    var service = Service {
+      coop,
+      growers: [coop.ann, new_grower(coop.office, "bo")],
+      plain: Model { backlog_wait },
+    }
+
     since = checkpoint()
     for step in opening { service.take_step(step) }
 
@@ -126,10 +132,13 @@ fn play(events: [Event]) {
       match event {
         :step(step) => service.take_step(step)
         :two_days_down => {
+          // Overdue hours and noons are caught up in either order, which decides what stages share
+          // an email. So the hours end first here, and backlog.tests has them end in downtime.
+          while not service.plain.held.is_empty() { service.take_step(:forty_minutes) }
           kill()
           wait(day * 2)
           start([])
-          for _ in 0..2 { service.plain.take_step(:next_noon) }
+          for _ in 0..2 { service.plain.take_step(:next_day) }
         }
         :power_cut => {
           power_loss()
@@ -145,19 +154,22 @@ fn play(events: [Event]) {
   })
 }
 
-test "fields, days and emails agree with the model after every event" (events: Events) {
+test "fields, days and emails agree with the model after every event" (
+  backlog_wait: BacklogWait,
+  events: Events,
+) {
   set_time_limit(120s)
 
   // These bring both fields close to their first stage, so that the rest often cause an email.
   warm_start: List<Event> = [:step(:post(0, 1, 25, 30)), :step(:post(1, 2, 12, 12))]
-  play(warm_start + events)
+  play(backlog_wait, warm_start + events)
 }
 
 test "emails come from a late reading, the noon job, downtime, a move and a new field" {
-  play([
+  play(each(BacklogWait.all), [
     :step(:post(2, 1, 30, 30)),
     :step(:post(2, 2, 30, 30)),
-    :step(:next_noon),
+    :step(:next_day),
     :step(:post(2, 3, 20, 20)),
     :step(:post(2, 4, 30, 30)),
     :two_days_down,
@@ -168,5 +180,22 @@ test "emails come from a late reading, the noon job, downtime, a move and a new 
     :step(:move_station(0, 3)),
     :power_cut,
     :step(:post(1, 5, 10, 10)),
+  ])
+}
+
+test "an extra hour covers a new station and a move, and can end on either side of noon" {
+  play(:an_hour, [
+    :step(:post(2, 0, 30, 30)),
+    :step(:add_station(3)),
+    :step(:add_field(:ann, 3, 0)),
+    :step(:forty_minutes),
+    :step(:move_station(1, 2)),
+    :power_cut,
+    :step(:forty_minutes),
+    :step(:forty_minutes),
+    :step(:post(2, 1, 30, 30)),
+    :step(:post(2, 2, 30, 30)),
+    :step(:forty_minutes),
+    :step(:forty_minutes),
   ])
 }
