@@ -1,22 +1,11 @@
 # Notes
 
 ## Open questions
-- **Should a short-lived estimate be able to advance a stage?** It can now. After an outage that
-  spans noon UTC, the first station to send its backlog fills those days for all the others, however
-  far away it is. Their own readings may come seconds later, but a stage that was reached meanwhile
-  stays, and its email is sent early and never again. The alternatives are to wait an hour or so
-  before a late reading fills other stations, or to advance stages on real readings alone.
-- **How far away may a neighbour be?** SPEC.md gives no limit, so there's none: if only a distant
-  station has a reading for the day, it's used. A stage that such an estimate brings on stays.
-- **Which reading counts when a station posts one day twice, with different temperatures?** The
-  later to arrive does, as a correction.
-- **Should a grower be told when a total falls back below a stage that was announced?** It can
-  happen when an estimate was too warm. The stage stays, as SPEC.md says, and no email is sent.
-- **When is a day missed?** The service knows no time zone, so it waits until noon UTC on the
-  following day, when that day has ended everywhere.
-- **Can a station really move, as opposed to having its position corrected?** A new position is
-  taken as a correction, so past estimates are made again. For a mast that moves, add a new station.
-  The alternative is for a position to have a date from which it counts.
+- **Should a backlog that starts just before noon hold yesterday too?** If the first station
+  reconnects at 11:50 UTC, it sends yesterday in time. So that date gets no extra hour, and is
+  estimated at noon, though the others reconnect by 12:10. That one day's estimate can bring on a
+  stage. I took rule 8 to be about the dates that were already missed, since a date that's sent in
+  time is to be filled at noon. The alternative is to hold any date for an hour from its first reading.
 - **Should a field show how many of its days no station measured?** They add nothing and aren't in
   `estimated_days`, so the total is low and its stages are late, with no sign but a gap in its days.
 - **Should an email be tried for longer than three days?** After that it's lost, with only a line in
@@ -34,6 +23,8 @@
 6. Only a station's current key can post its readings, and no other grower can see or change my
    fields.
 7. I get an email when my field reaches a new stage.
+8. If all stations were down, and all send their backlogs within the hour, no field enters a stage
+   on an estimate of the days that they missed.
 
 ## Other rules
 - A field is one crop for one season, at one station. For the next crop, add it again.
@@ -42,11 +33,21 @@
 - A station's record starts 365 days before it's added, and is filled from its neighbours. A reading
   or a planting date before that is refused, and so is a reading for a day that hasn't begun anywhere.
 - Temperatures run from -90 to 60 °C, with at most two decimal places. Nothing is rounded.
+- A day that's posted again is a correction: the later reading to arrive counts.
+- A day is missed at noon UTC on the following day, when it has ended everywhere.
+- If a date's first reading from any station comes after that, the others get an extra hour. Each
+  reading counts for its own station at once, but the date is estimated for no station, even one
+  that's added or corrected meanwhile. Then each that lacks it is filled from the nearest that has it.
+- Each date's hour is fixed when its first reading comes. Further posts, a restart or a new
+  `BACKLOG_WAIT` don't change it, and it runs on while the service is down.
+- Estimates advance stages, and a neighbour may be at any distance.
+- No email is sent when a total falls back below a stage. The stage stays.
 - An estimate copies a real reading, and never another estimate. Of two stations that are as near, to
   the metre, the one that was added first is used.
 - An estimate follows a nearer station's late reading, and a correction to its source's reading.
-- A corrected position counts for all of the past too. Estimates and totals change at once, and a
-  field enters only the stages that its new total reaches.
+- A new position is a correction, so it counts for all of the past too. Estimates and totals change
+  at once, and a field enters only the stages that its new total reaches. A mast that moves is a new
+  station.
 - A day that no station measured adds nothing, and isn't listed, until one does.
 - After downtime, the days that were missed are filled one at a time while requests are served, so
   a total can lag briefly, and stages that are passed on different days get separate emails.

@@ -30,11 +30,11 @@ fn add_station(number: Int, now: Moment) -> Text {
 }
 
 // Each day adds 8 degree-days to a crop whose base is 10.
-fn add_readings(station: Str, days: Int) {
+fn add_readings(station: Str, days: Int, now: Moment) {
   for day in 0..days {
     database.change(rules.no_caller(), (state, _) => {
       date = state.station(station).awaited_day.plus_days(day) else panic("that's a date")
-      state.record_reading(station, date, Temperatures { min: 12, max: 24 })
+      state.record_reading(station, date, Temperatures { min: 12, max: 24 }, now, backlog_wait: 0s)
     })
   }
 }
@@ -60,7 +60,7 @@ fn main() {
     stopped_at = Clock.now() - 24h * days
     var stations = List<Text>()
     for number in 0..station_count { stations.push(add_station(number, stopped_at)) }
-    for station in stations[..measuring] { add_readings(station, days) }
+    for station in stations[..measuring] { add_readings(station, days, stopped_at) }
     for member in database.members().list("", 500).items {
       if member.role == 0 {
         add_fields(operator, member.id, stations.last_items(planted))

@@ -97,6 +97,77 @@ test "the first station to send its backlog doesn't decide the others' stages" {
   })
 }
 
+test "a station that returns after the hour may have had a stage called early" {
+  with_server(() => {
+    net = silent_network()
+    net.valley.send_backlog(16, 26)
+    wait(1h + 1m)
+    for site in [net.hill, net.ridge] { expect net.progress(site) == ("33.000", "spray") }
+
+    wait(29m)
+    net.hill.send_backlog(10, 20)
+    for site in [net.hill, net.ridge] { expect net.progress(site) == ("15.000", "spray") }
+  })
+}
+
+test "an hour and a noon that pass while the service is down are caught up when it starts" {
+  with_server(() => {
+    net = silent_network()
+    net.hill.send_backlog(10, 20)
+    net.hill.station.report("2027-03-10", 10, 20)
+    kill()
+    wait(day)
+    start([])
+    wait(10s)
+    expect net.progress(net.ridge) == ("20.000", none)
+  })
+}
+
+test "a date that one station sent in time gets no extra hour" {
+  with_server(() => {
+    net = silent_network()
+    wait(22h + 55m)
+    net.valley.station.report("2027-03-10", 16, 26)
+    wait(10m)
+    expect net.progress(net.ridge) == ("11.000", none)
+    net.hill.station.report("2027-03-10", 10, 20)
+    expect net.progress(net.ridge) == ("5.000", none)
+  })
+}
+
+test "with no wait, a backlog fills the other stations at once" {
+  with_server(() => {
+    start(["BACKLOG_WAIT=0"])
+    net = silent_network()
+    net.valley.send_backlog(16, 26)
+    expect net.progress(net.hill) == ("33.000", "spray")
+  })
+}
+
+test "the wait is the one that was set when the first reading came" {
+  seconds = each(90, 86_400)
+  with_server(() => {
+    start(["BACKLOG_WAIT={seconds}"])
+    net = silent_network()
+    net.hill.send_backlog(10, 20)
+    start(["BACKLOG_WAIT={each(0, 3_600)}"])
+    net.hill.send_backlog(10, 20)
+    wait(1s * (seconds - 30))
+    expect net.progress(net.ridge) == ("0.000", none)
+    wait(1m)
+    expect net.progress(net.ridge) == ("15.000", none)
+  })
+}
+
+test "the service doesn't start unless the wait is whole seconds, up to a day" {
+  with_server(() => {
+    kill()
+    for value in ["-1", "86401", "soon", "1.5", "1h"] {
+      expect scenarios.start_command("BACKLOG_WAIT={value}").wait_for_exit(1m) == 2
+    }
+  })
+}
+
 type SiteNumber = Int where 0 <= it <= 2
 type DayNumber = Int where 0 <= it <= 2
 type Event = send(SiteNumber, DayNumber) | four_minutes | restart | move(SiteNumber)

@@ -13,7 +13,12 @@ spec fn State.is_missed(self, key: DayKey) -> Bool {
   (id, date) = key
   @stations.row(id) is some(station)
     and station.first_day <= date < station.awaited_day
+    and @holds.row(date) is none
     and @measured(key) is none
+}
+
+spec fn State.nobody_measured(self, date: Date) -> Bool {
+  every id: Text { @stations.row(id) is none or @measured((id, date)) is none }
 }
 
 // Whether a day is a copy of a real reading, and names its source. It may be empty only if no

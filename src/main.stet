@@ -50,6 +50,7 @@ pub fn main() {
   sender = settings.parsed("MAIL_FROM", smtp.Address.parse, "an email address")
     else fail settings.invalid("MAIL_FROM", "it isn't set")
   _ = settings.parsed("OFFICE_EMAIL", smtp.Address.parse_international, "an email address")
+  backlog_wait = readings.backlog_wait_from_env()
 
   http_config = http.Config {
     max_body: 65_536,
@@ -63,7 +64,7 @@ pub fn main() {
   with saved_state.Store = database.open(store_options) {
     members.add_admin_from_env("OFFICE_EMAIL", "OFFICE_PASSWORD", database, accounts.office_role)
     cores.each(config.core_count(port), _ => {
-      with mail.Transport = mail_relay() {
+      with mail.Transport = mail_relay(), settings.Given = settings.give(backlog_wait) {
         http.serve(
           host,
           port,

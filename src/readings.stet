@@ -1,6 +1,7 @@
-// Each station's record: the readings that it posts, and the deadline after which a day is filled.
+// Each station's record: the readings that it posts, and the deadlines after which a day is filled.
 import error
 import json { Json }
+import settings
 import time { Date }
 import server/api_keys
 import server/http { Request, Response, SignedIn }
@@ -11,6 +12,14 @@ import ./heat { Celsius, Temperatures }
 import ./paging { Page, Wanted }
 import ./state { State, database }
 import ./weather { Day }
+
+// How long the other stations get to send a date, once its first reading has come late.
+pub data BacklogWait { duration: Duration }
+
+pub fn backlog_wait_from_env() -> BacklogWait {
+  seconds = settings.int("BACKLOG_WAIT", min: 0, max: 86_400) else 3_600
+  BacklogWait { duration: Duration.from_seconds(seconds) }
+}
 
 pub fn add_routes(edit router: http.Router<Text>) {
   router.read("GET /stations/:id/days", list)
@@ -25,6 +34,14 @@ pub fn add_routes(edit router: http.Router<Text>) {
       database,
       state => state.stations.times(it => it.deadline),
       (state, _, id) => { state.close_awaited_day(id) },
+    )
+  })
+
+  router.background(() => {
+    jobs.when_due(
+      database,
+      state => state.holds.times(it => it.end),
+      (state, _, date) => { state.end_hold(date) },
     )
   })
 }
@@ -65,13 +82,14 @@ Reading is Json
 
 // The key alone says which station this is, so no station can post for another.
 fn post(modem: SignedIn<Text>, request: Request, reading: Reading) -> Response {
-  claim before State.record_reading(_, station, date, temperatures) {
+  claim before State.record_reading(_, station, date, temperatures, _, _) {
     (any api_keys.team_of(_, caller) returned team { identical(caller, modem) and team == station })
       and date == reading.date
       and temperatures.min == reading.min
       and temperatures.max == reading.max
   }
 
+  backlog_wait = settings.Given<BacklogWait>.get().duration
   database.write(request, modem, (state, tx) => {
     id = api_keys.team_of(tx.members, modem) else fail error.forbidden()
     if not dates.has_begun_anywhere(reading.date, tx.now) {
@@ -80,7 +98,7 @@ fn post(modem: SignedIn<Text>, request: Request, reading: Reading) -> Response {
 
     state.station(id).check_on_record(reading.date)
     temperatures = Temperatures { min: reading.min, max: reading.max }
-    state.record_reading(id, reading.date, temperatures)
+    state.record_reading(id, reading.date, temperatures, tx.now, backlog_wait)
     http.json_of(200, reading)
   })
 }

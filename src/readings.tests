@@ -4,6 +4,9 @@ import ./scene { add_station, log_in, new_grower, new_modem, set_up, with_server
 
 with scenarios
 
+// How long it takes for a date's first reading to fill other stations, if it's late.
+const past_the_hour = 1h + 1m
+
 test "a day is kept once, with the temperatures that came last, and survives a power loss" {
   with_server(() => {
     office = log_in("office")
@@ -115,6 +118,7 @@ test "an estimate follows late and corrected readings at the neighbours" {
     field = coop.plant(add_station(coop.office, "Home", 52.5), "2027-02-01")
 
     far.report("2027-02-20", 10, 14)
+    wait(past_the_hour)
     expect coop.ann.get("{field}/days").text_at("items.0.estimated_from") == far.id
     expect coop.total(field) == "2.000"
     near.report("2027-02-20", 10, 16)
@@ -131,6 +135,7 @@ test "a new station starts with its neighbours' past days" {
     coop = set_up()
     old_station = add_station(coop.office, "Old", 52.0)
     for date in ["2026-03-01", "2027-02-27"] { old_station.report(date, 12, 24) }
+    wait(past_the_hour)
     field = coop.plant(add_station(coop.office, "New", 52.5), "2026-03-01")
     expect coop.total(field) == "16.000" and coop.ann.get(field).int_at("estimated_days") == 2
   })
@@ -158,10 +163,12 @@ test "a corrected position counts for the estimates before it and after it" {
     south = add_station(coop.office, "South", 50.0)
     home = add_station(coop.office, "Home", 52.5)
     for station in [north, south] { station.report("2027-02-20", 12, 24) }
+    wait(past_the_hour)
 
     moved = `{"name": "Home", "latitude": 50.5, "longitude": 0}`
     expect coop.office.put("/stations/{home.id}", moved).status() == 200
     for station in [north, south] { station.report("2027-02-21", 12, 24) }
+    wait(past_the_hour)
 
     days = coop.ann.get("/stations/{home.id}/days")
     expect days.text_at("items.0.estimated_from") == south.id
@@ -182,6 +189,7 @@ test "correcting a neighbour's position brings on only the stages that the new t
     other.report("2027-02-20", 19, 19)
     other.report("2027-02-21", 10, 10)
     other.report("2027-02-22", 19, 19)
+    wait(past_the_hour)
     field = coop.plant(add_station(coop.office, "Home", 52.5), "2027-02-01")
 
     for (latitude, total) in [("52.4", "18.000"), ("25", "15.000")] {
@@ -202,6 +210,7 @@ test "a station that was added with a mistyped position is filled from its real 
       warm.report(date, 30, 30)
     }
 
+    wait(past_the_hour)
     home = add_station(coop.office, "Home", 25.5)
     corrected = `{"name": "Home", "latitude": 52.5, "longitude": 0}`
     expect coop.office.put("/stations/{home.id}", corrected).status() == 200

@@ -29,6 +29,16 @@ pub StationIndexes is store.Indexes<Text, Station> {
   }
 }
 
+// A date is held when its first reading comes late. It's estimated for no station until the hold
+// ends, so that the others have time to send their own backlogs.
+pub data Hold { ends_at: Moment }
+
+pub data HoldIndexes { end: store.Due }
+
+pub HoldIndexes is store.Indexes<Date, Hold> {
+  fn add_keys(edit self, _date: Date, hold: Hold) { @end.add(hold.ends_at) }
+}
+
 pub data Field { grower: Text, name: Name, station: Text, crop: Crop }
 
 fn Field.is_same_planting(self, other: Field) -> Bool {
@@ -47,11 +57,12 @@ pub FieldIndexes is store.Indexes<Text, Field> {
   }
 }
 
-// Stations, days and fields have to change together, so only this module edits them.
+// Stations, days, holds and fields have to change together, so only this module edits them.
 pub type State {
   pub varieties: store.Table<Text, Variety> = store.Table(),
   pub readonly stations: store.Table<Text, Station, store.InMemory, StationIndexes> = store.Table(),
   pub readonly days: store.Table<(Text, Date), Day> = store.Table(),  // by station and date
+  pub readonly holds: store.Table<Date, Hold, store.InMemory, HoldIndexes> = store.Table(),
   pub readonly fields: store.Table<Text, Field, store.InMemory, FieldIndexes> = store.Table(),
 }
 
@@ -80,7 +91,7 @@ pub State is saved_state.Stored {
 
   fn rules(before: State, after: State, edit tx: Tx) {
     // A new table won't compile until it's listed here.
-    State { varieties, stations, days, fields } = after
+    State { varieties, stations, days, holds, fields } = after
 
     stages_hold = fields.all_changes(before.fields, (_, old_field, new_field) => {
       match (old_field, new_field) {
@@ -103,6 +114,16 @@ pub State is saved_state.Stored {
     kept_readings =
       tx.keeps_rule("no day is lost, and no estimate replaces a reading", readings_hold)
     proved require kept_readings
+
+    holds_last = holds.all_changes(before.holds, (_, old_hold, new_hold) => {
+      match (old_hold, new_hold) {
+        (none, _) => true
+        (some(was), none) => was.ends_at <= tx.now
+        (some(was), some(now)) => was == now
+      }
+    })
+
+    tx.guard_rule("a hold is never cut short or lengthened", holds_last)
 
     // A station's reading edits other people's fields, but only the heat in them.
     owners_hold = fields.all_changes(before.fields, (_, old_field, new_field) => {

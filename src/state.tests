@@ -18,8 +18,13 @@ fn is_allowed(user_id: Str, make_edit: fn(edit State)) -> Bool {
   before.days.put(first_of_february, Day { temperatures: Temperatures { min: 30, max: 30 } })
   before.add_field("field", new_field("ann"))
 
-  var after = copy before, tx = saved_state.fake_tx(user_id, Moment.epoch())
+  var after = copy before
   make_edit(edit after)
+  keeps_rules(before, after, user_id, Moment.epoch())
+}
+
+fn keeps_rules(before: State, after: State, user_id: Str, now: Moment) -> Bool {
+  var tx = saved_state.fake_tx(user_id, now)
   saved_state.run_rules(before, after, edit tx)
   tx.broken_rule is none
 }
@@ -45,6 +50,20 @@ test "only its grower can add or remove a field, and nobody can take it over" {
   expect not is_allowed("bo", state => {
     _ = state.fields.update("field", field => field.grower = "bo")
   })
+}
+
+test "a hold ends when it's due, and no sooner or later" {
+  held = first_of_february.1
+  ends_at = at("2027-03-10T14:00:00Z")
+  var before = State {}
+  before.holds.put(held, Hold { ends_at })
+
+  var ended = copy before, lengthened = copy before
+  ended.end_hold(held)
+  lengthened.holds.put(held, Hold { ends_at: ends_at + 1s })
+  expect keeps_rules(before, ended, "", ends_at)
+  expect not keeps_rules(before, ended, "", ends_at - 1ms)
+  expect not keeps_rules(before, lengthened, "", ends_at - 1m)
 }
 
 test "a grower has at most 500 fields" {
@@ -78,7 +97,13 @@ fn State.take_step(edit self, edit now: Moment, plain: Model, step: Step) {
     }
     :post(station, day, a, b) => {
       temperatures = Temperatures { min: Celsius(min(a, b)), max: Celsius(max(a, b)) }
-      @record_reading(id_of(station % count), day_numbered(day), temperatures)
+      @record_reading(
+        id_of(station % count),
+        day_numbered(day),
+        temperatures,
+        now,
+        1m * plain.backlog_wait.minutes,
+      )
     }
     :forty_minutes => now += 40m
     :next_day => now += 24h
@@ -90,6 +115,10 @@ fn State.take_step(edit self, edit now: Moment, plain: Model, step: Step) {
 fn State.run_jobs(edit self, now: Moment) {
   for id in @stations.all().keys() {
     if dates.missed_at(@station(id).awaited_day) <= now { @close_awaited_day(id) }
+  }
+
+  for (held, hold) in @holds.all().to_list() {
+    if hold.ends_at <= now { @end_hold(held) }
   }
 }
 

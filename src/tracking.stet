@@ -29,11 +29,36 @@ pub fn State.station(self, id: Str) -> Station {
 }
 
 // Saves a station's reading, in place of anything that it had for that date. It may be a better
-// source for the stations that missed that date, so their estimates are made again.
-pub fn State.record_reading(edit self, id: Str, date: Date, temperatures: Temperatures) {
+// source for the stations that missed that date, so their estimates are made again. But if it's the
+// date's first reading and it's late, the date is held for `backlog_wait`.
+pub fn State.record_reading(
+  edit self,
+  id: Str,
+  date: Date,
+  temperatures: Temperatures,
+  now: Moment,
+  backlog_wait: Duration,
+) {
   proved require @stations.row(id) is not none
   claim @days.row((id, date)) == Day { temperatures }
   claim identical(@stations, old @stations)
+  claim @has_days_of(old self) and @fields.has_same_origin(old @fields)
+
+  // A hold begins just when a date's first reading is late, and no later reading changes it.
+  claim @holds.differs_only_at(old @holds, date)
+  claim @holds.row(date)
+    == if backlog_wait > 0s and dates.missed_at(date) <= now and (old self).nobody_measured(date) {
+      some(Hold { ends_at: now + backlog_wait })
+    } else {
+      (old @holds).row(date)
+    }
+
+  // While the date is held, a reading changes no other station's day, and so none of its fields.
+  claim if @holds.row(date) is not none {
+    every other: Text {
+      other == id or @days.row((other, date)) == (old @days).row((other, date))
+    }
+  }
 
   // Each station that missed the date is filled from the nearest, and no other's day changes.
   claim if (old self).missed_days_are_filled() {
@@ -54,19 +79,47 @@ pub fn State.record_reading(edit self, id: Str, date: Date, temperatures: Temper
     totals_still_add_up(old self, self, date)
   }
 
+  if backlog_wait > 0s and dates.missed_at(date) <= now and not @has_any_reading(date) {
+    @holds.insert(date, Hold { ends_at: now + backlog_wait })
+  }
+
   @put_day(id, date, Day { temperatures })
+  @fill_all(date)
+}
+
+// Stops waiting for backlogs, and fills the date at each station that still lacks it.
+pub fn State.end_hold(edit self, date: Date) {
+  claim @holds.row(date) is none and @holds.differs_only_at(old @holds, date)
+  claim @has_readings_of(old self, date)
+  claim @has_days_of(old self) and @fields.has_same_origin(old @fields)
+  claim if (old self).missed_days_are_filled() { @missed_days_are_filled() }
+
+  claim @follows_days(old self, date)
+  claim if (old self).totals_add_up() { @totals_add_up() } by {
+    totals_still_add_up(old self, self, date)
+  }
+
+  @holds.remove(date)
+  @fill_all(date)
+}
+
+// Estimates a date afresh for each station that has missed it.
+fn State.fill_all(edit self, date: Date) {
+  claim @has_days_of(old self) and @follows_days(old self, date)
+  claim @has_readings_of(old self, date) and @fields.has_same_origin(old @fields)
 
   neighbours = @stations_that_measured(date)
-  spec posted = self
   ids = @stations.all().keys()
   for done, other in ids {
     invariant @has_days_of(old self) and @follows_days(old self, date)
-    invariant @has_readings_of(posted, date)
+    invariant @has_readings_of(old self, date) and @fields.has_same_origin(old @fields)
     invariant every station: Text {
-      if ids[..done].has(station) and posted.is_missed((station, date)) {
-        is_estimate_from(neighbours, posted.stations.row(station), @days.row((station, date)))
+      if ids[..done].has(station)
+          and (old self).is_missed((station, date))
+          and not neighbours.is_empty() {
+        is_estimate_from(neighbours, (old @stations).row(station), @days.row((station, date)))
       } else {
-        @days.row((station, date)) == posted.days.row((station, date))
+        @days.row((station, date)) == (old @days).row((station, date))
       }
     }
 
@@ -115,11 +168,23 @@ fn State.reading(self, id: Str, date: Date) -> Temperatures? {
   if day.is_estimated() { none } else { day.temperatures }
 }
 
+fn State.has_any_reading(self, date: Date) -> Bool {
+  claim result != @nobody_measured(date)
+
+  for row in @stations.all() {
+    if @reading(row.key(), date) is not none { return true }
+  }
+
+  false
+}
+
 fn State.has_missed(self, id: Str, date: Date) -> Bool {
   claim result == @is_missed((id, date))
 
   station = @station(id)
-  station.first_day <= date < station.awaited_day and @reading(id, date) is none
+  station.first_day <= date < station.awaited_day
+    and @reading(id, date) is none
+    and not @holds.has(date)
 }
 
 // Returns them in the order that they were added, which settles a tie for the nearest.
@@ -152,6 +217,7 @@ fn State.fill(edit self, id: Str, date: Date, neighbours: [Neighbour]) {
 
   claim every key: DayKey { key == (id, date) or @days.row(key) == (old @days).row(key) }
   claim @follows_days(old self, date) and @leaves_fields_elsewhere(old self, id)
+  claim @fields.has_same_origin(old @fields)
 
   if weather.estimate(@station(id).position, neighbours) is some(day) { @put_day(id, date, day) }
 }
@@ -161,6 +227,7 @@ fn State.put_day(edit self, station: Str, date: Date, day: Day) {
   spec replaced = (old @days).row((station, date))
   claim @days.row((station, date)) == day
   claim @days.differs_only_at(old @days, (station, date))
+  claim @fields.has_same_origin(old @fields)
 
   // Each of the station's fields moves by that day's difference, and no other field changes.
   claim every id: Text {

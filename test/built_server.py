@@ -7,7 +7,7 @@ from concurrent.futures import ThreadPoolExecutor
 
 TODAY = datetime.datetime.now(datetime.timezone.utc).date()
 PASSWORD = "a long password"
-SETTINGS = dict(os.environ, SMTP="log", MAIL_FROM="tracker@example.com",
+SETTINGS = dict(os.environ, SMTP="log", MAIL_FROM="tracker@example.com", BACKLOG_WAIT="2",
                 OFFICE_EMAIL="office@example.com", OFFICE_PASSWORD=PASSWORD)
 connections = threading.local()
 slowest = 0

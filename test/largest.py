@@ -4,7 +4,7 @@
 PROGRAM is the server and PORT a free port. An argument says how many past days every station
 posts, up to 360. Each part prints its slowest request.
 """
-import sys
+import sys, time
 from built_server import (call, check_totals, days_ago, finished, in_parallel, log_in, new_grower,
                           post, start)
 
@@ -48,7 +48,17 @@ try:
     add_field(office, 0, 409)
     finished("fields")
 
-    # Every other station missed this day, so one reading advances every field.
+    # Every other station missed this day, so the end of its wait advances every field.
+    post(keys[0], 363, 25, 25)
+    deadline = time.monotonic() + 60
+    while call("GET", f"/stations/{stations[-1]}/days?limit=1", token=office)["items"][0]["date"] != days_ago(363):
+        assert time.monotonic() < deadline, "the day wasn't filled when its wait ended"
+        post(keys[0], 2, 12, 24)
+        time.sleep(0.1)
+    finished("a reading while a wait ends and changes every field")
+    check_totals(growers, 8 * HISTORY + 15)
+    finished("lists of fields")
+
     post(keys[0], 363, 30, 30)
     finished("one reading that changes every field")
 
