@@ -61,6 +61,11 @@ fn Network.sources(self, site: Site) -> List<Text> {
   found
 }
 
+// Returns the counts at Hill, Ridge and Valley.
+fn Network.unmeasured_days(self) -> List<Int> {
+  [@hill, @ridge, @valley].map(site => @coop.ann.get(site.field).int_at("unmeasured_days"))
+}
+
 fn Network.subjects(self) -> List<Text> {
   wait(5s)
   @since.outgoing_calls("MAIL").map(call => call.header("subject")).sorted()
@@ -71,15 +76,18 @@ test "the first station to send its backlog doesn't decide the others' stages" {
     net = silent_network()
     Network { hill, ridge, valley, .. } = net
     for site in [hill, ridge, valley] { expect net.progress(site) == ("0.000", none) }
+    expect net.unmeasured_days() == [3, 3, 3]
 
     valley.send_backlog(16, 26)
     expect net.progress(valley) == ("33.000", "spray")
     expect net.subjects() == ["Valley has reached spray"]
     for site in [hill, ridge] { expect net.progress(site) == ("0.000", none) }
+    expect net.unmeasured_days() == [3, 3, 0]
 
     wait(5m)
     hill.send_backlog(10, 20)
     expect net.progress(hill) == ("15.000", none) and net.progress(ridge) == ("0.000", none)
+    expect net.unmeasured_days() == [0, 3, 0]
 
     // Neither of these loses or lengthens the hour.
     wait(25m)
@@ -93,6 +101,7 @@ test "the first station to send its backlog doesn't decide the others' stages" {
     expect net.progress(ridge) == ("15.000", none)
     expect net.coop.ann.get(ridge.field).int_at("estimated_days") == 3
     expect net.sources(ridge) == List.filled(3, hill.station.id)
+    expect net.unmeasured_days() == [0, 0, 0]
     expect net.subjects() == ["Valley has reached spray"]
   })
 }

@@ -1,5 +1,5 @@
 import tasks
-import server/scenarios { anonymous, becomes_true, stored_rows }
+import server/scenarios { anonymous, becomes_true, day, stored_rows, wait }
 import server/two_worlds
 import ./scene { add_station, field_json, new_grower, set_up, with_server }
 
@@ -40,6 +40,27 @@ test "a day counts once, though it's posted several times while a field is being
 
     expect coop.total(early) == "8.000"
     expect coop.ann.get("/fields").json_at("items.1.degree_days") == "8.000"
+  })
+}
+
+test "wherever a field is shown, it counts the overdue days that no station measured" {
+  with_server(() => {
+    coop = set_up()
+    north = add_station(coop.office, "North", 52.5)
+    wait(day * 9 + 4h)  // It's 13:00 on 10 March.
+    added = coop.ann.post("/fields", field_json("Long Acre", north.id, coop.maize, "2027-03-07"))
+    expect added.int_at("unmeasured_days") == 3
+
+    fields = ["2027-03-10", "2027-03-20", "9999-12-31"].map(date => coop.plant(north, date))
+    wait(22h + 59m)
+    expect fields.map(field => coop.ann.get(field).int_at("unmeasured_days")) == [0, 0, 0]
+    wait(1m)
+    expect fields.map(field => coop.ann.get(field).int_at("unmeasured_days")) == [1, 0, 0]
+    expect coop.ann.get("/fields").int_at("items.0.unmeasured_days") == 4
+
+    // Only the second is both past its deadline and since planting.
+    for date in ["2027-03-06", "2027-03-08", "2027-03-11"] { north.report(date, 12, 24) }
+    expect coop.ann.get("/fields").int_at("items.0.unmeasured_days") == 3
   })
 }
 
