@@ -64,7 +64,7 @@ pub data Model {
 }
 
 // Returns how many days are past their deadline, at noon on the next day.
-fn Model.days_over(self) -> Int { 2 + (@minutes + 12 * 60) / (24 * 60) }
+pub fn Model.days_over(self) -> Int { 2 + (@minutes + 12 * 60) / (24 * 60) }
 
 // A day begins at 10:00 UTC on the one before, in the earliest time zone.
 pub fn Model.has_begun(self, day: Int) -> Bool { day <= 3 + (@minutes + 14 * 60) / (24 * 60) }
@@ -95,6 +95,15 @@ pub fn Model.add_up(self, field: ModelField) -> (Int, Int) {
   }
 
   (halves, estimates)
+}
+
+pub fn Model.unmeasured_days(self, field: ModelField) -> Int {
+  var count = 0
+  for day in field.planted..@days_over() {
+    if @source(field.station, day) is none { count += 1 }
+  }
+
+  count
 }
 
 pub fn Model.take_step(edit self, step: Step) {

@@ -1,6 +1,8 @@
 // Takes the model's steps through the whole server, with its own clock, job and mail.
 import json
-import server/scenarios { Checkpoint, TestClient, checkpoint, day, kill, power_loss, start, wait }
+import server/scenarios {
+  Checkpoint, Reply, TestClient, checkpoint, day, kill, power_loss, start, wait,
+}
 import ./heat { Celsius }
 import ./model { BacklogWait, Email, Grower, Model, Step, day_numbered, opening }
 import ./scene {
@@ -71,9 +73,26 @@ fn Service.check_fields(self) {
     (halves, estimates) = @plain.add_up(field)
     expect shown.json_at("degree_days") == "{halves / 2}.{(halves % 2 * 500).zero_pad(3)}"
     expect shown.int_at("estimated_days") == estimates
+    expect shown.int_at("unmeasured_days") == @plain.unmeasured_days(field)
+    @check_days_are_accounted_for(i, shown)
     stage = if shown.json_at("stage") == "null" { "none" } else { shown.text_at("stage.name") }
     expect stage == ["none", "emergence", "silking", "maturity"][field.stages_reached]
   }
+}
+
+// Each date that's past its deadline is exactly one of measured, estimated or unmeasured.
+fn Service.check_days_are_accounted_for(self, number: Size, shown: Reply) {
+  field = @plain.fields[number]
+  awaited = "{day_numbered(@plain.days_over())}"
+  listed = @growers[Int(field.grower)].get("{@fields[number]}/days")
+  var measured = 0
+  for row in 0..listed.int_at("items.size") {
+    is_overdue = listed.text_at("items.{row}.date") < awaited
+    if is_overdue and listed.json_at("items.{row}.is_estimated") == "false" { measured += 1 }
+  }
+
+  expect measured + shown.int_at("estimated_days") + shown.int_at("unmeasured_days")
+    == max(@plain.days_over() - field.planted, 0)
 }
 
 fn Service.check_days(self) {
