@@ -6,8 +6,6 @@
   estimated at noon, though the others reconnect by 12:10. That one day's estimate can bring on a
   stage. I took rule 8 to be about the dates that were already missed, since a date that's sent in
   time is to be filled at noon. The alternative is to hold any date for an hour from its first reading.
-- **Should a field show how many of its days no station measured?** They add nothing and aren't in
-  `estimated_days`, so the total is low and its stages are late, with no sign but a gap in its days.
 - **Should an email be tried for longer than three days?** After that it's lost, with only a line in
   the log, and no route sends it again.
 - **How is the office's account handed over?** A new `OFFICE_EMAIL` adds a second one. The first
@@ -25,6 +23,8 @@
 7. I get an email when my field reaches a new stage.
 8. If all stations were down, and all send their backlogs within the hour, no field enters a stage
    on an estimate of the days that they missed.
+9. Each date of my field that's past its deadline is exactly one of measured, estimated or
+   unmeasured.
 
 ## Other rules
 - A field is one crop for one season, at one station. For the next crop, add it again.

@@ -10,3 +10,6 @@ pub fn first_day_on_record(now: Moment) -> Date { time.date(now - 24h * 365) }
 
 // Returns when a day with no reading counts as missed, which is when it has ended everywhere.
 pub fn missed_at(date: Date) -> Moment { date.start_of_day() + 24h + 12h }
+
+// Returns the first day that doesn't count as missed yet.
+pub fn first_awaited_day(now: Moment) -> Date { time.date(now - 12h) }

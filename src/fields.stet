@@ -28,6 +28,7 @@ data FieldView {
   planted_on: Date,
   degree_days: DegreeDays,
   estimated_days: Int,
+  unmeasured_days: Int,
   stage: Stage?,
   next_stage: Stage?,
   variety: Variety,
@@ -35,7 +36,7 @@ data FieldView {
 
 FieldView is Json { writes_null = true }
 
-fn view(id: Str, field: Field) -> FieldView {
+fn view(state: State, id: Str, field: Field, now: Moment) -> FieldView {
   crop = field.crop
   FieldView {
     id,
@@ -44,6 +45,7 @@ fn view(id: Str, field: Field) -> FieldView {
     planted_on: crop.planted_on,
     degree_days: crop.total,
     estimated_days: crop.estimated_days,
+    unmeasured_days: state.unmeasured_days(field, now),
     stage: crop.stage(),
     next_stage: crop.next_stage(),
     variety: crop.variety,
@@ -51,24 +53,27 @@ fn view(id: Str, field: Field) -> FieldView {
 }
 
 fn list(grower: SignedIn<Text>, request: Request, wanted: Wanted) -> Page<FieldView> {
-  database.read(request, state => page_of_fields(state, grower.id, wanted))
+  now = Clock.now()
+  database.read(request, state => page_of_fields(state, grower.id, wanted, now))
 }
 
-fn page_of_fields(state: State, grower: Str, wanted: Wanted) -> Page<FieldView> {
+fn page_of_fields(state: State, grower: Str, wanted: Wanted, now: Moment) -> Page<FieldView> {
   claim if succeeds {
     every item in result.items {
       state.fields.row(item.id) is some(field)
         and field.grower == grower
-        and item == view(item.id, field)
+        and item == view(state, item.id, field, now)
     }
   }
 
   fields = state.fields.all_with_key(it => it.grower, grower)
-  paging.reply(fields.page(wanted.from, wanted.limit, (id, field) => view(id, field)))
+  page = fields.page(wanted.from, wanted.limit, (id, field) => (id, field))
+  Page { items: page.items.map(((id, field)) => view(state, id, field, now)), next: page.next }
 }
 
 fn show(grower: SignedIn<Text>, request: Request, id: Str) -> FieldView {
-  database.read(request, state => view(id, state.field_of(grower.id, id)))
+  now = Clock.now()
+  database.read(request, state => view(state, id, state.field_of(grower.id, id), now))
 }
 
 data CountedDay is Json { day: Flat<DayView>, degree_days: DegreeDays }
@@ -99,7 +104,7 @@ fn add(grower: SignedIn<Text>, request: Request, new: NewField) -> Response {
     id = tx.new_id()
     crop = Crop(variety, new.planted_on)
     state.add_field(id, Field { grower: tx.user_id, name: new.name, station: new.station, crop })
-    Created(view(id, state.field_of(tx.user_id, id))).respond()
+    Created(view(state, id, state.field_of(tx.user_id, id), tx.now)).respond()
   })
 }
 

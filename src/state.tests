@@ -134,10 +134,12 @@ test "totals, stages and estimates agree with the model after every step" (
 
     for i, field in plain.fields {
       expect state.fields.has(id_of(i)) != field.is_removed
-      crop = (state.fields.get(id_of(i)) else continue).crop
+      stored = state.fields.get(id_of(i)) else continue
+      crop = stored.crop
       (halves, estimates) = plain.add_up(field)
       expect crop.total.units == halves * 500 and crop.estimated_days == estimates
       expect crop.stages_reached == field.stages_reached
+      expect state.unmeasured_days(stored, now) == plain.unmeasured_days(field)
     }
 
     for station in 0..plain.latitudes.size {

@@ -300,6 +300,17 @@ fn State.count_afresh(self, edit field: Field) {
   proof field_still_adds_up(field, field, counted, @days.contents(), field.crop.planted_on)
 }
 
+// Returns how many of a field's dates are past their deadline, and have neither a reading nor an
+// estimate. It goes by the clock, since the job at noon may be behind.
+pub fn State.unmeasured_days(self, field: Field, now: Moment) -> Int {
+  Field { station, crop, .. } = field
+  awaited = dates.first_awaited_day(now)
+  if awaited <= crop.planted_on { return 0 }
+
+  known = @days.all().from((station, crop.planted_on)).before((station, awaited)).count()
+  time.days_between(crop.planted_on, awaited) - known
+}
+
 // Another grower's field gets 404, as if it didn't exist.
 pub fn State.field_of(self, grower: Str, id: Str) -> Field {
   claim succeeds == (@fields.row(id)?.grower == grower)
