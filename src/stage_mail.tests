@@ -1,6 +1,6 @@
 import tasks
 import server/scenarios {
-  Checkpoint, becomes_true, checkpoint, last_as_reply, power_loss, set_peer, start, wait,
+  Checkpoint, becomes_true, checkpoint, day, last_as_reply, power_loss, set_peer, start, wait,
 }
 import ./scene { add_station, new_grower, set_up, with_server }
 
@@ -76,6 +76,27 @@ test "an email outlasts an outage and a power loss, unless its field is removed"
     set_peer("smtp", :ok)
     wait(30m)
     expect subjects(since) == ["Long Acre has reached emergence"]
+  })
+}
+
+// Returns the subjects that are sent after a field advances as the relay goes down for this long.
+fn sent_after_outage(outage: Duration) -> List<Text> {
+  coop = set_up()
+  north = add_station(coop.office, "North", 52.5)
+  _ = coop.plant(north, "2027-02-01")
+  set_peer("smtp", :down)
+  north.report("2027-02-10", 30, 30)
+  wait(outage)
+
+  since = checkpoint()
+  set_peer("smtp", :ok)
+  wait(day)
+  subjects(since)
+}
+
+test "an email arrives once when the relay comes back ten days later" {
+  with_server(() => {
+    expect sent_after_outage(day * 10) == ["Long Acre has reached emergence"]
   })
 }
 
