@@ -6,8 +6,6 @@
   estimated at noon, though the others reconnect by 12:10. That one day's estimate can bring on a
   stage. I took rule 8 to be about the dates that were already missed, since a date that's sent in
   time is to be filled at noon. The alternative is to hold any date for an hour from its first reading.
-- **Should an email be tried for longer than three days?** After that it's lost, with only a line in
-  the log, and no route sends it again.
 - **How is the office's account handed over?** A new `OFFICE_EMAIL` adds a second one. The first
   keeps all its rights, and neither can remove the other.
 
@@ -53,7 +51,7 @@
   a total can lag briefly, and stages that are passed on different days get separate emails.
 - Stations are never removed. One that falls silent goes on being estimated.
 - Stages that a field passes at once share one email, as do those it has already passed when it's
-  added. A failing email is tried for three days, unless the relay rejects its address or its text
+  added. A failing email is tried for 14 days, unless the relay rejects its address or its text
   for good, and is dropped if its field is removed. After a crash it may be sent twice, with the
   same Message-ID.
 - An address whose form rules out sending to it is refused, in an invitation or as `OFFICE_EMAIL`.

@@ -97,7 +97,8 @@ fn stages_of(field: Field?) -> Size { field?.crop.stages_reached else 0 }
 
 // Sends the queued emails until the server stops.
 pub fn send_queued(sender: smtp.Address) {
-  Advances {}.run_calls(database, :one_peer, job => send(sender, job))
+  options = jobs.Options { give_up: :after(24h * 14) }
+  Advances {}.run_calls(database, :one_peer, job => send(sender, job), options)
 }
 
 fn send(sender: smtp.Address, job: jobs.Job<Advance>) {

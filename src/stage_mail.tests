@@ -100,6 +100,11 @@ test "an email arrives once when the relay comes back ten days later" {
   })
 }
 
+test "an email is tried for 14 days, and no longer" {
+  (outage, emails) = each((day * 14 - 1h, 1), (day * 14 + 6h, 0))
+  with_server(() => { expect sent_after_outage(outage).size == emails })
+}
+
 test "whatever fails, an acknowledged day is kept, a retry counts once, and the email arrives" {
   set_time_limit(5m)
   with_server(() => {
