@@ -36,3 +36,53 @@ test "the old office becomes a grower, and its stations' keys outlast its remova
     expect is_office(new) and not is_office(coop.ann)
   })
 }
+
+// At first `office` is the office and `ann` is a grower. The others have no account.
+type Person = office | ann | bo | cy
+type Event = named(Person) | named_without_password(Person) | unset | remove(Person)
+type Events = List<Event> where it.size <= 8
+
+data Account { id: Text, session: TestClient }
+
+fn signed_in(office: TestClient, person: Person) -> Account {
+  listed = office.get("/growers")
+  for i in 0..listed.int_at("items.size") {
+    if listed.text_at("items.{i}.email") == "{person.name}@example.com" {
+      return Account { id: listed.text_at("items.{i}.id"), session: log_in(person.name) }
+    }
+  }
+
+  panic("they have an account")
+}
+
+test "there's always just one office, which is the last account that a start added" (
+  events: Events,
+) {
+  set_time_limit(120s)
+  with_server(() => {
+    coop = set_up()
+    var office = Person.office, past_offices = Set.of([Person.office])
+    var accounts = Map.of([Person.office, :ann], person => (person, signed_in(coop.office, person)))
+    for event in events {
+      match event {
+        :named(person) => {
+          start_as(person.name)
+          if not accounts.has(person) and not past_offices.has(person) {
+            office = person
+            past_offices.add(person)
+            accounts[person] = signed_in(log_in(person.name), person)
+          }
+        }
+        :named_without_password(person) =>
+          start(["OFFICE_EMAIL={person.name}@example.com", "OFFICE_PASSWORD="])
+        :unset => start(["OFFICE_EMAIL="])
+        :remove(person) => if person != office and accounts.swap_remove(person) is some(removed) {
+          current = accounts.get(office) else panic("the office has an account")
+          expect current.session.delete("/growers/{removed.id}").status() == 204
+        }
+      }
+
+      for person, account in accounts { expect is_office(account.session) == (person == office) }
+    }
+  })
+}
