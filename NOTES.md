@@ -6,8 +6,9 @@
   estimated at noon, though the others reconnect by 12:10. That one day's estimate can bring on a
   stage. I took rule 8 to be about the dates that were already missed, since a date that's sent in
   time is to be filled at noon. The alternative is to hold any date for an hour from its first reading.
-- **How is the office's account handed over?** A new `OFFICE_EMAIL` adds a second one. The first
-  keeps all its rights, and neither can remove the other.
+- **Should an address be able to become the office again?** It can't now. Once `OFFICE_EMAIL` has
+  named an account, even a grower's, no later start makes one with that address after it's removed.
+  That stops a stale setting from bringing back a removed office, but going back takes a new address.
 
 ## What must always hold
 1. A single day adds no less than zero to my field, and no more than the cap minus the base.
@@ -23,6 +24,7 @@
    on an estimate of the days that they missed.
 9. Each date of my field that's past its deadline is exactly one of measured, estimated or
    unmeasured.
+10. A change of office never leaves the service without one.
 
 ## Other rules
 - A field is one crop for one season, at one station. For the next crop, add it again.

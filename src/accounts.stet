@@ -3,16 +3,49 @@
 // addresses that the office has entered.
 import error
 import json { Json }
+import settings
 import smtp
 import server/account
 import server/http { Anyone, Created, NoLimit, Reply, Request, Response, SignedIn, Staff }
 import server/members
 import server/password_reset
+import server/rules
+import server/saved_state { Tx }
 import server/verbs { Verbs }
 import ./paging { Page, Wanted }
 import ./state { database }
 
+const grower_role = 0
 pub const office_role = 1
+
+// Adds the account that OFFICE_EMAIL names, if it's new. If it's then an office, it becomes the
+// only one. Otherwise no roles change, so that a wrong setting can't leave the service with no
+// office.
+pub fn appoint_office() {
+  members.add_admin_from_env("OFFICE_EMAIL", "OFFICE_PASSWORD", database, office_role)
+  email = settings.text("OFFICE_EMAIL") else return
+
+  database.change(rules.no_caller(), (_, tx) => {
+    match tx.members.by_name(email) {
+      some(office) if office.role == office_role => demote_all_but(edit tx, office)
+      some(_) => tx.log_after_commit("no roles change, since OFFICE_EMAIL names an ordinary grower")
+      none => {
+        tx.log_after_commit("no roles change, since OFFICE_EMAIL's account can't be made")
+        tx.log_after_commit("a new office needs a valid OFFICE_PASSWORD and an unused OFFICE_EMAIL")
+      }
+    }
+  })
+}
+
+fn demote_all_but(edit tx: Tx, office: members.Member) {
+  tx.allow_when_full()
+  for member in tx.members.list().items {
+    if member.role == office_role and member.id != office.id {
+      members.set_role(edit tx, member.id, grower_role, members.allowed_by_app(), database)
+      tx.log_after_commit("{member.id} is no longer the office, since OFFICE_EMAIL names another")
+    }
+  }
+}
 
 pub fn add_routes(edit router: http.Router<Text>) {
   router.read("GET /growers", list)

@@ -62,7 +62,7 @@ pub fn main() {
   http_config.validate(host)
   store_options = saved_state.Options { members: members.Options { names: :emails } }
   with saved_state.Store = database.open(store_options) {
-    members.add_admin_from_env("OFFICE_EMAIL", "OFFICE_PASSWORD", database, accounts.office_role)
+    accounts.appoint_office()
     cores.each(config.core_count(port), _ => {
       with mail.Transport = mail_relay(), settings.Given = settings.give(backlog_wait) {
         http.serve(

@@ -1,6 +1,10 @@
 // How the office's account is handed over, by starting the service with another OFFICE_EMAIL.
-import server/scenarios { TestClient, checkpoint, start }
+import server/members
+import server/saved_state
+import server/scenarios { TestClient, checkpoint, kill, run_command, start }
+import ./main
 import ./scene { add_station, field_json, log_in, set_up, with_server }
+import ./state { database }
 
 with scenarios
 
@@ -23,17 +27,85 @@ test "the old office becomes a grower, and its stations' keys outlast its remova
     body = field_json("Yard", hill.id, coop.maize, "2027-02-01")
     field = "/fields/{former.post("/fields", body).text_at("id")}"
 
-    start_as("new")
+    start_as("successor")
     expect not is_office(former) and former.get(field).status() == 200
     expect former.post("/stations/{hill.id}/key", `{"password": "office password"}`).status() == 403
     hill.report("2027-02-27", 12, 24)
 
-    new = log_in("new")
+    new = log_in("successor")
     expect new.delete("/growers/{former_id}").status() == 204
     hill.report("2027-02-28", 12, 24)
 
     start_as("ann")
     expect is_office(new) and not is_office(coop.ann)
+  })
+}
+
+test "the log says why a start changed no roles" {
+  with_server(() => {
+    coop = set_up()
+    former_id = coop.office.get("/growers").text_at("items.0.id")
+    start_as("successor")
+    new = log_in("successor")
+    expect new.delete("/growers/{former_id}").status() == 204
+
+    for (name, password, reason) in [
+      ("ann", "ann password", "names an ordinary grower"),
+      ("bo", "", "can't be made"),
+      ("bo", "short", "can't be made"),
+      ("office", "office password", "can't be made"),
+    ] {
+      since = checkpoint()
+      start(["OFFICE_EMAIL={name}@example.com", "OFFICE_PASSWORD={password}"])
+      expect is_office(new) and since.was_logged(reason)
+    }
+  })
+}
+
+// Adds a second office and leaves the first, as earlier releases did.
+fn add_second_office(_program: Str) -> u8 {
+  {
+    options = saved_state.Options { members: members.Options { names: :emails } }
+    with saved_state.Store = database.open(options) {
+      members.add_admin_from_env("OFFICE_EMAIL", "OFFICE_PASSWORD", database)
+      database.close()
+    }
+  } catch _ {
+    return 1
+  }
+
+  0
+}
+
+test "of two offices that are already saved, the one that's named stays" {
+  settings = ["SMTP=log", "MAIL_FROM=tracker@example.com"]
+  scenarios.run(main.main, autostart: false, settings, other_programs: add_second_office, () => {
+    start_as("office")
+    kill()
+    second = "OFFICE_EMAIL=successor@example.com 'OFFICE_PASSWORD=successor password'"
+    expect run_command(second, program: "earlier").exit_code == 0
+
+    start(["OFFICE_EMAIL="])
+    (first, new) = (log_in("office"), log_in("successor"))
+    expect is_office(first) and is_office(new)
+
+    // An existing account needs no password, and its address may be in either case.
+    named = each("office", "SUCCESSOR")
+    start(["OFFICE_EMAIL={named}@example.com", "OFFICE_PASSWORD="])
+    expect is_office(first) == (named == "office") and is_office(new) == (named == "SUCCESSOR")
+  })
+}
+
+test "whatever fails during a handover, there's an office, and the next start finishes it" {
+  set_time_limit(5m)
+  with_server(() => {
+    former = log_in("office")
+    simulate(() => start_as("successor"))
+    start(["OFFICE_EMAIL="])
+    expect is_office(former) or is_office(log_in("successor"))
+
+    start_as("successor")
+    expect not is_office(former) and is_office(log_in("successor"))
   })
 }
 
@@ -55,26 +127,28 @@ fn signed_in(office: TestClient, person: Person) -> Account {
   panic("they have an account")
 }
 
-test "there's always just one office, which is the last account that a start added" (
-  events: Events,
-) {
-  set_time_limit(120s)
+// After each event, the one office is the last account that a start added.
+fn play(events: [Event]) {
   with_server(() => {
     coop = set_up()
-    var office = Person.office, past_offices = Set.of([Person.office])
+    var office = Person.office
+    var used = Set.of([Person.office])  // those whose account a start has named
     var accounts = Map.of([Person.office, :ann], person => (person, signed_in(coop.office, person)))
     for event in events {
       match event {
         :named(person) => {
           start_as(person.name)
-          if not accounts.has(person) and not past_offices.has(person) {
+          if not accounts.has(person) and not used.has(person) {
             office = person
-            past_offices.add(person)
             accounts[person] = signed_in(log_in(person.name), person)
           }
+
+          used.add(person)
         }
-        :named_without_password(person) =>
+        :named_without_password(person) => {
           start(["OFFICE_EMAIL={person.name}@example.com", "OFFICE_PASSWORD="])
+          if accounts.has(person) { used.add(person) }
+        }
         :unset => start(["OFFICE_EMAIL="])
         :remove(person) => if person != office and accounts.swap_remove(person) is some(removed) {
           current = accounts.get(office) else panic("the office has an account")
@@ -85,4 +159,14 @@ test "there's always just one office, which is the last account that a start add
       for person, account in accounts { expect is_office(account.session) == (person == office) }
     }
   })
+}
+
+test "there's always just one office" (events: Events) {
+  set_time_limit(120s)
+  play(events)
+}
+
+test "a removed grower's address can become the office's, unless a start has named their account" {
+  first = each(Event.unset, :named(:ann), :named_without_password(:ann))
+  play([first, :remove(:ann), :named(:ann), :named_without_password(:bo), :named(:bo)])
 }
