@@ -107,6 +107,13 @@ pub fn State.end_hold(edit self, date: Date) {
 fn State.fill_all(edit self, date: Date) {
   claim @has_days_of(old self) and @follows_days(old self, date)
   claim @has_readings_of(old self, date) and @fields.has_same_origin(old @fields)
+  claim every id: Text {
+    if (old self).can_be_estimated((id, date)) {
+      @is_best_estimate((id, date))
+    } else {
+      @days.row((id, date)) == (old @days).row((id, date))
+    }
+  }
 
   neighbours = @stations_that_measured(date)
   ids = @stations.all().keys()
