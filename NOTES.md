@@ -1,14 +1,7 @@
 # Notes
 
 ## Open questions
-- **Should a backlog that starts just before noon hold yesterday too?** If the first station
-  reconnects at 11:50 UTC, it sends yesterday in time. So that date gets no extra hour, and is
-  estimated at noon, though the others reconnect by 12:10. That one day's estimate can bring on a
-  stage. I took rule 8 to be about the dates that were already missed, since a date that's sent in
-  time is to be filled at noon. The alternative is to hold any date for an hour from its first reading.
-- **Should an address be able to become the office again?** It can't now. Once `OFFICE_EMAIL` has
-  named an account, even a grower's, no later start makes one with that address after it's removed.
-  That stops a stale setting from bringing back a removed office, but going back takes a new address.
+None.
 
 ## What must always hold
 1. A single day adds no less than zero to my field, and no more than the cap minus the base.
@@ -25,6 +18,11 @@
 9. Each date of my field that's past its deadline is exactly one of measured, estimated or
    unmeasured.
 10. A change of office never leaves the service without one.
+11. I'm warned at most once of each stage of a field, however its forecast or `warn_days` moves, and
+    no warning is raised for a stage that it has entered.
+12. A forecast never changes my total or my stage.
+13. Each stage has a `reached_on` exactly when my total reaches it, and no later stage has an earlier
+    date.
 
 ## Other rules
 - A field is one crop for one season, at one station. For the next crop, add it again.
@@ -40,6 +38,8 @@
   that's added or corrected meanwhile. Then each that lacks it is filled from the nearest that has it.
 - Each date's hour is fixed when its first reading comes. Further posts, a restart or a new
   `BACKLOG_WAIT` don't change it, and it runs on while the service is down.
+- A date that any station sent in time gets no extra hour, even if it came at 11:50 UTC at the start
+  of a backlog. It's estimated at noon, and that estimate can bring on a stage.
 - Estimates advance stages, and a neighbour may be at any distance.
 - No email is sent when a total falls back below a stage. The stage stays.
 - An estimate copies a real reading, and never another estimate. Of two stations that are as near, to
@@ -56,6 +56,30 @@
   added. A failing email is tried for 14 days, unless the relay rejects its address or its text
   for good, and is dropped if its field is removed. After a crash it may be sent twice, with the
   same Message-ID.
+- A stage's `reached_on` is the first date on which the field's days, added in date order, reach its
+  threshold. It follows every late reading, estimate and correction, and is null while the total is
+  below the threshold, even for a stage that was entered.
+- A stage email gives each `reached_on` as it stood when the field entered the stage. One that was
+  already waiting when these dates were introduced goes as it was, without them.
+- The pace is the unrounded mean of what the station's last week would add for the variety, even
+  before planting. That week ends on its latest date with a reading or an estimate, and a date with
+  neither is left out of the mean.
+- A stage's `expected_on` is the first date on which the total would reach it, if each day added the
+  pace, from the day after that week or from planting if that's later. It may be past. It's null if
+  the total already reaches the stage, the week has fewer than four days, the pace is 0, or it would
+  be over 60 days after the week.
+- A stage is due a warning if it isn't entered, has had none, and is expected from today (UTC) to
+  `warn_days` days later, inclusive. With `warn_days` 0 there are none, even for today.
+- That's checked when a field is added, when `warn_days` is set, even to the same number, and when
+  its station's days change, by how things stand after the whole change. Time passing isn't a change,
+  and nor is a reading that's posted again unchanged.
+- Stages that fall due together share one warning, apart from any stage email. It gives their
+  expected dates, the total and the counts of estimated and unmeasured days as they stood then.
+- A warning is kept and retried as a stage email is, and is also dropped if the field has entered
+  every stage that it names. Otherwise it goes as it was, even if `warn_days` is now 0. One that's
+  given up still counts as its stages' warning.
+- Once `OFFICE_EMAIL` has named an account, even a grower's, no later start makes one with that
+  address after it's removed. So going back to a removed office takes a new address.
 - An address whose form rules out sending to it is refused, in an invitation or as `OFFICE_EMAIL`.
 - The office can't see growers' fields. No reply tells anyone of another's field, except the 409 that
   says the cooperative has reached its quota of them.
