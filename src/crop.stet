@@ -2,7 +2,7 @@
 import time { Date }
 import server/store
 import ./heat { DegreeDays, Stage, Variety }
-import ./weather { Day }
+import ./weather { DatedDay, Day }
 
 // A crop has its own copy of its variety, so its thresholds stay the same for the whole season.
 pub type Crop {
@@ -62,6 +62,20 @@ pub spec fn Crop.has_advanced_from(self, reached: Int) -> Bool {
 }
 
 pub spec fn Crop.is_up_to_date(self) -> Bool { @has_advanced_from(@stages_reached) }
+
+// Returns the date on which each stage was reached, for as many stages as `days` add up to. They're
+// the station's days, in date order.
+pub fn Crop.reached_dates(self, days: [DatedDay]) -> List<Date> {
+  var total: DegreeDays = 0, reached = List<Date>()
+  for (date, day) in days {
+    total += @heat_from(date, day)
+    while @variety.stages.get(reached.size) is some(stage) and stage.threshold <= total {
+      reached.push(date)
+    }
+  }
+
+  reached
+}
 
 // Returns none until the first stage is reached.
 pub fn Crop.stage(self) -> Stage? { @variety.stages[..@stages_reached].last() }

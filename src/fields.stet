@@ -16,6 +16,7 @@ pub fn add_routes(edit router: http.Router<Text>) {
   router.read("GET /fields", list)
   router.read("GET /fields/:id", show)
   router.read("GET /fields/:id/days", list_days)
+  router.read("GET /fields/:id/stages", list_stages)
   router.write("POST /fields", add)
   router.write("DELETE /fields/:id", remove)
   members.on_removed(edit router, database, (state, tx, _) => state.remove_fields_of(tx.user_id))
@@ -91,6 +92,30 @@ fn list_days(
       CountedDay { day: Flat(readings.view(date, day)), degree_days: crop.heat_from(date, day) }
     }))
   })
+}
+
+data StageView { name: Text, threshold: DegreeDays, is_entered: Bool, reached_on: Date? }
+StageView is Json { writes_null = true }
+
+data Calendar is Json { stages: List<StageView> }
+
+fn list_stages(grower: SignedIn<Text>, request: Request, id: Str) -> Calendar {
+  database.read(request, state => calendar_of(state, state.field_of(grower.id, id)))
+}
+
+fn calendar_of(state: State, field: Field) -> Calendar {
+  reached = state.reached_dates(field)
+  var stages = List<StageView>()
+  for i, stage in field.crop.variety.stages {
+    stages.push(StageView {
+      name: stage.name,
+      threshold: stage.threshold,
+      is_entered: i < field.crop.stages_reached,
+      reached_on: reached.get(i),
+    })
+  }
+
+  Calendar { stages }
 }
 
 data NewField is Json { name: Name, station: Text, variety: Text, planted_on: Date }

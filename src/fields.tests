@@ -98,6 +98,7 @@ test "only its grower can see or remove a field" {
     for other in [new_grower(coop.office, "bo"), coop.office] {
       expect other.get("/fields").int_at("items.size") == 0
       expect other.get(field).status() == 404 and other.get("{field}/days").status() == 404
+      expect other.get("{field}/stages").status() == 404
       expect other.delete(field).status() == 404
     }
 

@@ -1,5 +1,5 @@
 // The stored data, and the rules that every change to it has to follow.
-part tracking, corrections, totals, stages, filling, privacy
+part tracking, corrections, calendar, totals, stages, filling, privacy
 
 import error
 import time { Date }
@@ -10,7 +10,7 @@ import ./dates
 import ./geography { Position, distance, metres_between }
 import ./heat { Name, Temperatures, Variety }
 import ./stage_mail
-import ./weather { Day, Neighbour }
+import ./weather { DatedDay, Day, Neighbour }
 
 // `awaited_day` is the first day that it's still too soon to count as missed.
 pub data Station { name: Name, position: Position, first_day: Date, awaited_day: Date }

@@ -1,4 +1,5 @@
 // What's known about one day at one station, and how a missed day is estimated.
+import time { Date }
 import ./geography { Position, metres_between }
 import ./heat { Temperatures }
 
@@ -6,6 +7,8 @@ import ./heat { Temperatures }
 pub data Day { temperatures: Temperatures, estimated_from: Text? = none }
 
 pub fn Day.is_estimated(self) -> Bool { @estimated_from is not none }
+
+pub type DatedDay = (Date, Day)
 
 // A station that measured the day in question.
 pub data Neighbour { station: Text, position: Position, temperatures: Temperatures }
