@@ -1,10 +1,24 @@
-// When each of a field's stages came. It's worked out from the station's days whenever it's wanted,
-// so it follows every late reading, estimate and correction.
+// When each of a field's stages came, or is expected. The dates are worked out from the station's
+// days whenever they're wanted, so they follow every late reading, estimate and correction.
 part of state
 
 // Returns a date for each stage that the field's total reaches.
 pub fn State.reached_dates(self, field: Field) -> List<Date> {
   field.crop.reached_dates(@days_from(field.station, field.crop.planted_on))
+}
+
+// Returns an item for each of the field's stages, which is none if it has no forecast.
+pub fn State.expected_dates(self, field: Field) -> List<Date?> {
+  crop = field.crop
+  pace = forecast.pace(crop.variety, @last_week(field.station))
+  crop.variety.stages.map(stage => (try pace).expected_on(crop, stage.threshold))
+}
+
+// Returns a station's latest day, and any that it has of the six dates before.
+fn State.last_week(self, station: Str) -> List<DatedDay> {
+  [(_, latest)] = @days.all().under(station).reversed().limit(1).keys() else return []
+  first = latest.plus_days(1 - forecast.days_in_week) else panic("no record starts in the year 0")
+  @days_from(station, first)
 }
 
 // Returns a station's days in date order.

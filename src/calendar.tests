@@ -1,5 +1,5 @@
 import server/scenarios
-import ./farm { add_variety, new_farm }
+import ./farm { add_variety, date_at, new_farm }
 import ./scene { add_station, with_server }
 
 with scenarios
@@ -8,16 +8,19 @@ test "a field's calendar lists its stages in order" {
   with_server(() => {
     farm = new_farm()
     expect farm.coop.total(farm.acre) == "50.000"
-    calendar = farm.coop.ann.get("{farm.acre}/stages")
-    expect List.filled_by(calendar.int_at("stages.size"), i => calendar.json_at("stages.{i}")) == [
-      `{"name":"emergence","threshold":30.000,"is_entered":true,"reached_on":"2027-03-07"}`,
-      `{"name":"spray","threshold":100.000,"is_entered":false,"reached_on":null}`,
-      `{"name":"harvest","threshold":1000.000,"is_entered":false,"reached_on":null}`,
-    ]
+    expect farm.coop.ann.get("{farm.acre}/stages").json_at("stages.0")
+      == `{"name":"emergence","threshold":30.000,"is_entered":true,`
+        + `"reached_on":"2027-03-07","expected_on":null}`
+    expect farm.coop.ann.get("{farm.acre}/stages").json_at("stages.1")
+      == `{"name":"spray","threshold":100.000,"is_entered":false,`
+        + `"reached_on":null,"expected_on":"2027-03-14"}`
+    expect farm.dates(farm.acre, "reached_on") == ["2027-03-07", "-", "-"]
+    expect farm.dates(farm.acre, "expected_on") == ["-", "2027-03-14", "-"]
+    expect farm.next_expected(farm.acre) == "2027-03-14"
   })
 }
 
-test "a stage that was entered has no date while the total is below it" {
+test "a stage that was entered is expected again while the total is below it" {
   with_server(() => {
     farm = new_farm()
     farm.hill_reports("2027-03-05", "2027-03-07", 10, 10)
@@ -25,6 +28,8 @@ test "a stage that was entered has no date while the total is below it" {
     expect farm.coop.ann.get(farm.acre).text_at("stage.name") == "emergence"
     expect farm.coop.ann.get("{farm.acre}/stages").json_at("stages.0.is_entered") == "true"
     expect farm.dates(farm.acre, "reached_on") == ["-", "-", "-"]
+    expect farm.dates(farm.acre, "expected_on") == ["2027-03-11", "2027-03-23", "-"]
+    expect farm.next_expected(farm.acre) == "2027-03-23"
   })
 }
 
@@ -47,5 +52,70 @@ test "the dates that stages came follow late readings, estimates and corrections
     expect farm.coop.office.put("/stations/{farm.ridge.id}", moved).status() == 200
     expect farm.dates(slope, "reached_on")
       == ["2027-03-05", "2027-03-06", "2027-03-06", "2027-03-08"]
+  })
+}
+
+test "a forecast goes up to 60 days past the latest day" {
+  with_server(() => {
+    farm = new_farm()
+    late = add_variety(farm.coop, [("a", "650"), ("b", "650.001"), ("c", "9223372036854775.807")])
+    field = farm.plant("Like", farm.hill, late, "2027-03-05")
+    expect farm.dates(field, "expected_on") == ["2027-05-08", "-", "-"]
+  })
+}
+
+test "the pace counts days before planting, and isn't rounded" {
+  with_server(() => {
+    farm = new_farm()
+    like = farm.plant("Like", farm.hill, add_variety(farm.coop, [("a", "110")]), "2027-03-05")
+    farm.hill.report("2027-03-03", 5, 9)
+    expect farm.coop.total(farm.acre) == "50.000"
+    expect farm.next_expected(farm.acre) == "2027-03-15"
+    expect farm.next_expected(like) == "2027-03-16"
+  })
+}
+
+test "a forecast goes by estimates too, and starts no sooner than planting" {
+  (planted_on, expected) = each(
+    ("2027-03-10", "2027-03-12"),
+    ("2027-03-20", "2027-03-22"),
+    ("2027-05-06", "2027-05-08"),
+    ("2027-05-07", "-"),
+    ("9999-12-31", "-"),
+  )
+  with_server(() => {
+    farm = new_farm()
+    expect farm.next_expected(farm.plant("Slope", farm.ridge, farm.wheat, planted_on)) == expected
+  })
+}
+
+test "a forecast needs four of the last seven dates" {
+  with_server(() => {
+    farm = new_farm(first: "2027-03-07")
+    expect farm.coop.total(farm.acre) == "30.000" and farm.next_expected(farm.acre) == "-"
+    farm.hill.report("2027-03-02", 16, 24)
+    expect farm.next_expected(farm.acre) == "-"
+    farm.hill.report("2027-03-10", 16, 24)
+    expect farm.coop.total(farm.acre) == "40.000" and farm.next_expected(farm.acre) == "2027-03-16"
+  })
+}
+
+test "a stage may be expected in the past, if readings are behind" {
+  with_server(() => {
+    farm = new_farm(first: "2027-02-22", last: "2027-02-28", planted_on: "2027-02-24")
+    expect farm.next_expected(farm.acre) == "2027-03-05"
+  })
+}
+
+test "nothing is expected after a cold week, or after the last stage" {
+  with_server(() => {
+    farm = new_farm()
+    _ = farm.plant("Done", farm.hill, add_variety(farm.coop, [("a", "50")]), "2027-03-05")
+    listed = farm.coop.ann.get("/fields")
+    expect date_at(listed, "items.0.next_stage_expected_on") == "2027-03-14"
+    expect date_at(listed, "items.1.next_stage_expected_on") == "-"
+
+    farm.hill_reports("2027-03-03", "2027-03-09", 0, 10)
+    expect farm.dates(farm.acre, "expected_on") == ["-", "-", "-"]
   })
 }

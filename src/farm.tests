@@ -61,6 +61,10 @@ pub fn Farm.dates(self, field: Str, which: Str) -> List<Text> {
   List.filled_by(calendar.int_at("stages.size"), i => date_at(calendar, "stages.{i}.{which}"))
 }
 
+pub fn Farm.next_expected(self, field: Str) -> Text {
+  date_at(@coop.ann.get(field), "next_stage_expected_on")
+}
+
 pub fn date_at(reply: Reply, path: Str) -> Text {
   if reply.json_at(path) == "null" { "-" } else { reply.text_at(path) }
 }

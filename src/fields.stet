@@ -32,6 +32,7 @@ data FieldView {
   unmeasured_days: Int,
   stage: Stage?,
   next_stage: Stage?,
+  next_stage_expected_on: Date?,
   variety: Variety,
 }
 
@@ -49,6 +50,7 @@ fn view(state: State, id: Str, field: Field, now: Moment) -> FieldView {
     unmeasured_days: state.unmeasured_days(field, now),
     stage: crop.stage(),
     next_stage: crop.next_stage(),
+    next_stage_expected_on: state.expected_dates(field).get(crop.stages_reached) else none,
     variety: crop.variety,
   }
 }
@@ -94,7 +96,14 @@ fn list_days(
   })
 }
 
-data StageView { name: Text, threshold: DegreeDays, is_entered: Bool, reached_on: Date? }
+data StageView {
+  name: Text,
+  threshold: DegreeDays,
+  is_entered: Bool,
+  reached_on: Date?,
+  expected_on: Date?,
+}
+
 StageView is Json { writes_null = true }
 
 data Calendar is Json { stages: List<StageView> }
@@ -105,6 +114,7 @@ fn list_stages(grower: SignedIn<Text>, request: Request, id: Str) -> Calendar {
 
 fn calendar_of(state: State, field: Field) -> Calendar {
   reached = state.reached_dates(field)
+  expected = state.expected_dates(field)
   var stages = List<StageView>()
   for i, stage in field.crop.variety.stages {
     stages.push(StageView {
@@ -112,6 +122,7 @@ fn calendar_of(state: State, field: Field) -> Calendar {
       threshold: stage.threshold,
       is_entered: i < field.crop.stages_reached,
       reached_on: reached.get(i),
+      expected_on: expected[i],
     })
   }
 

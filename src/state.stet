@@ -7,6 +7,7 @@ import server/saved_state { Tx }
 import server/store
 import ./crop { Crop }
 import ./dates
+import ./forecast
 import ./geography { Position, distance, metres_between }
 import ./heat { Name, Temperatures, Variety }
 import ./stage_mail
