@@ -7,6 +7,19 @@ pub fn State.reached_dates(self, field: Field) -> List<Date> {
   field.crop.reached_dates(@days_from(field.station, field.crop.planted_on))
 }
 
+// Returns the same for many fields, by id. One change may advance every field, so each station's
+// season is read just once.
+pub fn State.reached_dates_of(self, ids: [Text]) -> Map<Text, List<Date>> {
+  var reached = Map<Text, List<Date>>()
+  for station, here in ids.group_by(id => @field(id).station) {
+    first = here.map(id => @field(id).crop.planted_on).min() else panic("a group isn't empty")
+    days = @days_from(station, first)
+    for id in here { reached[id] = @field(id).crop.reached_dates(days) }
+  }
+
+  reached
+}
+
 // Returns an item for each of the field's stages, which is none if it has no forecast.
 pub fn State.expected_dates(self, field: Field) -> List<Date?> {
   crop = field.crop

@@ -2,6 +2,7 @@
 import error
 import json { Json }
 import smtp
+import time { Date }
 import server/jobs
 import server/mail
 import server/members
@@ -11,7 +12,15 @@ import ./state { Field, State, database }
 
 // A field's move from one count of stages to a higher one. It has the figures from that moment, so
 // that every try sends the same email.
-data Advance { field: Text, from: Size, to: Size, total: DegreeDays, estimated_days: Int }
+data Advance {
+  field: Text,
+  from: Size,
+  to: Size,
+  total: DegreeDays,
+  estimated_days: Int,
+  reached_on: List<Date> = [],  // for each of those stages, unless an older release queued it
+}
+
 Advance is Json { is_saved = true }
 
 data Advances {}
@@ -34,15 +43,18 @@ pub fn queue_for_change(before: State, after: State, edit tx: Tx) {
   claim before queue(_, grower, advance) { is_news(before, after, grower, advance) }
 
   ids = advanced_fields(before, after).keys()
+  reached = after.reached_dates_of(ids)
   for id in ids {
     from = before.fields.get(id)?.crop.stages_reached else 0
     if after.fields.get(id) is some(Field { grower, crop, .. }) and crop.stages_reached > from {
+      dates = reached.get(id) else panic("it's one of the ids")
       queue(edit tx, grower, Advance {
         field: id,
         from,
         to: crop.stages_reached,
         total: crop.total,
         estimated_days: crop.estimated_days,
+        reached_on: dates[from..crop.stages_reached],
       })
     }
   }
@@ -140,7 +152,12 @@ fn wording(field: Field, advance: Advance) -> (Text, Text) {
   latest = stages.last() else panic("an advance has at least one stage")
 
   var text = "{field.name} ({variety.name}, planted on {field.crop.planted_on}) has reached:\n\n"
-  for stage in stages { text.add("- {stage.name}, at {in_words(stage.threshold)}\n") }
+  for i, stage in stages {
+    text.add("- {stage.name}, at {in_words(stage.threshold)}")
+    if advance.reached_on.get(i) is some(date) { text.add(", on {date}") }
+    text.add("\n")
+  }
+
   text.add("\nIts total came to {in_words(advance.total)}.\n")
   if advance.estimated_days > 0 {
     days = advance.estimated_days.with_noun("day", "days")

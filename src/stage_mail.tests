@@ -2,6 +2,9 @@ import tasks
 import server/scenarios {
   Checkpoint, becomes_true, checkpoint, day, last_as_reply, power_loss, set_peer, start, wait,
 }
+import ./crop { Crop }
+import ./farm { new_farm }
+import ./samples
 import ./scene { add_station, new_grower, set_up, with_server }
 
 with scenarios
@@ -50,13 +53,49 @@ test "one email lists the stages that are passed together, and says what was est
     expect last_as_reply(since.outgoing_calls("MAIL")).body.lines() == [
       "Long Acre (Maize, planted on 2027-02-26) has reached:",
       "",
-      "- silking, at 50 degree-days",
-      "- maturity, at 60 degree-days",
+      "- silking, at 50 degree-days, on 2027-02-28",
+      "- maturity, at 60 degree-days, on 2027-02-28",
       "",
       "Its total came to 60 degree-days.",
       "That includes 1 day estimated from a neighbouring station.",
     ]
   })
+}
+
+test "an email gives the date that a stage came, as it stood when the field entered it" {
+  with_server(() => {
+    farm = new_farm()
+    expect subjects(farm.since) == ["Acre has reached emergence"]
+    expect last_as_reply(farm.since.outgoing_calls("MAIL")).body
+      .lines()
+      .has("- emergence, at 30 degree-days, on 2027-03-07")
+
+    set_peer("smtp", :down)
+    farm.hill_reports("2027-03-05", "2027-03-09", 30, 30)
+    farm.hill.report("2027-03-05", 10, 10)
+    farm.hill.report("2027-03-10", 30, 30)
+    expect farm.dates(farm.acre, "reached_on") == ["2027-03-07", "2027-03-10", "-"]
+
+    set_peer("smtp", :ok)
+    wait(1m)
+    expect last_as_reply(farm.since.outgoing_calls("MAIL")).body
+      .lines()
+      .has("- spray, at 100 degree-days, on 2027-03-09")
+  })
+}
+
+test "an email that an older release queued goes as it was, without dates" {
+  saved = `{"field":"acre","from":0,"to":1,"total":25.000,"estimated_days":0}`
+  crop = Crop(samples.maize(), samples.date("2027-02-26"))
+  field = Field { grower: "ann", name: "Acre", station: "hill", crop }
+  (_, text) = wording(field, json.decode<Advance>(saved))
+  expect text.lines() == [
+    "Acre (Maize, planted on 2027-02-26) has reached:",
+    "",
+    "- emergence, at 20 degree-days",
+    "",
+    "Its total came to 25 degree-days.",
+  ]
 }
 
 test "an email outlasts an outage and a power loss, unless its field is removed" {
