@@ -10,7 +10,7 @@ import ./crop { Crop }
 import ./heat { DegreeDays, Name, Stage, Variety }
 import ./paging { Page, Wanted }
 import ./readings { DayView }
-import ./state { Field, State, database }
+import ./state { Field, State, WarnDays, database }
 
 pub fn add_routes(edit router: http.Router<Text>) {
   router.read("GET /fields", list)
@@ -18,6 +18,7 @@ pub fn add_routes(edit router: http.Router<Text>) {
   router.read("GET /fields/:id/days", list_days)
   router.read("GET /fields/:id/stages", list_stages)
   router.write("POST /fields", add)
+  router.write("PUT /fields/:id/warning", set_warning)
   router.write("DELETE /fields/:id", remove)
   members.on_removed(edit router, database, (state, tx, _) => state.remove_fields_of(tx.user_id))
 }
@@ -33,6 +34,7 @@ data FieldView {
   stage: Stage?,
   next_stage: Stage?,
   next_stage_expected_on: Date?,
+  warn_days: Int,
   variety: Variety,
 }
 
@@ -51,6 +53,7 @@ fn view(state: State, id: Str, field: Field, now: Moment) -> FieldView {
     stage: crop.stage(),
     next_stage: crop.next_stage(),
     next_stage_expected_on: state.expected_dates(field).get(crop.stages_reached) else none,
+    warn_days: field.warn_days,
     variety: crop.variety,
   }
 }
@@ -129,7 +132,13 @@ fn calendar_of(state: State, field: Field) -> Calendar {
   Calendar { stages }
 }
 
-data NewField is Json { name: Name, station: Text, variety: Text, planted_on: Date }
+data NewField is Json {
+  name: Name,
+  station: Text,
+  variety: Text,
+  planted_on: Date,
+  warn_days: WarnDays = 0,
+}
 
 fn add(grower: SignedIn<Text>, request: Request, new: NewField) -> Response {
   database.write(request, grower, (state, tx) => {
@@ -139,8 +148,29 @@ fn add(grower: SignedIn<Text>, request: Request, new: NewField) -> Response {
 
     id = tx.new_id()
     crop = Crop(variety, new.planted_on)
-    state.add_field(id, Field { grower: tx.user_id, name: new.name, station: new.station, crop })
+    state.add_field(id, Field {
+      grower: tx.user_id,
+      name: new.name,
+      station: new.station,
+      crop,
+      warn_days: new.warn_days,
+    })
+
     Created(view(state, id, state.field_of(tx.user_id, id), tx.now)).respond()
+  })
+}
+
+data WarningSetting is Json { warn_days: WarnDays }
+
+fn set_warning(
+  grower: SignedIn<Text>,
+  request: Request,
+  id: Str,
+  sent: WarningSetting,
+) -> Response {
+  database.write(request, grower, (state, tx) => {
+    state.set_warn_days(tx.user_id, id, sent.warn_days)
+    http.json_of(200, view(state, id, state.field_of(tx.user_id, id), tx.now))
   })
 }
 

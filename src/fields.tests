@@ -80,6 +80,34 @@ test "a field needs a station, a variety and a date that's on record" {
   })
 }
 
+test "warn_days is a whole number from 0 to 30, which is 0 unless it's given" {
+  with_server(() => {
+    coop = set_up()
+    north = add_station(coop.office, "North", 52.5)
+    field = coop.plant(north, "2027-02-01")
+    expect coop.ann.get(field).int_at("warn_days") == 0
+
+    details = field_json("Long Acre", north.id, coop.maize, "2027-02-01").trim_suffix("}")
+    for good in [0, 30, 7] {
+      setting = "\"warn_days\": {good}}"
+      expect coop.ann.post("/fields", "{details}, {setting}").int_at("warn_days") == good
+      reply = coop.ann.put("{field}/warning", "\{{setting}")
+      expect reply.status() == 200 and reply.int_at("warn_days") == good
+      expect reply.body == coop.ann.get(field).body
+    }
+
+    before = coop.ann.get("/fields").body
+    for bad in ["-1", "31", "2.5", `"7"`, "null", "true"] {
+      setting = "\"warn_days\": {bad}}"
+      expect coop.ann.post("/fields", "{details}, {setting}").status() == 400
+      expect coop.ann.put("{field}/warning", "\{{setting}").status() == 400
+    }
+
+    expect coop.ann.put("{field}/warning", `{}`).status() == 400
+    expect coop.ann.get("/fields").body == before
+  })
+}
+
 test "a field goes on after its variety has left the list" {
   with_server(() => {
     coop = set_up()
@@ -91,7 +119,7 @@ test "a field goes on after its variety has left the list" {
   })
 }
 
-test "only its grower can see or remove a field" {
+test "only its grower can see, change or remove a field" {
   with_server(() => {
     coop = set_up()
     field = coop.plant(add_station(coop.office, "North", 52.5), "2027-02-01")
@@ -99,9 +127,11 @@ test "only its grower can see or remove a field" {
       expect other.get("/fields").int_at("items.size") == 0
       expect other.get(field).status() == 404 and other.get("{field}/days").status() == 404
       expect other.get("{field}/stages").status() == 404
+      expect other.put("{field}/warning", `{"warn_days": 7}`).status() == 404
       expect other.delete(field).status() == 404
     }
 
+    expect coop.ann.get(field).int_at("warn_days") == 0
     expect coop.ann.delete(field).status() == 204
     expect coop.ann.get(field).status() == 404
   })

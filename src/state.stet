@@ -40,7 +40,10 @@ pub HoldIndexes is store.Indexes<Date, Hold> {
   fn add_keys(edit self, _date: Date, hold: Hold) { @end.add(hold.ends_at) }
 }
 
-pub data Field { grower: Text, name: Name, station: Text, crop: Crop }
+// How long before a stage its grower wants a warning. With 0 there are none.
+pub type WarnDays = Int where 0 <= it <= 30
+
+pub data Field { grower: Text, name: Name, station: Text, crop: Crop, warn_days: WarnDays = 0 }
 
 fn Field.is_same_planting(self, other: Field) -> Bool {
   @grower == other.grower
@@ -137,6 +140,15 @@ pub State is saved_state.Stored {
 
     kept_owners = tx.keeps_rule("only its grower adds or removes a field", owners_hold)
     proved require kept_owners
+
+    settings_hold = fields.all_changes(before.fields, (_, old_field, new_field) => {
+      match (old_field, new_field) {
+        (some(was), some(now)) => was.warn_days == now.warn_days or was.grower == tx.user_id
+        else => true
+      }
+    })
+
+    tx.guard_rule("only its grower sets a field's warn_days", settings_hold)
 
     tx.guard_rule(
       "varieties are within their quota",

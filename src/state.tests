@@ -52,6 +52,11 @@ test "only its grower can add or remove a field, and nobody can take it over" {
   })
 }
 
+test "only its grower can set a field's warn_days" {
+  expect is_allowed("ann", state => state.set_warn_days("ann", "field", 7))
+  expect not is_allowed("bo", state => state.set_warn_days("ann", "field", 7))
+}
+
 test "a hold ends when it's due, and no sooner or later" {
   held = first_of_february.1
   ends_at = at("2027-03-10T14:00:00Z")

@@ -331,6 +331,10 @@ pub fn State.field_of(self, grower: Str, id: Str) -> Field {
   field
 }
 
+pub fn State.set_warn_days(edit self, grower: Str, id: Str, warn_days: WarnDays) {
+  @fields.put(id, Field { ..@field_of(grower, id), warn_days })
+}
+
 pub fn State.remove_field(edit self, grower: Str, id: Str) {
   _ = @field_of(grower, id)
   @fields.remove(id)
