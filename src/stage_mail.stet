@@ -1,12 +1,11 @@
 // Emails a grower when one of their fields reaches a new stage.
-import error
 import json { Json }
 import smtp
 import time { Date }
 import server/jobs
 import server/mail
-import server/members
 import server/saved_state { Tx }
+import ./field_mail { in_words, recipient }
 import ./heat { DegreeDays }
 import ./state { Field, State, database }
 
@@ -109,8 +108,7 @@ fn stages_of(field: Field?) -> Size { field?.crop.stages_reached else 0 }
 
 // Sends the queued emails until the server stops.
 pub fn send_queued(sender: smtp.Address) {
-  options = jobs.Options { give_up: :after(24h * 14) }
-  Advances {}.run_calls(database, :one_peer, job => send(sender, job), options)
+  Advances {}.run_calls(database, :one_peer, job => send(sender, job), field_mail.retries())
 }
 
 fn send(sender: smtp.Address, job: jobs.Job<Advance>) {
@@ -125,33 +123,16 @@ fn send(sender: smtp.Address, job: jobs.Job<Advance>) {
   }
 
   (field, grower) = recipient(job.value.field) else return
-  address = smtp.Address.parse_international(grower.name)
-    else fail jobs.give_up(error.other("the grower's address isn't valid"))
-
   (subject, text) = wording(field, job.value)
-  email = smtp.Mail {
-    sender: smtp.Mailbox { name: "", address: sender },
-    to: [smtp.Mailbox { name: "", address }],
-    subject,
-    text,
-  }
-
-  jobs.require_sent(mail.try_send(job.idempotency_key, email))
-}
-
-// Returns a field and its grower, unless either has been removed since the email was queued.
-fn recipient(id: Str) -> (Field, members.Member)? {
-  field = try database.state().fields.get(id)
-  (field, try database.members().get(field.grower))
+  field_mail.send(sender, grower, job.idempotency_key, subject, text)
 }
 
 // Returns the email's subject and text.
 fn wording(field: Field, advance: Advance) -> (Text, Text) {
-  variety = field.crop.variety
-  stages = variety.stages[advance.from..advance.to]
+  stages = field.crop.variety.stages[advance.from..advance.to]
   latest = stages.last() else panic("an advance has at least one stage")
 
-  var text = "{field.name} ({variety.name}, planted on {field.crop.planted_on}) has reached:\n\n"
+  var text = "{field_mail.heading(field)} has reached:\n\n"
   for i, stage in stages {
     text.add("- {stage.name}, at {in_words(stage.threshold)}")
     if advance.reached_on.get(i) is some(date) { text.add(", on {date}") }
@@ -166,5 +147,3 @@ fn wording(field: Field, advance: Advance) -> (Text, Text) {
 
   ("{field.name} has reached {latest.name}", text)
 }
-
-fn in_words(amount: DegreeDays) -> Text { "{amount.text().without_trailing_zeros()} degree-days" }

@@ -1,0 +1,39 @@
+// What the emails about a field have in common.
+import error
+import smtp
+import server/jobs
+import server/mail
+import server/members
+import ./heat { DegreeDays }
+import ./state { Field, database }
+
+pub fn retries() -> jobs.Options { jobs.Options { give_up: :after(24h * 14) } }
+
+// Returns a field and its grower, unless either has been removed since the email was queued.
+pub fn recipient(id: Str) -> (Field, members.Member)? {
+  field = try database.state().fields.get(id)
+  (field, try database.members().get(field.grower))
+}
+
+// Fails unless the relay takes the email. Each try of it has to have the same `key` and wording.
+pub fn send(sender: smtp.Address, grower: members.Member, key: Str, subject: Str, text: Str) {
+  address = smtp.Address.parse_international(grower.name)
+    else fail jobs.give_up(error.other("the grower's address isn't valid"))
+
+  email = smtp.Mail {
+    sender: smtp.Mailbox { name: "", address: sender },
+    to: [smtp.Mailbox { name: "", address }],
+    subject,
+    text,
+  }
+
+  jobs.require_sent(mail.try_send(key, email))
+}
+
+pub fn heading(field: Field) -> Text {
+  "{field.name} ({field.crop.variety.name}, planted on {field.crop.planted_on})"
+}
+
+pub fn in_words(amount: DegreeDays) -> Text {
+  "{amount.text().without_trailing_zeros()} degree-days"
+}
