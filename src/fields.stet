@@ -11,6 +11,7 @@ import ./heat { DegreeDays, Name, Stage, Variety }
 import ./paging { Page, Wanted }
 import ./readings { DayView }
 import ./state { Field, State, WarnDays, database }
+import ./warning_mail
 
 pub fn add_routes(edit router: http.Router<Text>) {
   router.read("GET /fields", list)
@@ -156,6 +157,7 @@ fn add(grower: SignedIn<Text>, request: Request, new: NewField) -> Response {
       warn_days: new.warn_days,
     })
 
+    warning_mail.warn_if_due(edit state, edit tx, id)
     Created(view(state, id, state.field_of(tx.user_id, id), tx.now)).respond()
   })
 }
@@ -170,6 +172,7 @@ fn set_warning(
 ) -> Response {
   database.write(request, grower, (state, tx) => {
     state.set_warn_days(tx.user_id, id, sent.warn_days)
+    warning_mail.warn_if_due(edit state, edit tx, id)
     http.json_of(200, view(state, id, state.field_of(tx.user_id, id), tx.now))
   })
 }

@@ -18,6 +18,7 @@ import ./stage_mail
 import ./state { State, database }
 import ./stations
 import ./varieties
+import ./warning_mail
 
 // A real reading is saved only by its route, and any other day only as an estimate.
 claim never uses State.record_reading except [readings.post]
@@ -31,6 +32,7 @@ fn add_routes(edit router: http.Router<Text>, sender: smtp.Address) {
   fields.add_routes(edit router)
   router.background(() => accounts.mail_codes(sender.as_str()))
   router.background(() => stage_mail.send_queued(sender))
+  router.background(() => warning_mail.send_queued(sender))
   router.health("/healthz", () => true)
 }
 

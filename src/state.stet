@@ -1,5 +1,5 @@
 // The stored data, and the rules that every change to it has to follow.
-part tracking, corrections, calendar, totals, stages, filling, privacy
+part tracking, corrections, calendar, warnings, totals, stages, filling, privacy
 
 import error
 import time { Date }
@@ -11,6 +11,7 @@ import ./forecast
 import ./geography { Position, distance, metres_between }
 import ./heat { Name, Temperatures, Variety }
 import ./stage_mail
+import ./warning_mail
 import ./weather { DatedDay, Day, Neighbour }
 
 // `awaited_day` is the first day that it's still too soon to count as missed.
@@ -43,7 +44,14 @@ pub HoldIndexes is store.Indexes<Date, Hold> {
 // How long before a stage its grower wants a warning. With 0 there are none.
 pub type WarnDays = Int where 0 <= it <= 30
 
-pub data Field { grower: Text, name: Name, station: Text, crop: Crop, warn_days: WarnDays = 0 }
+pub data Field {
+  grower: Text,
+  name: Name,
+  station: Text,
+  crop: Crop,
+  warn_days: WarnDays = 0,
+  warned: List<Size> = [],  // the stages that have had a warning, which can come in any order
+}
 
 fn Field.is_same_planting(self, other: Field) -> Bool {
   @grower == other.grower
@@ -90,6 +98,7 @@ pub State is saved_state.Stored {
       identical(was, before) and identical(now, after)
     }
 
+    for id in after.fields_to_check(before) { warning_mail.warn_if_due(edit after, edit tx, id) }
     stage_mail.queue_for_change(before, after, edit tx)
   }
 
@@ -149,6 +158,15 @@ pub State is saved_state.Stored {
     })
 
     tx.guard_rule("only its grower sets a field's warn_days", settings_hold)
+
+    warnings_hold = fields.all_changes(before.fields, (_, old_field, new_field) => {
+      now = new_field else return true
+      earlier = old_field?.warned else []
+      earlier.all(stage => now.warned.has(stage))
+        and now.warned.all(stage => earlier.has(stage) or stage >= now.crop.stages_reached)
+    })
+
+    tx.guard_rule("no warning is forgotten, or raised for a stage that's entered", warnings_hold)
 
     tx.guard_rule(
       "varieties are within their quota",

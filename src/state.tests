@@ -57,6 +57,17 @@ test "only its grower can set a field's warn_days" {
   expect not is_allowed("bo", state => state.set_warn_days("ann", "field", 7))
 }
 
+test "a warning can't be forgotten, or raised for a stage that's entered" {
+  expect is_allowed("", state => _ = state.fields.update("field", field => field.warned = [1]))
+  expect not is_allowed("", state => _ = state.fields.update("field", field => field.warned = [0]))
+
+  var before = State {}
+  before.add_field("field", Field { ..new_field("ann"), warned: [1] })
+  var after = copy before
+  after.fields.put("field", new_field("ann"))
+  expect not keeps_rules(before, after, "ann", Moment.epoch())
+}
+
 test "a hold ends when it's due, and no sooner or later" {
   held = first_of_february.1
   ends_at = at("2027-03-10T14:00:00Z")

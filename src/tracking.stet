@@ -319,7 +319,7 @@ pub fn State.unmeasured_days(self, field: Field, now: Moment) -> Int {
 }
 
 // For an id that was found in this same state.
-fn State.field(self, id: Str) -> Field { @fields.get(id) else panic("that field is there") }
+pub fn State.field(self, id: Str) -> Field { @fields.get(id) else panic("that field is there") }
 
 // Another grower's field gets 404, as if it didn't exist.
 pub fn State.field_of(self, grower: Str, id: Str) -> Field {

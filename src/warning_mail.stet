@@ -1,0 +1,79 @@
+// Emails a grower when a stage is expected within the days of notice that they've asked for.
+import json { Json }
+import smtp
+import time
+import server/jobs
+import server/saved_state { Tx }
+import ./field_mail { in_words, recipient }
+import ./heat { DegreeDays }
+import ./state { DueStage, Field, State, database }
+
+// It has the figures from when it was raised, so that every try sends the same email.
+data Warning {
+  field: Text,
+  stages: List<DueStage>,
+  total: DegreeDays,
+  estimated_days: Int,
+  unmeasured_days: Int,
+}
+
+Warning is Json { is_saved = true }
+
+data Warnings {}
+
+Warnings is jobs.Queue {
+  name = "warning_mail"
+  Value = Warning
+}
+
+// Queues one email for all of a field's stages that are due a warning. Call it only once the rest
+// of the change is made.
+pub fn warn_if_due(edit state: State, edit tx: Tx, id: Str) {
+  stages = state.take_due_stages(id, time.date(tx.now))
+  if stages.is_empty() { return }
+
+  field = state.field(id)
+  Warnings {}.add(edit tx, field.grower, Warning {
+    field: id,
+    stages,
+    total: field.crop.total,
+    estimated_days: field.crop.estimated_days,
+    unmeasured_days: state.unmeasured_days(field, tx.now),
+  })
+}
+
+// Sends the queued emails until the server stops.
+pub fn send_queued(sender: smtp.Address) {
+  Warnings {}.run_calls(database, :one_peer, job => send(sender, job), field_mail.retries())
+}
+
+fn send(sender: smtp.Address, job: jobs.Job<Warning>) {
+  (field, grower) = recipient(job.value.field) else return
+  if is_overtaken(job.value, field) { return }
+
+  (subject, text) = wording(field, job.value)
+  field_mail.send(sender, grower, job.idempotency_key, subject, text)
+}
+
+fn is_overtaken(warning: Warning, field: Field) -> Bool {
+  warning.stages.all(((stage, _)) => stage < field.crop.stages_reached)
+}
+
+// Returns the email's subject and text.
+fn wording(field: Field, warning: Warning) -> (Text, Text) {
+  stages = field.crop.variety.stages
+  (first, _) = warning.stages.first() else panic("a warning has at least one stage")
+
+  var text = "{field_mail.heading(field)} is nearing:\n\n"
+  for (number, date) in warning.stages {
+    stage = stages[number]
+    text.add("- {stage.name}, at {in_words(stage.threshold)}, expected on {date}\n")
+  }
+
+  estimated = warning.estimated_days.with_noun("estimated day", "estimated days")
+  unmeasured = warning.unmeasured_days.with_noun("unmeasured day", "unmeasured days")
+  text.add("\nIts total came to {in_words(warning.total)}, with {estimated} and {unmeasured}.\n")
+  text.add("This is a forecast from the last week's heat.\n")
+
+  ("{field.name} is nearing {stages[first].name}", text)
+}

@@ -1,0 +1,140 @@
+import server/scenarios { OutgoingCall, checkpoint, day, set_peer, start, wait }
+import ./farm { Farm, add_variety, date_at, new_farm }
+import ./scene { field_json, with_server }
+
+with scenarios
+
+fn Farm.set_warn_days(self, field: Str, days: Int) {
+  setting = json.object().put("warn_days", days).finish()
+  expect @coop.ann.put("{field}/warning", setting).status() == 200
+}
+
+// Waits for queued emails to go out, and returns the warnings that Ann has been sent.
+fn Farm.warnings(self) -> List<OutgoingCall> {
+  wait(5s)
+  @since.outgoing_calls("MAIL ann@example.com")
+    .filter(call => call.header("subject").contains("is nearing"))
+}
+
+fn Farm.subjects(self) -> List<Text> { @warnings().map(call => call.header("subject")) }
+
+test "a stage is warned of once, however its forecast or warn_days moves" {
+  with_server(() => {
+    farm = new_farm()
+    farm.set_warn_days(farm.acre, 3)
+    expect farm.subjects() == []
+    farm.set_warn_days(farm.acre, 4)
+    expect farm.subjects() == ["Acre is nearing spray"]
+    expect farm.warnings()[0].body.lines() == [
+      "Acre (Wheat, planted on 2027-03-05) is nearing:",
+      "",
+      "- spray, at 100 degree-days, expected on 2027-03-14",
+      "",
+      "Its total came to 50 degree-days, with 0 estimated days and 0 unmeasured days.",
+      "This is a forecast from the last week's heat.",
+    ]
+
+    farm.hill.report("2027-03-03", 5, 9)
+    farm.hill.report("2027-03-03", 16, 24)
+    for days in [0, 30] { farm.set_warn_days(farm.acre, days) }
+    start([])
+    farm.set_warn_days(farm.acre, 30)
+    expect farm.subjects() == ["Acre is nearing spray"]
+    expect farm.coop.total(farm.acre) == "50.000"
+    expect farm.coop.ann.get(farm.acre).text_at("stage.name") == "emergence"
+  })
+}
+
+test "a stage that's entered gets no warning, though it's expected again" {
+  with_server(() => {
+    farm = new_farm()
+    farm.hill_reports("2027-03-05", "2027-03-07", 10, 10)
+    farm.set_warn_days(farm.acre, 7)
+    expect farm.subjects() == []
+  })
+}
+
+test "a new field's stages that are due share one email" {
+  with_server(() => {
+    farm = new_farm()
+    details = field_json("Slope", farm.ridge.id, farm.wheat, "2027-03-10").trim_suffix("}")
+    added = farm.coop.ann.post("/fields", "{details}, \"warn_days\": 9}")
+    expect added.json_at("degree_days") == "0.000" and added.json_at("stage") == "null"
+    expect date_at(added, "next_stage_expected_on") == "2027-03-12"
+
+    expect farm.subjects() == ["Slope is nearing emergence"]
+    expect farm.warnings()[0].body.lines().filter(line => line.starts_with("- ")) == [
+      "- emergence, at 30 degree-days, expected on 2027-03-12",
+      "- spray, at 100 degree-days, expected on 2027-03-19",
+    ]
+  })
+}
+
+test "a stage that's expected in the past gets no warning" {
+  with_server(() => {
+    farm = new_farm(first: "2027-02-22", last: "2027-02-28", planted_on: "2027-02-24")
+    farm.set_warn_days(farm.acre, 7)
+    expect farm.subjects() == []
+  })
+}
+
+test "a warning is dropped if its field enters the stage before the relay is back" {
+  is_hot = each(true, false)
+  with_server(() => {
+    farm = new_farm()
+    wait(5s)
+    set_peer("smtp", :down)
+    farm.set_warn_days(farm.acre, 7)
+    if is_hot { farm.hill_reports("2027-03-07", "2027-03-10", 30, 30) }
+    wait(1h)
+
+    since = checkpoint()
+    set_peer("smtp", :ok)
+    wait(1h)
+    [sent] = since.outgoing_calls("MAIL") else panic("there's just one email")
+    if is_hot {
+      expect sent.header("subject") == "Acre has reached spray"
+      expect sent.body.lines().has("- spray, at 100 degree-days, on 2027-03-10")
+    } else {
+      expect sent.header("subject") == "Acre is nearing spray"
+    }
+  })
+}
+
+test "a day before planting can bring on a warning, at its own station or as an estimate" {
+  with_server(() => {
+    farm = new_farm()
+    slope = farm.plant("Slope", farm.ridge, farm.wheat, "2027-03-05")
+    farm.hill.report("2027-03-03", 5, 9)
+    for field in [farm.acre, slope] { farm.set_warn_days(field, 4) }
+    expect farm.subjects() == []
+
+    farm.hill.report("2027-03-03", 16, 24)
+    expect farm.subjects().sorted() == ["Acre is nearing spray", "Slope is nearing spray"]
+  })
+}
+
+test "with warn_days 0 there's no warning, even of a stage that's expected today" {
+  with_server(() => {
+    farm = new_farm()
+    field = farm.plant("Like", farm.hill, add_variety(farm.coop, [("a", "60")]), "2027-03-05")
+    farm.hill.report("2027-03-03", 17, 24)
+    farm.set_warn_days(field, 0)
+    expect farm.next_expected(field) == "2027-03-10" and farm.subjects() == []
+    farm.set_warn_days(field, 1)
+    expect farm.subjects() == ["Like is nearing a"]
+  })
+}
+
+test "time passing checks nothing, but setting the same warn_days does" {
+  with_server(() => {
+    farm = new_farm()
+    farm.set_warn_days(farm.acre, 3)
+    wait(day)
+    farm.hill.report("2027-03-09", 16, 24)
+    expect farm.subjects() == []
+    farm.set_warn_days(farm.acre, 3)
+    expect farm.subjects() == ["Acre is nearing spray"]
+    expect farm.warnings()[0].body.contains("0 estimated days and 1 unmeasured day.")
+  })
+}

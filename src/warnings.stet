@@ -1,0 +1,48 @@
+// Which of a field's stages are due a warning.
+part of state
+
+pub type DueStage = (Size, Date)  // its place among the variety's stages, and when it's expected
+
+// Returns the fields that want warnings, at each station whose days a change has edited. A day
+// before planting doesn't edit the field, but it does move the pace.
+fn State.fields_to_check(self, before: State) -> List<Text> {
+  var stations = Set<Text>()
+  _ = @days.all_changes(before.days, ((station, _), _, _) => {
+    stations.add(station)
+    true
+  })
+
+  var found = List<Text>()
+  for station in stations {
+    for row in @fields.all_with_key(it => it.station, station) {
+      if row.read(field => field.warn_days > 0) { found.push(row.key()) }
+    }
+  }
+
+  found
+}
+
+// Returns the stages that are due a warning, in order, and records that they've had it.
+pub fn State.take_due_stages(edit self, id: Str, today: Date) -> List<DueStage> {
+  var field = @field(id)
+  var due = List<DueStage>()
+  for stage, expected in @expected_dates(field) {
+    if expected is some(date) and field.is_due_warning(stage, date, today) {
+      due.push((stage, date))
+    }
+  }
+
+  if not due.is_empty() {
+    for (stage, _) in due { field.warned.push(stage) }
+    @fields.put(id, field)
+  }
+
+  due
+}
+
+fn Field.is_due_warning(self, stage: Size, expected_on: Date, today: Date) -> Bool {
+  @warn_days > 0
+    and stage >= @crop.stages_reached
+    and not @warned.has(stage)
+    and 0 <= time.days_between(today, expected_on) <= @warn_days
+}
