@@ -1,6 +1,8 @@
-import server/scenarios { OutgoingCall, checkpoint, day, set_peer, start, wait }
+import tasks
+import server/scenarios { OutgoingCall, checkpoint, day, power_loss, set_peer, start, wait }
 import ./farm { Farm, add_variety, date_at, new_farm }
-import ./scene { field_json, with_server }
+import ./heat { Celsius }
+import ./scene { add_station, field_json, with_server }
 
 with scenarios
 
@@ -136,5 +138,131 @@ test "time passing checks nothing, but setting the same warn_days does" {
     farm.set_warn_days(farm.acre, 3)
     expect farm.subjects() == ["Acre is nearing spray"]
     expect farm.warnings()[0].body.contains("0 estimated days and 1 unmeasured day.")
+  })
+}
+
+test "a later stage's warning doesn't use up an earlier one's" {
+  with_server(() => {
+    farm = new_farm(first: "2027-03-02", last: "2027-03-08")
+    close = add_variety(farm.coop, [("a", "50"), ("b", "60")])
+    field = farm.plant("Like", farm.hill, close, "2027-03-05")
+    farm.set_warn_days(field, 7)
+    expect farm.dates(field, "expected_on") == ["2027-03-09", "2027-03-10"]
+    expect farm.subjects() == ["Like is nearing b"]
+
+    farm.hill.report("2027-03-09", 10, 10)
+    expect farm.subjects() == ["Like is nearing b", "Like is nearing a"]
+    expect farm.warnings()[1].body.lines().count(line => line.starts_with("- ")) == 1
+  })
+}
+
+test "a day that enters one stage and nears another sends two emails" {
+  with_server(() => {
+    farm = new_farm()
+    close = add_variety(farm.coop, [("a", "70"), ("b", "90")])
+    field = farm.plant("Like", farm.hill, close, "2027-03-05")
+    farm.hill.report("2027-03-03", 5, 9)
+    farm.set_warn_days(field, 1)
+
+    wait(day)
+    since = checkpoint()
+    farm.hill.report("2027-03-10", 30, 30)
+    wait(5s)
+    expect since.outgoing_calls("MAIL").map(call => call.header("subject")).sorted()
+      == ["Like has reached a", "Like is nearing b"]
+  })
+}
+
+test "a corrected position is judged once all of its estimates are made again" {
+  (last_day, expected) = each((Celsius(10), 0), (Celsius(20), 1))
+  with_server(() => {
+    farm = new_farm()
+    far = add_station(farm.coop.office, "Far", 53.0)
+    far.report("2027-03-08", 30, 30)
+    far.report("2027-03-09", last_day, last_day)
+    slope = farm.plant("Slope", farm.ridge, farm.wheat, "2027-03-05")
+    farm.set_warn_days(slope, 3)
+
+    // The hot day alone would bring spray within three days.
+    moved = `{"name": "Ridge", "latitude": 52.9, "longitude": 0}`
+    expect farm.coop.office.put("/stations/{farm.ridge.id}", moved).status() == 200
+    expect farm.subjects().size == expected
+    expect farm.warnings().all(call => call.body.contains("60 degree-days, with 5 estimated days"))
+  })
+}
+
+test "a warning outlasts an outage and a power loss as it was, unless its field is removed" {
+  with_server(() => {
+    farm = new_farm()
+    slope = farm.plant("Slope", farm.ridge, farm.wheat, "2027-03-09")
+    set_peer("smtp", :down)
+    for field in [farm.acre, slope] { farm.set_warn_days(field, 30) }
+    expect farm.coop.ann.delete(farm.acre).status() == 204
+
+    // This enters the first of the two stages that it names.
+    farm.hill.report("2027-03-10", 30, 30)
+    farm.set_warn_days(slope, 0)
+    power_loss()
+    start([])
+
+    set_peer("smtp", :ok)
+    wait(30m)
+    expect farm.subjects() == ["Slope is nearing emergence"]
+    expect farm.warnings()[0].body.lines()[2..6] == [
+      "- emergence, at 30 degree-days, expected on 2027-03-11",
+      "- spray, at 100 degree-days, expected on 2027-03-18",
+      "",
+      "Its total came to 10 degree-days, with 1 estimated day and 0 unmeasured days.",
+    ]
+  })
+}
+
+test "a warning is tried for 14 days, and no longer" {
+  (outage, emails) = each((day * 14 - 1h, 1), (day * 14 + 6h, 0))
+  with_server(() => {
+    farm = new_farm()
+    set_peer("smtp", :down)
+    farm.set_warn_days(farm.acre, 7)
+    wait(outage)
+    set_peer("smtp", :ok)
+    wait(day)
+    expect farm.subjects().size == emails
+  })
+}
+
+// Ann and Hill each do something that makes spray due, twice and all at once.
+fn Farm.ask_together(self) {
+  _ = tasks.map_index(4, i => {
+    if i % 2 == 0 {
+      @coop.ann.put("{@acre}/warning", `{"warn_days": 7}`)
+    } else {
+      @hill.post("2027-03-10", 20, 30)
+    }
+  })
+}
+
+test "callers who act at the same time raise one warning" {
+  with_server(() => {
+    farm = new_farm()
+    farm.set_warn_days(farm.acre, 3)
+    simulate(only: [], () => farm.ask_together())
+    expect farm.subjects() == ["Acre is nearing spray"]
+  })
+}
+
+test "whatever fails, a stage gets one warning" {
+  set_time_limit(5m)
+  with_server(() => {
+    farm = new_farm()
+    wait(5s)
+    simulate(() => {
+      _ = farm.coop.ann.put("{farm.acre}/warning", `{"warn_days": 7}`)
+      wait(1s)
+    })
+
+    // A crash can repeat an email, but a mailbox can tell by its id that it's the same one.
+    farm.set_warn_days(farm.acre, 7)
+    wait(30m)
+    expect Set.of(farm.warnings().map(call => call.header("message-id"))).size == 1
   })
 }
