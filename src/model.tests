@@ -8,6 +8,7 @@ import ./samples { date }
 pub type Place = Int where 0 <= it <= 3
 pub type DayNumber = Int where 0 <= it <= 5
 pub type Degrees = Int where 5 <= it <= 35
+pub type Notice = Int where 0 <= it <= 6
 pub type Grower = ann | bo
 
 pub table BacklogWait | minutes: Int {
@@ -21,6 +22,7 @@ pub type Step =
   | move_station(station: Place, latitude: Place)
   | add_field(Grower, station: Place, planted: DayNumber)
   | remove_field(field: Place)
+  | set_warning(field: Place, days: Notice)
   | post(station: Place, day: DayNumber, Degrees, Degrees)
   | forty_minutes
   | next_day
@@ -48,10 +50,16 @@ pub data ModelField {
   planted: Int,
   stages_reached: Size = 0,
   is_removed: Bool = false,
+  warn_days: Int = 0,
+  warned: List<Text> = [],
 }
 
-// `stages` are the names of those that the field has just reached.
-pub data Email { grower: Grower, field: Int, stages: List<Text> }
+// `stages` are the names of those that the field has just reached or is nearing, with their days.
+pub data Email { grower: Grower, field: Size, stages: List<(Text, Int)>, kind: Kind }
+pub type Kind = reached | nearing(halves: Int, estimated: Int, unmeasured: Int)
+
+// The source and the temperatures of each day that a station has.
+type Record = List<(Int, Int, (Int, Int))>
 
 pub data Model {
   backlog_wait: BacklogWait,
@@ -61,10 +69,16 @@ pub data Model {
   minutes: Int = 9 * 60,        // since 2027-03-01 began
   held: List<(Int, Int)> = [],  // each day that's in its extra hour, and when that ends
   emails: List<Email> = [],
+  records: Map<Int, Record> = Map(),  // each station's, as the last change left it
+  back_at: Int = 0,  // when the latest downtime ends, which is when its changes are made
 }
 
 // Returns how many days are past their deadline, at noon on the next day.
-pub fn Model.days_over(self) -> Int { 2 + (@minutes + 12 * 60) / (24 * 60) }
+pub fn Model.days_over(self) -> Int { days_over_at(@minutes) }
+
+fn days_over_at(minutes: Int) -> Int { 2 + (minutes + 12 * 60) / (24 * 60) }
+
+fn Model.clock(self) -> Int { max(@minutes, @back_at) }
 
 // A day begins at 10:00 UTC on the one before, in the earliest time zone.
 pub fn Model.has_begun(self, day: Int) -> Bool { day <= 3 + (@minutes + 14 * 60) / (24 * 60) }
@@ -85,21 +99,64 @@ pub fn Model.source(self, station: Size, day: Int) -> Int? {
 }
 
 // Returns a field's total in half degree-days, and how many of its days are estimates.
-pub fn Model.add_up(self, field: ModelField) -> (Int, Int) {
+pub fn Model.add_up(self, field: ModelField, through: Int = 5) -> (Int, Int) {
   var halves = 0, estimates = 0
-  for day in field.planted..=5 {
+  for day in field.planted..=through {
     source = @source(field.station, day) else continue
-    (low, high) = @readings.get((source, day)) else panic("a source has a reading")
-    halves += min(max(low, 10), 30) + min(max(high, 10), 30) - 2 * 10
+    halves += halves_of(@reading(source, day))
     if source != field.station { estimates += 1 }
   }
 
   (halves, estimates)
 }
 
+fn Model.reading(self, source: Int, day: Int) -> (Int, Int) {
+  @readings.get((source, day)) else panic("a source has a reading")
+}
+
+fn halves_of(reading: (Int, Int)) -> Int {
+  min(max(reading.0, 10), 30) + min(max(reading.1, 10), 30) - 2 * 10
+}
+
+fn Model.record(self, station: Size) -> Record {
+  var record: Record = []
+  for day in 0..=5 {
+    source = @source(station, day) else continue
+    record.push((day, source, @reading(source, day)))
+  }
+
+  record
+}
+
+pub fn Model.reached_on(self, field: ModelField, stage: Size) -> Int? {
+  for day in 0..=5 {
+    if @add_up(field, through: day).0 >= 2 * stages[stage].1 { return day }
+  }
+
+  none
+}
+
+// Adds the pace a day at a time. Every day that the model has is within a week of the latest, and
+// all amounts are multiplied by how many there are, so that the pace is whole.
+pub fn Model.expected_on(self, field: ModelField, stage: Size) -> Int? {
+  week = @record(field.station)
+  (latest, _, _) = try week.last()
+  pace = week.sum(((_, _, reading)) => halves_of(reading))
+  goal = 2 * stages[stage].1 * week.size
+  var total = @add_up(field).0 * week.size
+  if total >= goal or week.size < 4 { return none }
+
+  for day in max(latest + 1, field.planted)..=latest + 60 {
+    total += pace
+    if total >= goal { return day }
+  }
+
+  none
+}
+
 pub fn Model.unmeasured_days(self, field: ModelField) -> Int {
   var count = 0
-  for day in field.planted..@days_over() {
+  for day in field.planted..days_over_at(@clock()) {
     if @source(field.station, day) is none { count += 1 }
   }
 
@@ -114,6 +171,10 @@ pub fn Model.take_step(edit self, step: Step) {
     :add_field(grower, station, planted) =>
       @fields.push(ModelField { grower, station: station % count, planted })
     :remove_field(field) => @fields[field % @fields.size].is_removed = true
+    :set_warning(field, days) => {
+      @fields[field % @fields.size].warn_days = days
+      @warn(field % @fields.size)
+    }
     :post(station, day, a, b) => {
       is_first = not @readings.any(((_, measured), _) => measured == day)
       if is_first and day < @days_over() and @backlog_wait is :an_hour {
@@ -129,6 +190,20 @@ pub fn Model.take_step(edit self, step: Step) {
   @advance_all()
 }
 
+// The noons are caught up at the end, before any mail goes. So a warning from the first is dropped
+// if the second enters its stages.
+pub fn Model.stay_down(edit self, days: Int) {
+  sent = @emails.size
+  @back_at = @minutes + days * 24 * 60
+  @pass(days * 24 * 60)
+  for email in @emails.split_off(sent) {
+    entered = stages[..@fields[email.field].stages_reached].map(((name, _)) => name)
+    if email.kind is :reached or not email.stages.all(((name, _)) => entered.has(name)) {
+      @emails.push(email)
+    }
+  }
+}
+
 // Each noon, and each end of an extra hour, is a change of its own, with its own emails.
 fn Model.pass(edit self, minutes: Int) {
   for _ in 0..minutes by tick {
@@ -142,7 +217,13 @@ fn Model.pass(edit self, minutes: Int) {
 }
 
 fn Model.advance_all(edit self) {
-  for i in 0..@fields.size { @advance(i) }
+  for i in 0..@fields.size {
+    @advance(i)
+    station = @fields[i].station
+    if @records.get(station) != @record(station) { @warn(i) }
+  }
+
+  for station in 0..@latitudes.size { @records[station] = @record(station) }
 }
 
 fn Model.advance(edit self, number: Size) {
@@ -151,7 +232,32 @@ fn Model.advance(edit self, number: Size) {
   reached = stages.count(((_, threshold)) => 2 * threshold <= halves)
   if field.is_removed or reached <= field.stages_reached { return }
 
-  names = stages[field.stages_reached..reached].map(((name, _)) => name)
-  @emails.push(Email { grower: field.grower, field: number, stages: names })
+  var entered = List<(Text, Int)>()
+  for stage in field.stages_reached..reached {
+    entered.push((stages[stage].0, @reached_on(field, stage) else panic("the total reaches it")))
+  }
+
+  @emails.push(Email { grower: field.grower, field: number, stages: entered, kind: :reached })
   @fields[number].stages_reached = reached
+}
+
+fn Model.warn(edit self, number: Size) {
+  field = @fields[number]
+  if field.is_removed or field.warn_days == 0 { return }
+
+  today = 3 + @clock() / (24 * 60)
+  var due = List<(Text, Int)>()
+  for stage in field.stages_reached..stages.size {
+    name = stages[stage].0
+    day = @expected_on(field, stage) else continue
+    if today <= day <= today + field.warn_days and not field.warned.has(name) {
+      due.push((name, day))
+      @fields[number].warned.push(name)
+    }
+  }
+
+  if due.is_empty() { return }
+  (halves, estimates) = @add_up(field)
+  kind = Kind.nearing(halves, estimates, @unmeasured_days(field))
+  @emails.push(Email { grower: field.grower, field: number, stages: due, kind })
 }

@@ -111,6 +111,12 @@ fn State.take_step(edit self, edit now: Moment, plain: Model, step: Step) {
       at = number % plain.fields.size
       if not plain.fields[at].is_removed { @remove_field(plain.fields[at].grower.name, id_of(at)) }
     }
+    :set_warning(number, days) => {
+      at = number % plain.fields.size
+      if not plain.fields[at].is_removed {
+        @set_warn_days(plain.fields[at].grower.name, id_of(at), days)
+      }
+    }
     :post(station, day, a, b) => {
       temperatures = Temperatures { min: Celsius(min(a, b)), max: Celsius(max(a, b)) }
       @record_reading(
@@ -138,7 +144,7 @@ fn State.run_jobs(edit self, now: Moment) {
   }
 }
 
-test "totals, stages and estimates agree with the model after every step" (
+test "totals, stages, their dates and estimates agree with the model after every step" (
   backlog_wait: BacklogWait,
   steps: List<Step>,
 ) {
@@ -156,6 +162,12 @@ test "totals, stages and estimates agree with the model after every step" (
       expect crop.total.units == halves * 500 and crop.estimated_days == estimates
       expect crop.stages_reached == field.stages_reached
       expect state.unmeasured_days(stored, now) == plain.unmeasured_days(field)
+
+      (reached, expected) = (state.reached_dates(stored), state.expected_dates(stored))
+      for stage in 0..3 {
+        expect reached.get(stage) == plain.reached_on(field, stage).map(day_numbered)
+        expect expected[stage] == plain.expected_on(field, stage).map(day_numbered)
+      }
     }
 
     for station in 0..plain.latitudes.size {

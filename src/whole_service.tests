@@ -1,7 +1,8 @@
 // Takes the model's steps through the whole server, with its own clock, job and mail.
 import json
 import server/scenarios {
-  Checkpoint, Reply, TestClient, checkpoint, day, kill, power_loss, start, wait,
+  Checkpoint, OutgoingCall, Reply, TestClient, checkpoint, day, kill, power_loss, set_peer, start,
+  wait,
 }
 import ./heat { Celsius }
 import ./model { BacklogWait, Email, Grower, Model, Step, day_numbered, opening }
@@ -46,6 +47,12 @@ fn Service.take_step(edit self, step: Step) {
       reply = @growers[Int(field.grower)].delete(@fields[number % @fields.size])
       expect reply.status() == if field.is_removed { 404 } else { 204 }
     }
+    :set_warning(number, days) => {
+      field = @plain.fields[number % @fields.size]
+      setting = json.object().put("warn_days", days).finish()
+      reply = @growers[Int(field.grower)].put("{@fields[number % @fields.size]}/warning", setting)
+      expect reply.status() == if field.is_removed { 404 } else { 200 }
+    }
     :post(station, on, a, b) => {
       reply = @stations[station % count].post(
         "{day_numbered(on)}",
@@ -77,8 +84,31 @@ fn Service.check_fields(self) {
     @check_days_are_accounted_for(i, shown)
     stage = if shown.json_at("stage") == "null" { "none" } else { shown.text_at("stage.name") }
     expect stage == ["none", "emergence", "silking", "maturity"][field.stages_reached]
+    expect shown.int_at("warn_days") == field.warn_days
+    @check_calendar(i, shown)
   }
 }
+
+fn Service.check_calendar(self, number: Size, shown: Reply) {
+  field = @plain.fields[number]
+  calendar = @growers[Int(field.grower)].get("{@fields[number]}/stages")
+  for stage in 0..3 {
+    expect calendar.json_at("stages.{stage}.is_entered") == "{stage < field.stages_reached}"
+    expect calendar.json_at("stages.{stage}.reached_on") == as_json(@plain.reached_on(field, stage))
+    expect calendar.json_at("stages.{stage}.expected_on")
+      == as_json(@plain.expected_on(field, stage))
+  }
+
+  next = if field.stages_reached < 3 {
+    @plain.expected_on(field, field.stages_reached)
+  } else {
+    none
+  }
+
+  expect shown.json_at("next_stage_expected_on") == as_json(next)
+}
+
+fn as_json(on: Int?) -> Text { json.quote("{day_numbered(on else return "null")}") }
 
 // Each date that's past its deadline is exactly one of measured, estimated or unmeasured.
 fn Service.check_days_are_accounted_for(self, number: Size, shown: Reply) {
@@ -118,20 +148,39 @@ fn Service.check_days(self) {
 fn Service.check_emails(self, since: Checkpoint) {
   expect since.outgoing_calls("MAIL").size == @plain.emails.size
   for grower in Grower.all {
-    sent = since.outgoing_calls("MAIL {grower.name}@example.com").map(call => {
-      stages =
-        call.body.lines().filter_map(line => line.strip_prefix("- ").map(it => copy it.cut(',').0))
-      "{call.header("subject")}: {stages.join(", ")}"
-    })
-
+    sent = since.outgoing_calls("MAIL {grower.name}@example.com").map(summary_of_sent)
     expect sent.sorted()
       == @plain.emails.filter(email => email.grower == grower).map(summary).sorted()
   }
 }
 
+// Returns the subject, each stage with its date, and a warning's figures.
+fn summary_of_sent(call: OutgoingCall) -> Text {
+  var text = call.header("subject")
+  for line in call.body.lines() {
+    if line.strip_prefix("- ") is some(stage) {
+      text.add(", {stage.cut(',').0} {stage.last_bytes(10)}")
+    }
+
+    if line.contains("unmeasured") {
+      for word in line.words() {
+        if word.to_float() is not none { text.add(", {word}") }
+      }
+    }
+  }
+
+  text
+}
+
 fn summary(email: Email) -> Text {
-  latest = email.stages.last() else panic("an email has a stage")
-  "Field {email.field} has reached {latest}: {email.stages.join(", ")}"
+  stages = email.stages.map(((name, on)) => "{name} {day_numbered(on)}").join(", ")
+  match email.kind {
+    :reached => "Field {email.field} has reached {email.stages[email.stages.size - 1].0}, {stages}"
+    :nearing(halves, estimated, unmeasured) => {
+      figures = "{F64(halves) / 2.0}, {estimated}, {unmeasured}"
+      "Field {email.field} is nearing {email.stages[0].0}, {stages}, {figures}"
+    }
+  }
 }
 
 fn play(backlog_wait: BacklogWait, events: [Event]) {
@@ -156,8 +205,13 @@ fn play(backlog_wait: BacklogWait, events: [Event]) {
           while not service.plain.held.is_empty() { service.take_step(:forty_minutes) }
           kill()
           wait(day * 2)
+
+          // Mail waits for the catching up, which decides whether a warning is dropped.
+          set_peer("smtp", :down, optional: true)
           start([])
-          for _ in 0..2 { service.plain.take_step(:next_day) }
+          wait(1s)
+          set_peer("smtp", :ok, optional: true)
+          service.plain.stay_down(2)
         }
         :power_cut => {
           power_loss()
@@ -182,6 +236,47 @@ test "fields, days and emails agree with the model after every event" (
   // These bring both fields close to their first stage, so that the rest often cause an email.
   warm_start: List<Event> = [:step(:post(0, 1, 25, 30)), :step(:post(1, 2, 12, 12))]
   play(backlog_wait, warm_start + events)
+}
+
+// Both stations have enough days for a forecast by noon, and both fields want warnings.
+const mild_week: List<Event> = [
+  :step(:post(0, 0, 12, 16)),
+  :step(:post(0, 1, 12, 16)),
+  :step(:post(0, 2, 12, 16)),
+  :step(:post(0, 3, 12, 16)),
+  :step(:post(1, 3, 12, 12)),
+  :step(:set_warning(0, 6)),
+  :step(:set_warning(1, 6)),
+]
+
+test "forecasts and warnings agree with the model after every event" (
+  backlog_wait: BacklogWait,
+  events: Events,
+) {
+  set_time_limit(120s)
+  play(backlog_wait, mild_week + events)
+}
+
+test "a warning comes from the end of an extra hour, or from the noon job" {
+  later: List<Event> = each(
+    [:step(:post(1, 2, 12, 12)), :step(:forty_minutes), :step(:forty_minutes)],
+    [:step(:next_day)],
+  )
+  play(:an_hour, mild_week + later)
+}
+
+test "catching up after downtime raises a warning, which the next day may overtake" {
+  last_day = each(10, 30)
+  later: List<Event> = [
+    :step(:set_warning(1, 1)),
+    :step(:next_day),
+    :step(:next_day),
+    :step(:post(2, 4, 12, 12)),
+    :step(:post(2, 5, last_day, last_day)),
+    :two_days_down,
+  ]
+
+  play(:no_wait, mild_week + later)
 }
 
 test "emails come from a late reading, the noon job, downtime, a move and a new field" {
