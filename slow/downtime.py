@@ -7,14 +7,9 @@ backdate.stet, which writes the data that the server then has to catch up from.
 import os, pathlib, subprocess, sys, time
 HERE = pathlib.Path(__file__).resolve().parent
 sys.path.insert(0, str(HERE.parent / "test"))
-from built_server import call, check_totals, finished, log_in, new_grower, start
+from built_server import call, check_totals, count_in_log, finished, log_in, new_grower, start
 
 BACKDATE = os.path.abspath("backdate")
-
-
-def count_in_log(text):
-    with open("server.log") as log:
-        return sum(text in line for line in log)
 
 
 def catch_up(title, days, measuring, planted):

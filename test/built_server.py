@@ -49,6 +49,11 @@ def start():
     return process
 
 
+def count_in_log(text):
+    with open("server.log") as log:
+        return sum(text in line for line in log)
+
+
 def days_ago(count):
     return str(TODAY - datetime.timedelta(count))
 
