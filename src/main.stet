@@ -62,7 +62,13 @@ pub fn main() {
 
   // Check the settings first, since opening the data may upgrade it, and that can't be undone.
   http_config.validate(host)
-  store_options = saved_state.Options { members: members.Options { names: :emails } }
+  store_options = saved_state.Options {
+    members: members.Options { names: :emails },
+
+    // At the quotas, a corrected position can write 60 MiB for one year's days, fields and emails.
+    max_change_bytes: 128 << 20,
+  }
+
   with saved_state.Store = database.open(store_options) {
     accounts.appoint_office()
     cores.each(config.core_count(port), _ => {
