@@ -98,7 +98,7 @@ pub State is saved_state.Stored {
       identical(was, before) and identical(now, after)
     }
 
-    for id in after.fields_to_check(before) { warning_mail.warn_if_due(edit after, edit tx, id) }
+    warning_mail.warn_for_change(before, edit after, edit tx)
     stage_mail.queue_for_change(before, after, edit tx)
   }
 

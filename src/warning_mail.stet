@@ -26,9 +26,22 @@ Warnings is jobs.Queue {
   Value = Warning
 }
 
+// Checks the fields at each station whose days a change has edited.
+pub fn warn_for_change(before: State, edit after: State, edit tx: Tx) {
+  claim after.only_adds_warnings(old after)
+
+  for id in after.fields_to_check(before) {
+    invariant after.only_adds_warnings(old after)
+
+    warn_if_due(edit after, edit tx, id)
+  }
+}
+
 // Queues one email for all of a field's stages that are due a warning. Call it only once the rest
 // of the change is made.
 pub fn warn_if_due(edit state: State, edit tx: Tx, id: Str) {
+  claim state.only_adds_warnings(old state)
+
   stages = state.take_due_stages(id, time.date(tx.now))
   if stages.is_empty() { return }
 

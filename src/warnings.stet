@@ -5,7 +5,7 @@ pub type DueStage = (Size, Date)  // its place among the variety's stages, and w
 
 // Returns the fields that want warnings, at each station whose days a change has edited. A day
 // before planting doesn't edit the field, but it does move the pace.
-fn State.fields_to_check(self, before: State) -> List<Text> {
+pub fn State.fields_to_check(self, before: State) -> List<Text> {
   var stations = Set<Text>()
   _ = @days.all_changes(before.days, ((station, _), _, _) => {
     stations.add(station)
@@ -24,6 +24,8 @@ fn State.fields_to_check(self, before: State) -> List<Text> {
 
 // Returns the stages that are due a warning, in order, and records that they've had it.
 pub fn State.take_due_stages(edit self, id: Str, today: Date) -> List<DueStage> {
+  claim @only_adds_warnings(old self)
+
   var field = @field(id)
   var due = List<DueStage>()
   for stage, expected in @expected_dates(field) {
@@ -33,7 +35,7 @@ pub fn State.take_due_stages(edit self, id: Str, today: Date) -> List<DueStage> 
   }
 
   if not due.is_empty() {
-    for (stage, _) in due { field.warned.push(stage) }
+    field.warned += due.map(((stage, _)) => stage)
     @fields.put(id, field)
   }
 
@@ -45,4 +47,20 @@ fn Field.is_due_warning(self, stage: Size, expected_on: Date, today: Date) -> Bo
     and stage >= @crop.stages_reached
     and not @warned.has(stage)
     and 0 <= time.days_between(today, expected_on) <= @warn_days
+}
+
+// ## Terms for the claims
+
+// Whether all is as it was in `earlier`, except that more stages may have had a warning. So no
+// total or stage has changed.
+pub spec fn State.only_adds_warnings(self, earlier: State) -> Bool {
+  identical(self, State { ..earlier, fields: @fields })
+    and @fields.has_same_origin(earlier.fields)
+    and every id: Text {
+      match (earlier.fields.row(id), @fields.row(id)) {
+        (some(was), some(now)) => identical(now, Field { ..was, warned: now.warned })
+          and every stage in was.warned { now.warned.has(stage) }
+        (was, now) => was is none and now is none
+      }
+    }
 }
