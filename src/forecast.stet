@@ -27,6 +27,21 @@ pub fn pace(variety: Variety, week: [DatedDay]) -> Pace? {
 // Returns the first date on which the crop's total would reach a threshold, unless it already does
 // or that's too far ahead.
 pub fn Pace.expected_on(self, crop: Crop, threshold: DegreeDays) -> Date? {
+  // It's the first day of up to 60 that would do, and there's none only if none would.
+  claim if result is some(date) {
+    ahead = time.epoch_day(date) - time.epoch_day(@latest)
+    1 <= ahead <= 60
+      and @would_reach(crop, threshold, ahead)
+      and not @would_reach(crop, threshold, ahead - 1)
+  }
+
+  claim if result is none and @latest.plus_days(60) is not none {
+    threshold <= crop.total or not @would_reach(crop, threshold, 60)
+  }
+
+  // No stage is expected before the crop is in the ground.
+  claim if result is some(date) { time.epoch_day(crop.planted_on) <= time.epoch_day(date) }
+
   if threshold <= crop.total { return none }
 
   // A threshold may be as large as an Int.
@@ -36,4 +51,12 @@ pub fn Pace.expected_on(self, crop: Crop, threshold: DegreeDays) -> Date? {
   days_ahead = days_to_planting + days_needed
   if days_ahead > max_days_ahead { return none }
   @latest.plus_days(Int(days_ahead))
+}
+
+// Whether the total would reach a threshold by this many days after `latest`. Both sides are
+// multiplied by `days`.
+spec fn Pace.would_reach(self, crop: Crop, threshold: DegreeDays, ahead: Int) -> Bool {
+  first = max(time.epoch_day(@latest) + 1, time.epoch_day(crop.planted_on))
+  days_counted = max(time.epoch_day(@latest) + ahead - first + 1, 0)
+  crop.total.units * @days + days_counted * @heat.units >= threshold.units * @days
 }

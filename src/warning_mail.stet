@@ -3,6 +3,7 @@ import json { Json }
 import smtp
 import time
 import server/jobs
+import server/mail
 import server/saved_state { Tx }
 import ./field_mail { in_words, recipient }
 import ./heat { DegreeDays }
@@ -41,12 +42,19 @@ pub fn warn_for_change(before: State, edit after: State, edit tx: Tx) {
 // of the change is made.
 pub fn warn_if_due(edit state: State, edit tx: Tx, id: Str) {
   claim state.only_adds_warnings(old state)
+  claim queue.calls.size <= 1
+  claim if queue returned _ {
+    any queue(_, _, warning) returned _ {
+      warning.field == id
+        and every (stage, _) in warning.stages { state.is_first_warning(old state, id, stage) }
+    }
+  }
 
   stages = state.take_due_stages(id, time.date(tx.now))
   if stages.is_empty() { return }
 
   field = state.field(id)
-  Warnings {}.add(edit tx, field.grower, Warning {
+  queue(edit tx, field.grower, Warning {
     field: id,
     stages,
     total: field.crop.total,
@@ -55,12 +63,33 @@ pub fn warn_if_due(edit state: State, edit tx: Tx, id: Str) {
   })
 }
 
+// A claim can't read the arguments of the library's `add`, so it reads this function's.
+fn queue(edit tx: Tx, grower: Str, warning: Warning) { Warnings {}.add(edit tx, grower, warning) }
+
 // Sends the queued emails until the server stops.
 pub fn send_queued(sender: smtp.Address) {
   Warnings {}.run_calls(database, :one_peer, job => send(sender, job), field_mail.retries())
 }
 
 fn send(sender: smtp.Address, job: jobs.Job<Warning>) {
+  // The job is finished only once the relay has taken the email, or there's nothing to warn of.
+  claim if succeeds {
+    mail.try_send returned :done(_)
+      or recipient returned none
+      or any recipient(id) returned some((field, _)) {
+        id == job.value.field
+          and every (stage, _) in job.value.stages { stage < field.crop.stages_reached }
+      }
+  }
+
+  // It goes to that field's grower alone, and only while one of its stages is still to come.
+  claim before mail.try_send(_, email) {
+    last recipient(job.value.field) returned some((field, grower))
+      and email.to.size == 1
+      and smtp.Address.parse_international(grower.name) == email.to[0].address
+      and any (stage, _) in job.value.stages { stage >= field.crop.stages_reached }
+  }
+
   (field, grower) = recipient(job.value.field) else return
   if is_overtaken(job.value, field) { return }
 

@@ -25,6 +25,15 @@ pub fn State.fields_to_check(self, before: State) -> List<Text> {
 // Returns the stages that are due a warning, in order, and records that they've had it.
 pub fn State.take_due_stages(edit self, id: Str, today: Date) -> List<DueStage> {
   claim @only_adds_warnings(old self)
+  claim every (stage, _) in result { @is_first_warning(old self, id, stage) }
+  claim every i in 1..result.size { result[i - 1].0 < result[i].0 }
+
+  // Nobody is warned who didn't ask, or of a date that's past or further ahead than they asked.
+  claim every (_, date) in result {
+    @fields.row(id) is some(field)
+      and field.warn_days > 0
+      and 0 <= time.epoch_day(date) - time.epoch_day(today) <= field.warn_days
+  }
 
   var field = @field(id)
   var due = List<DueStage>()
@@ -63,4 +72,13 @@ pub spec fn State.only_adds_warnings(self, earlier: State) -> Bool {
         (was, now) => was is none and now is none
       }
     }
+}
+
+// Whether a stage that isn't entered, and had no warning in `earlier`, is now recorded as warned.
+pub spec fn State.is_first_warning(self, earlier: State, id: Str, stage: Int) -> Bool {
+  earlier.fields.row(id) is some(was)
+    and @fields.row(id) is some(now)
+    and stage >= now.crop.stages_reached
+    and not was.warned.has(stage)
+    and now.warned.has(stage)
 }
