@@ -4,7 +4,15 @@ part of state
 
 // Returns a date for each stage that the field's total reaches.
 pub fn State.reached_dates(self, field: Field) -> List<Date> {
-  field.crop.reached_dates(@days_from(field.station, field.crop.planted_on))
+  claim if field.adds_up(@days.contents()) {
+    field.crop.lists_stages_up_to(result, field.crop.total.units)
+  }
+
+  claim every i in 1..result.size { result[i - 1] <= result[i] }
+
+  days = @days_from(field.station, field.crop.planted_on)
+  proof season_adds_up(field, @days.contents(), days)
+  field.crop.reached_dates(days)
 }
 
 // Returns the same for many fields, by id. One change may advance every field, so each station's
@@ -36,5 +44,58 @@ fn State.last_week(self, station: Str) -> List<DatedDay> {
 
 // Returns a station's days in date order.
 fn State.days_from(self, station: Str, first: Date) -> List<DatedDay> {
-  @days.all().under(station).from((station, first)).to_list().map((((_, date), day)) => (date, day))
+  claim is_listing(result, @days.contents(), station, first)
+
+  // This walks back from the latest day, since a proof can't tell which rows `from` leaves out.
+  var listed = List<DatedDay>()
+  for row in @days.all().under(station).reversed() {
+    invariant every j in 0..listed.size {
+      every i in 0..j { listed[j].0 < listed[i].0 }
+    }
+
+    invariant every (date, day) in listed { first <= date and @days.row((station, date)) == day }
+    invariant every date: Date {
+      if _rest.rows_left().has((station, date)) {
+        every (later, _) in listed { date < later }
+      } else {
+        @days.row((station, date)) is none or any (other, _) in listed { other == date }
+      }
+    }
+
+    (_, date) = row.key()
+    if date < first { break }
+    listed.push((date, row.value()))
+  }
+
+  listed.reverse()
+  listed
+}
+
+// ## Terms and lemmas for the claims
+
+// Whether these are just a station's days from `first` on, in date order.
+spec fn is_listing(listed: [DatedDay], days: Days, station: Str, first: Date) -> Bool {
+  is_in_order(listed)
+    and (every (date, day) in listed { first <= date and days.get((station, date)) == day })
+    and every date: Date {
+      if first <= date and days.get((station, date)) is not none {
+        any (other, _) in listed { other == date }
+      }
+    }
+}
+
+// A total is a sum over the whole calendar. This shows that the listed days give the same, by
+// taking them away one at a time.
+proof fn season_adds_up(field: Field, days: Days, listed: [DatedDay]) {
+  require is_listing(listed, days, field.station, field.crop.planted_on)
+  claim field.crop.heat_in(listed)
+    == sum_of_days(:heat, days, field.station, field.crop.variety, field.crop.planted_on)
+
+  if listed.last() is some((date, _)) {
+    fewer = days.without((field.station, date))
+    season_adds_up(field, fewer, listed[..listed.size - 1])
+    sum_moves_by_one_day(
+      :heat, fewer, days, field.station, field.crop.variety, field.crop.planted_on, date,
+    )
+  }
 }

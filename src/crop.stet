@@ -2,7 +2,7 @@
 import time { Date }
 import server/store
 import ./heat { DegreeDays, Stage, Variety }
-import ./weather { DatedDay, Day }
+import ./weather { DatedDay, Day, is_in_order }
 
 // A crop has its own copy of its variety, so its thresholds stay the same for the whole season.
 pub type Crop {
@@ -66,15 +66,48 @@ pub spec fn Crop.is_up_to_date(self) -> Bool { @has_advanced_from(@stages_reache
 // Returns the date on which each stage was reached, for as many stages as `days` add up to. They're
 // the station's days, in date order.
 pub fn Crop.reached_dates(self, days: [DatedDay]) -> List<Date> {
+  claim @lists_stages_up_to(result, @heat_in(days))
+  claim if is_in_order(days) {
+    every i in 1..result.size { result[i - 1] <= result[i] }
+  }
+
   var total: DegreeDays = 0, reached = List<Date>()
-  for (date, day) in days {
+  for done, (date, day) in days {
+    invariant total.units == @heat_in(days[..done]) and @lists_stages_up_to(reached, total.units)
+    invariant if is_in_order(days) {
+      (every i in 1..reached.size { reached[i - 1] <= reached[i] })
+        and every earlier in reached { done > 0 and earlier <= days[done - 1].0 }
+    }
+
     total += @heat_from(date, day)
     while @variety.stages.get(reached.size) is some(stage) and stage.threshold <= total {
+      invariant reached.size <= @variety.stages.size
+      invariant every i in 0..reached.size { @variety.stages[i].threshold <= total }
+      invariant if is_in_order(days) {
+        (every i in 1..reached.size { reached[i - 1] <= reached[i] })
+          and every earlier in reached { earlier <= date }
+      }
+
       reached.push(date)
     }
   }
 
   reached
+}
+
+// What these days add, in thousandths of a degree-day.
+pub spec fn Crop.heat_in(self, days: [DatedDay]) -> Int {
+  days.sum(((date, day)) => if date < @planted_on {
+    0
+  } else {
+    @variety.exact_units(day.temperatures)
+  })
+}
+
+// Whether there's a date for just the stages that this many thousandths reach.
+pub spec fn Crop.lists_stages_up_to(self, reached: [Date], units: Int) -> Bool {
+  reached.size <= @variety.stages.size
+    and every i, stage in @variety.stages { (i < reached.size) == (stage.threshold.units <= units) }
 }
 
 // Returns none until the first stage is reached.

@@ -12,7 +12,7 @@ import ./geography { Position, distance, metres_between }
 import ./heat { Name, Temperatures, Variety }
 import ./stage_mail
 import ./warning_mail
-import ./weather { DatedDay, Day, Neighbour }
+import ./weather { DatedDay, Day, Neighbour, is_in_order }
 
 // `awaited_day` is the first day that it's still too soon to count as missed.
 pub data Station { name: Name, position: Position, first_day: Date, awaited_day: Date }

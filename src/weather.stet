@@ -10,6 +10,12 @@ pub fn Day.is_estimated(self) -> Bool { @estimated_from is not none }
 
 pub type DatedDay = (Date, Day)
 
+pub spec fn is_in_order(days: [DatedDay]) -> Bool {
+  every j in 0..days.size {
+    every i in 0..j { days[i].0 < days[j].0 }
+  }
+}
+
 // A station that measured the day in question.
 pub data Neighbour { station: Text, position: Position, temperatures: Temperatures }
 
