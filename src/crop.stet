@@ -81,7 +81,6 @@ pub fn Crop.reached_dates(self, days: [DatedDay]) -> List<Date> {
 
     total += @heat_from(date, day)
     while @variety.stages.get(reached.size) is some(stage) and stage.threshold <= total {
-      invariant reached.size <= @variety.stages.size
       invariant every i in 0..reached.size { @variety.stages[i].threshold <= total }
       invariant if is_in_order(days) {
         (every i in 1..reached.size { reached[i - 1] <= reached[i] })

@@ -31,11 +31,7 @@ Warnings is jobs.Queue {
 pub fn warn_for_change(before: State, edit after: State, edit tx: Tx) {
   claim after.only_adds_warnings(old after)
 
-  for id in after.fields_to_check(before) {
-    invariant after.only_adds_warnings(old after)
-
-    warn_if_due(edit after, edit tx, id)
-  }
+  for id in after.fields_to_check(before) { warn_if_due(edit after, edit tx, id) }
 }
 
 // Queues one email for all of a field's stages that are due a warning. Call it only once the rest
