@@ -72,7 +72,8 @@ None.
   `warn_days` days later, inclusive. With `warn_days` 0 there are none, even for today.
 - That's checked when a field is added, when `warn_days` is set, even to the same number, and when
   its station's days change, by how things stand after the whole change. Time passing isn't a change,
-  and nor is a reading that's posted again unchanged.
+  and nor is a reading that's posted again unchanged. Each date of a backlog, and each that's filled
+  at noon or after its extra hour, is a change of its own.
 - Stages that fall due together share one warning, apart from any stage email. It gives their
   expected dates, the total and the counts of estimated and unmeasured days as they stood then.
 - A warning is kept and retried as a stage email is, and is also dropped if the field has entered
