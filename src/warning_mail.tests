@@ -2,7 +2,7 @@ import tasks
 import server/scenarios { OutgoingCall, checkpoint, day, power_loss, set_peer, start, wait }
 import ./farm { Farm, add_variety, date_at, new_farm }
 import ./heat { Celsius }
-import ./scene { add_station, field_json, with_server }
+import ./scene { add_station, field_json, set_up, with_server }
 
 with scenarios
 
@@ -230,31 +230,36 @@ test "a warning is tried for 14 days, and no longer" {
   })
 }
 
-// Ann and Hill each do something that makes spray due, twice and all at once.
-fn Farm.ask_together(self) {
-  _ = tasks.map_index(4, i => {
-    if i % 2 == 0 {
-      @coop.ann.put("{@acre}/warning", `{"warn_days": 7}`)
-    } else {
-      @hill.post("2027-03-10", 20, 30)
-    }
-  })
+// A simulation runs its scene many times, so this farm doesn't wait for 10 March. Its crop is
+// maize, whose emergence is expected in four days, on 5 March.
+fn quick_farm() -> Farm {
+  coop = set_up()
+  hill = add_station(coop.office, "Hill", 52.0)
+  var farm = Farm { hill, ridge: hill, wheat: coop.maize, since: checkpoint(), coop }
+  farm.hill_reports("2027-02-25", "2027-02-28", 12, 16)
+  farm.acre = farm.plant("Acre", farm.hill, farm.wheat, "2027-03-01")
+  farm
 }
 
 test "callers who act at the same time raise one warning" {
   with_server(() => {
-    farm = new_farm()
+    farm = quick_farm()
     farm.set_warn_days(farm.acre, 3)
-    simulate(only: [], () => farm.ask_together())
-    expect farm.subjects() == ["Acre is nearing spray"]
+    expect farm.subjects() == []
+
+    // Any one of these makes emergence due.
+    _ = simulate(only: [], () => tasks.map_index(4, i => {
+      if i < 2 { farm.set_warn_days(farm.acre, 4) } else { farm.hill.report("2027-03-01", 16, 20) }
+    }))
+
+    expect farm.subjects() == ["Acre is nearing emergence"]
   })
 }
 
 test "whatever fails, a stage gets one warning" {
   set_time_limit(5m)
   with_server(() => {
-    farm = new_farm()
-    wait(5s)
+    farm = quick_farm()
     simulate(() => {
       _ = farm.coop.ann.put("{farm.acre}/warning", `{"warn_days": 7}`)
       wait(1s)
