@@ -1,7 +1,10 @@
 # Notes
 
 ## Open questions
-None.
+- Should correcting a planting date to a later one take back a stage that the field entered only
+  because of the wrong date? For now it doesn't, since a stage never moves backwards (rule 3). So the
+  field goes on showing that stage, and gets no new email or warning when the crop really comes to
+  it. Its `reached_on` and `expected_on` are right. To start its stages afresh, add the field again.
 
 ## What must always hold
 1. A single day adds no less than zero to my field, and no more than the cap minus the base.
@@ -23,10 +26,17 @@ None.
 12. A forecast never changes my total or my stage.
 13. Each stage has a `reached_on` exactly when my total reaches it, and no later stage has an earlier
     date.
+14. My total is just what my station's days add from the planting date that my field shows.
+15. Only I can change my field's planting date, and that changes no other field and no station's days.
 
 ## Other rules
 - A field is one crop for one season, at one station. For the next crop, add it again.
 - The day of planting counts. It may be in the future.
+- A planting date can be corrected to an earlier or a later one. The total, the days, their counts and
+  the stages' dates follow at once, and a stage that the new total reaches gets the usual email. The
+  stages that were entered or warned of stay so.
+- An email gives the planting date that its field had when it was raised. That goes for one that was
+  already waiting when planting dates became correctable, too.
 - A field keeps its variety as it was when the field was added, even if the office removes that.
 - A station's record starts 365 days before it's added, and is filled from its neighbours. A reading
   or a planting date before that is refused, and so is a reading for a day that hasn't begun anywhere.
@@ -70,15 +80,15 @@ None.
   be over 60 days after the week.
 - A stage is due a warning if it isn't entered, has had none, and is expected from today (UTC) to
   `warn_days` days later, inclusive. With `warn_days` 0 there are none, even for today.
-- That's checked when a field is added, when `warn_days` is set, even to the same number, and when
-  its station's days change, by how things stand after the whole change. Time passing isn't a change,
-  and nor is a reading that's posted again unchanged. Each date of a backlog, and each that's filled
-  at noon or after its extra hour, is a change of its own.
+- That's checked when a field is added, when `warn_days` or the planting date is set, even to what it
+  was, and when its station's days change, by how things stand after the whole change. Time passing
+  isn't a change, and nor is a reading that's posted again unchanged. Each date of a backlog, and each
+  that's filled at noon or after its extra hour, is a change of its own.
 - Stages that fall due together share one warning, apart from any stage email. It gives their
   expected dates, the total and the counts of estimated and unmeasured days as they stood then.
 - A warning is kept and retried as a stage email is, and is also dropped if the field has entered
-  every stage that it names. Otherwise it goes as it was, even if `warn_days` is now 0. One that's
-  given up still counts as its stages' warning.
+  every stage that it names, even by a corrected planting date. Otherwise it goes as it was, even if
+  `warn_days` is now 0. One that's given up still counts as its stages' warning.
 - Once `OFFICE_EMAIL` has named an account, even a grower's, no later start makes one with that
   address after it's removed. So going back to a removed office takes a new address.
 - An address whose form rules out sending to it is refused, in an invitation or as `OFFICE_EMAIL`.
