@@ -53,6 +53,12 @@ pub fn Crop.forget_days(edit self) {
   @estimated_days = 0
 }
 
+// Its days then have to be counted again. It stays in its stage.
+pub fn Crop.set_planted_on(edit self, planted_on: Date) {
+  @planted_on = planted_on
+  @forget_days()
+}
+
 // Whether it's in a stage exactly if that's one of the first `reached`, or its total has reached
 // the threshold.
 pub spec fn Crop.has_advanced_from(self, reached: Int) -> Bool {

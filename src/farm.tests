@@ -21,6 +21,8 @@ pub fn new_farm(
   first: Str = "2027-03-03",
   last: Str = "2027-03-09",
   planted_on: Str = "2027-03-05",
+  spray_at: Str = "100",
+  harvest_at: Str = "1000",
 ) -> Farm {
   start(["BACKLOG_WAIT=0"])
   wait(day * 9 + 4h)
@@ -29,7 +31,7 @@ pub fn new_farm(
   var farm = Farm {
     hill: add_station(office, "Hill", 52.0),
     ridge: add_station(office, "Ridge", 52.1),
-    wheat: add_variety(coop, [("emergence", "30"), ("spray", "100"), ("harvest", "1000")]),
+    wheat: add_variety(coop, [("emergence", "30"), ("spray", spray_at), ("harvest", harvest_at)]),
     since: checkpoint(),
     coop,
   }
@@ -53,6 +55,11 @@ pub fn Farm.hill_reports(self, first: Str, last: Str, min: Celsius, max: Celsius
 // Adds a field for Ann, and returns its path.
 pub fn Farm.plant(self, name: Str, station: TestStation, variety: Str, on: Str) -> Text {
   "/fields/{@coop.ann.post("/fields", field_json(name, station.id, variety, on)).text_at("id")}"
+}
+
+pub fn Farm.set_warn_days(self, field: Str, days: Int) {
+  setting = json.object().put("warn_days", days).finish()
+  expect @coop.ann.put("{field}/warning", setting).status() == 200
 }
 
 // Returns one of the dates of each of a field's stages, with "-" for a null.

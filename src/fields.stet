@@ -19,6 +19,7 @@ pub fn add_routes(edit router: http.Router<Text>) {
   router.read("GET /fields/:id/days", list_days)
   router.read("GET /fields/:id/stages", list_stages)
   router.write("POST /fields", add)
+  router.write("PUT /fields/:id/planting", set_planting)
   router.write("PUT /fields/:id/warning", set_warning)
   router.write("DELETE /fields/:id", remove)
   members.on_removed(edit router, database, (state, tx, _) => state.remove_fields_of(tx.user_id))
@@ -159,6 +160,16 @@ fn add(grower: SignedIn<Text>, request: Request, new: NewField) -> Response {
 
     warning_mail.warn_if_due(edit state, edit tx, id)
     Created(view(state, id, state.field_of(tx.user_id, id), tx.now)).respond()
+  })
+}
+
+data Planting is Json { planted_on: Date }
+
+fn set_planting(grower: SignedIn<Text>, request: Request, id: Str, sent: Planting) -> Response {
+  database.write(request, grower, (state, tx) => {
+    state.set_planted_on(tx.user_id, id, sent.planted_on)
+    warning_mail.warn_if_due(edit state, edit tx, id)
+    http.json_of(200, view(state, id, state.field_of(tx.user_id, id), tx.now))
   })
 }
 

@@ -53,11 +53,13 @@ pub data Field {
   warned: List<Size> = [],  // the stages that have had a warning, which can come in any order
 }
 
+// Compares what's fixed for as long as a field exists.
+fn Field.is_same_field(self, other: Field) -> Bool {
+  @grower == other.grower and @station == other.station and @crop.variety == other.crop.variety
+}
+
 fn Field.is_same_planting(self, other: Field) -> Bool {
-  @grower == other.grower
-    and @station == other.station
-    and @crop.planted_on == other.crop.planted_on
-    and @crop.variety == other.crop.variety
+  @is_same_field(other) and @crop.planted_on == other.crop.planted_on
 }
 
 pub data FieldIndexes { grower: store.Index<Text>, station: store.Index<Text> }
@@ -141,7 +143,7 @@ pub State is saved_state.Stored {
     // A station's reading edits other people's fields, but only the heat in them.
     owners_hold = fields.all_changes(before.fields, (_, old_field, new_field) => {
       match (old_field, new_field) {
-        (some(was), some(now)) => was.is_same_planting(now)
+        (some(was), some(now)) => was.is_same_field(now)
         (some(field), none) | (none, some(field)) => field.grower == tx.user_id
         (none, none) => true
       }
@@ -149,6 +151,17 @@ pub State is saved_state.Stored {
 
     kept_owners = tx.keeps_rule("only its grower adds or removes a field", owners_hold)
     proved require kept_owners
+
+    plantings_hold = fields.all_changes(before.fields, (_, old_field, new_field) => {
+      match (old_field, new_field) {
+        (some(was), some(now)) =>
+          was.crop.planted_on == now.crop.planted_on or was.grower == tx.user_id
+        else => true
+      }
+    })
+
+    kept_plantings = tx.keeps_rule("only its grower sets a field's planting date", plantings_hold)
+    proved require kept_plantings
 
     settings_hold = fields.all_changes(before.fields, (_, old_field, new_field) => {
       match (old_field, new_field) {

@@ -57,6 +57,29 @@ test "only its grower can set a field's warn_days" {
   expect not is_allowed("bo", state => state.set_warn_days("ann", "field", 7))
 }
 
+test "only its grower can set a field's planting date" {
+  var before = State {}
+  before.add_station("north", "North", on_meridian(0), at("2027-03-01T09:00:00Z"))
+  before.add_field("field", new_field("ann"))
+
+  var after = copy before
+  after.set_planted_on("ann", "field", date("2027-02-02"))
+  expect keeps_rules(before, after, "ann", Moment.epoch())
+  expect not keeps_rules(before, after, each("bo", ""), Moment.epoch())
+}
+
+test "not even its grower can change a field's station or variety" {
+  expect not is_allowed("ann", state => {
+    _ = state.fields.update("field", field => field.station = "south")
+  })
+
+  other = Crop(Variety { ..maize(), base: 5 }, first_of_february.1)
+  expect not is_allowed("ann", state => {
+    state.fields.remove("field")
+    state.add_field("field", Field { ..new_field("ann"), crop: other })
+  })
+}
+
 test "a warning can't be forgotten, or raised for a stage that's entered" {
   expect is_allowed("", state => _ = state.fields.update("field", field => field.warned = [1]))
   expect not is_allowed("", state => _ = state.fields.update("field", field => field.warned = [0]))

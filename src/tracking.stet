@@ -335,6 +335,16 @@ pub fn State.set_warn_days(edit self, grower: Str, id: Str, warn_days: WarnDays)
   @fields.put(id, Field { ..@field_of(grower, id), warn_days })
 }
 
+// The field keeps the stages that it has entered or been warned of, whatever its new total is.
+pub fn State.set_planted_on(edit self, grower: Str, id: Str, planted_on: Date) {
+  var field = @field_of(grower, id)
+  @station(field.station).check_on_record(planted_on)
+
+  field.crop.set_planted_on(planted_on)
+  @count_afresh(edit field)
+  @fields.put(id, field)
+}
+
 pub fn State.remove_field(edit self, grower: Str, id: Str) {
   _ = @field_of(grower, id)
   @fields.remove(id)

@@ -6,11 +6,6 @@ import ./scene { add_station, field_json, set_up, with_server }
 
 with scenarios
 
-fn Farm.set_warn_days(self, field: Str, days: Int) {
-  setting = json.object().put("warn_days", days).finish()
-  expect @coop.ann.put("{field}/warning", setting).status() == 200
-}
-
 // Waits for queued emails to go out, and returns the warnings that Ann has been sent.
 fn Farm.warnings(self) -> List<OutgoingCall> {
   wait(5s)

@@ -1,0 +1,198 @@
+// Correcting a field's planting date.
+import json
+import server/scenarios { OutgoingCall, Reply, checkpoint, start, wait }
+import ./farm { Farm, new_farm }
+import ./scene { field_json, new_grower, with_server }
+
+with scenarios
+
+// Acre was planted on 5 March. It has 50 degree-days, and its email for emergence has gone.
+fn settled_farm() -> Farm {
+  farm = new_farm(spray_at: "65", harvest_at: "150")
+  expect farm.subjects() == ["Acre has reached emergence"]
+  Farm { ..farm, since: checkpoint() }
+}
+
+fn planting(on: Str) -> Text { json.object().put("planted_on", on).finish() }
+
+// The date has to be accepted, and the reply has to be the field as it now stands.
+fn Farm.set_planting(self, field: Str, on: Str) -> ignorable Reply {
+  reply = @coop.ann.put("{field}/planting", planting(on))
+  expect reply.status() == 200 and reply.text_at("planted_on") == on
+  expect reply.body == @coop.ann.get(field).body
+  reply
+}
+
+fn Farm.listed_days(self, field: Str) -> List<Text> {
+  days = @coop.ann.get("{field}/days")
+  List.filled_by(days.int_at("items.size"), i => days.text_at("items.{i}.date"))
+}
+
+// Waits for queued emails to go out, and returns all that anyone was sent.
+fn Farm.emails(self) -> List<OutgoingCall> {
+  wait(1m)
+  @since.outgoing_calls("MAIL")
+}
+
+fn Farm.subjects(self) -> List<Text> { @emails().map(call => call.header("subject")) }
+
+test "an earlier date adds its days, and is safe to repeat" {
+  with_server(() => {
+    farm = settled_farm()
+    before = farm.coop.ann.get(farm.acre)
+    reply = farm.set_planting(farm.acre, "2027-03-04")
+    for kept in ["id", "name", "station", "variety", "warn_days"] {
+      expect reply.json_at(kept) == before.json_at(kept)
+    }
+
+    expect reply.json_at("degree_days") == "60.000"
+    for round in 0..3 {
+      if round == 1 { farm.set_planting(farm.acre, "2027-03-04") }
+      if round == 2 { start([]) }
+      expect farm.coop.ann.get(farm.acre).body == reply.body
+      expect farm.listed_days(farm.acre) == List.filled_by(6, i => "2027-03-0{4 + i}")
+      expect farm.dates(farm.acre, "reached_on") == ["2027-03-06", "-", "-"]
+      expect farm.dates(farm.acre, "expected_on") == ["-", "2027-03-10", "2027-03-18"]
+      expect farm.subjects() == []
+    }
+  })
+}
+
+test "a new date changes no other field, and no station's days" {
+  with_server(() => {
+    farm = settled_farm()
+    bo = new_grower(farm.coop.office, "bo")
+    like = bo.post("/fields", field_json("Acre", farm.hill.id, farm.wheat, "2027-03-05"))
+    others = [
+      farm.plant("Other", farm.hill, farm.wheat, "2027-03-05"),
+      "/stations/{farm.hill.id}/days",
+      "/stations/{farm.ridge.id}/days",
+    ]
+
+    before = others.map(path => farm.coop.ann.get(path).body)
+    farm.set_planting(farm.acre, "2027-03-04")
+    expect others.map(path => farm.coop.ann.get(path).body) == before
+    expect bo.get("/fields/{like.text_at("id")}").body == like.body
+    expect like.json_at("degree_days") == "50.000"
+  })
+}
+
+test "later readings count from the new date" {
+  with_server(() => {
+    farm = settled_farm()
+    expect farm.set_planting(farm.acre, "2027-03-06").json_at("degree_days") == "40.000"
+    expect farm.dates(farm.acre, "reached_on") == ["2027-03-08", "-", "-"]
+    expect farm.next_expected(farm.acre) == "2027-03-12"
+
+    farm.hill.report("2027-03-05", 30, 30)
+    expect farm.coop.total(farm.acre) == "40.000"
+    farm.hill.report("2027-03-10", 16, 24)
+    expect farm.coop.total(farm.acre) == "50.000"
+  })
+}
+
+test "a new date that takes the field to a stage sends the usual email" {
+  with_server(() => {
+    farm = settled_farm()
+    reply = farm.set_planting(farm.acre, "2027-03-01")
+    expect reply.json_at("degree_days") == "70.000" and reply.int_at("unmeasured_days") == 2
+    expect reply.text_at("stage.name") == "spray"
+    expect farm.subjects() == ["Acre has reached spray"]
+    expect farm.emails()[0].body.lines()[..3] == [
+      "Acre (Wheat, planted on 2027-03-01) has reached:",
+      "",
+      "- spray, at 65 degree-days, on 2027-03-09",
+    ]
+
+    farm.hill.report("2027-03-02", 16, 24)
+    shown = farm.coop.ann.get(farm.acre)
+    expect shown.json_at("degree_days") == "80.000" and shown.int_at("unmeasured_days") == 1
+    expect farm.dates(farm.acre, "reached_on")[1] == "2027-03-08"
+  })
+}
+
+test "a new date that brings a stage near sends a warning, but only once" {
+  with_server(() => {
+    farm = settled_farm()
+    details = field_json("Slope", farm.ridge.id, farm.wheat, "2027-03-20").trim_suffix("}")
+    slope = "/fields/{farm.coop.ann.post("/fields", "{details}, \"warn_days\": 3}").text_at("id")}"
+    expect farm.subjects() == []
+
+    reply = farm.set_planting(slope, "2027-03-08")
+    expect reply.json_at("degree_days") == "20.000" and reply.int_at("estimated_days") == 2
+    expect reply.int_at("warn_days") == 3
+    expect farm.subjects() == ["Slope is nearing emergence"]
+    expect farm.emails()[0].body.lines().filter(line => line.starts_with("- "))
+      == ["- emergence, at 30 degree-days, expected on 2027-03-10"]
+
+    for on in ["2027-03-20", "2027-03-08"] { farm.set_planting(slope, on) }
+    expect farm.subjects() == ["Slope is nearing emergence"]
+  })
+}
+
+test "setting the date that a field already has checks for warnings" {
+  with_server(() => {
+    farm = settled_farm()
+    slope = farm.plant("Slope", farm.ridge, farm.wheat, "2027-03-10")
+    farm.set_warn_days(slope, 1)
+    wait(24h)
+    expect farm.subjects() == []
+    farm.set_planting(slope, "2027-03-10")
+    expect farm.subjects() == ["Slope is nearing emergence"]
+  })
+}
+
+test "a date in the future leaves the field with no days" {
+  (on, expected) = each(("2027-03-15", "2027-03-17"), ("9999-12-31", "-"))
+  with_server(() => {
+    farm = settled_farm()
+    slope = farm.plant("Slope", farm.ridge, farm.wheat, "2027-03-08")
+    expect farm.coop.total(slope) == "20.000"
+      and farm.coop.ann.get(slope).json_at("stage") == "null"
+
+    reply = farm.set_planting(slope, on)
+    expect reply.json_at("degree_days") == "0.000" and farm.listed_days(slope) == []
+    expect reply.int_at("estimated_days") == 0 and reply.int_at("unmeasured_days") == 0
+    expect farm.next_expected(slope) == expected
+  })
+}
+
+test "a later date lowers the total, but the stage stays and isn't announced again" {
+  with_server(() => {
+    farm = settled_farm()
+    reply = farm.set_planting(farm.acre, "2027-03-09")
+    expect reply.json_at("degree_days") == "10.000" and reply.text_at("stage.name") == "emergence"
+    expect farm.dates(farm.acre, "reached_on") == ["-", "-", "-"]
+    expect farm.dates(farm.acre, "expected_on") == ["2027-03-11", "2027-03-15", "2027-03-23"]
+
+    farm.set_warn_days(farm.acre, 1)
+    farm.set_planting(farm.acre, "2027-03-05")
+    expect farm.subjects() == ["Acre is nearing spray"]
+  })
+}
+
+test "only its grower can set a field's date, and only to one that's on record" {
+  with_server(() => {
+    farm = settled_farm()
+    path = "{farm.acre}/planting"
+    before = farm.coop.ann.get(farm.acre).body
+
+    too_early = farm.coop.ann.put(path, planting("2026-03-09"))
+    expect too_early.status() == 400 and too_early.contains("before_first_day")
+    for body in [planting("2027-02-30"), `{"planted_on": null}`, "null", `{}`] {
+      expect farm.coop.ann.put(path, body).status() == 400
+    }
+
+    for other in [new_grower(farm.coop.office, "bo"), farm.coop.office] {
+      for on in ["2027-03-04", "2026-03-09"] {
+        expect other.put(path, planting(on)).status() == 404
+      }
+    }
+
+    expect farm.hill.modem.put(path, planting("2027-03-04")).status() == 401
+    expect farm.coop.ann.get(farm.acre).body == before
+
+    reply = farm.set_planting(farm.acre, "2026-03-10")
+    expect reply.json_at("degree_days") == "70.000" and reply.int_at("unmeasured_days") == 358
+  })
+}
