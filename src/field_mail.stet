@@ -1,6 +1,7 @@
 // What the emails about a field have in common.
 import error
 import smtp
+import time { Date }
 import server/jobs
 import server/mail
 import server/members
@@ -30,8 +31,10 @@ pub fn send(sender: smtp.Address, grower: members.Member, key: Str, subject: Str
   jobs.require_sent(mail.try_send(key, email))
 }
 
-pub fn heading(field: Field) -> Text {
-  "{field.name} ({field.crop.variety.name}, planted on {field.crop.planted_on})"
+// `planted_on` is the date that was saved with the email. One that has none was queued before any
+// date could be corrected, so it gives the date that the field was added with.
+pub fn heading(field: Field, planted_on: Date?) -> Text {
+  "{field.name} ({field.crop.variety.name}, planted on {planted_on else field.first_planted_on()})"
 }
 
 pub fn in_words(amount: DegreeDays) -> Text {

@@ -1,6 +1,6 @@
 // Correcting a field's planting date.
 import json
-import server/scenarios { OutgoingCall, Reply, checkpoint, start, wait }
+import server/scenarios { OutgoingCall, Reply, checkpoint, power_loss, set_peer, start, wait }
 import ./farm { Farm, new_farm }
 import ./scene { field_json, new_grower, with_server }
 
@@ -168,6 +168,51 @@ test "a later date lowers the total, but the stage stays and isn't announced aga
     farm.set_warn_days(farm.acre, 1)
     farm.set_planting(farm.acre, "2027-03-05")
     expect farm.subjects() == ["Acre is nearing spray"]
+  })
+}
+
+test "a waiting stage email gives the date that the field had then" {
+  with_server(() => {
+    farm = settled_farm()
+    set_peer("smtp", :down)
+    farm.set_planting(farm.acre, "2027-03-03")
+    reply = farm.set_planting(farm.acre, "2027-03-02")
+    expect reply.json_at("degree_days") == "70.000" and reply.int_at("unmeasured_days") == 1
+
+    set_peer("smtp", :ok)
+    expect farm.subjects() == ["Acre has reached spray"]
+    expect farm.emails()[0].body.lines()[..3] == [
+      "Acre (Wheat, planted on 2027-03-03) has reached:",
+      "",
+      "- spray, at 65 degree-days, on 2027-03-09",
+    ]
+  })
+}
+
+test "a waiting warning goes as it stood, unless a new date enters its stage" {
+  is_overtaken = each(false, true)
+  with_server(() => {
+    farm = settled_farm()
+    set_peer("smtp", :down)
+    farm.set_planting(farm.acre, "2027-03-06")
+    farm.set_warn_days(farm.acre, 2)
+    farm.set_planting(farm.acre, if is_overtaken { "2027-03-03" } else { "2027-03-20" })
+    power_loss()
+    start([])
+
+    set_peer("smtp", :ok)
+    if is_overtaken {
+      expect farm.subjects() == ["Acre has reached spray"]
+    } else {
+      expect farm.subjects() == ["Acre is nearing spray"]
+      expect farm.emails()[0].body.lines()[..5] == [
+        "Acre (Wheat, planted on 2027-03-06) is nearing:",
+        "",
+        "- spray, at 65 degree-days, expected on 2027-03-12",
+        "",
+        "Its total came to 40 degree-days, with 0 estimated days and 0 unmeasured days.",
+      ]
+    }
   })
 }
 

@@ -1,6 +1,8 @@
 // Values that the tests share.
 import time { Date }
+import ./crop { Crop }
 import ./heat { Stage, Variety }
+import ./state { Field }
 
 pub fn maize() -> Variety {
   Variety {
@@ -12,6 +14,16 @@ pub fn maize() -> Variety {
       Stage { name: "silking", threshold: 50 },
       Stage { name: "maturity", threshold: 60 },
     ],
+  }
+}
+
+pub fn corrected_field() -> Field {
+  Field {
+    grower: "ann",
+    name: "Acre",
+    station: "hill",
+    crop: Crop(maize(), date("2027-03-10")),
+    corrected_from: date("2027-02-26"),
   }
 }
 

@@ -18,6 +18,7 @@ data Advance {
   total: DegreeDays,
   estimated_days: Int,
   reached_on: List<Date> = [],  // for each of those stages, unless an older release queued it
+  planted_on: Date? = none,     // none if an older release queued it
 }
 
 Advance is Json { is_saved = true }
@@ -54,6 +55,7 @@ pub fn queue_for_change(before: State, after: State, edit tx: Tx) {
         total: crop.total,
         estimated_days: crop.estimated_days,
         reached_on: dates[from..crop.stages_reached],
+        planted_on: crop.planted_on,
       })
     }
   }
@@ -82,6 +84,7 @@ spec fn is_news(before: State, after: State, grower: Str, advance: Advance) -> B
     and advance.to == field.crop.stages_reached
     and advance.total == field.crop.total
     and advance.estimated_days == field.crop.estimated_days
+    and advance.planted_on == field.crop.planted_on
 }
 
 fn advanced_fields(before: State, after: State) -> Set<Text> {
@@ -132,7 +135,7 @@ fn wording(field: Field, advance: Advance) -> (Text, Text) {
   stages = field.crop.variety.stages[advance.from..advance.to]
   latest = stages.last() else panic("an advance has at least one stage")
 
-  var text = "{field_mail.heading(field)} has reached:\n\n"
+  var text = "{field_mail.heading(field, advance.planted_on)} has reached:\n\n"
   for i, stage in stages {
     text.add("- {stage.name}, at {in_words(stage.threshold)}")
     if advance.reached_on.get(i) is some(date) { text.add(", on {date}") }

@@ -98,6 +98,13 @@ test "an email that an older release queued goes as it was, without dates" {
   ]
 }
 
+test "an email that an older release queued gives the date that its field was added with" {
+  saved = `{"field":"acre","from":0,"to":1,"total":25.000,"estimated_days":0,`
+    + `"reached_on":["2027-02-28"]}`
+  (_, text) = wording(samples.corrected_field(), json.decode<Advance>(saved))
+  expect text.starts_with("Acre (Maize, planted on 2027-02-26) has reached:")
+}
+
 test "an email outlasts an outage and a power loss, unless its field is removed" {
   with_server(() => {
     coop = set_up()

@@ -50,8 +50,12 @@ pub data Field {
   station: Text,
   crop: Crop,
   warn_days: WarnDays = 0,
-  warned: List<Size> = [],  // the stages that have had a warning, which can come in any order
+  warned: List<Size> = [],       // the stages that have had a warning, which can come in any order
+  corrected_from: Date? = none,  // the planting date that it was added with, once that's been set
 }
+
+// Returns the planting date that the field was added with.
+pub fn Field.first_planted_on(self) -> Date { @corrected_from else @crop.planted_on }
 
 // Compares what's fixed for as long as a field exists.
 fn Field.is_same_field(self, other: Field) -> Bool {

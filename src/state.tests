@@ -57,11 +57,15 @@ test "only its grower can set a field's warn_days" {
   expect not is_allowed("bo", state => state.set_warn_days("ann", "field", 7))
 }
 
-test "only its grower can set a field's planting date" {
-  var before = State {}
-  before.add_station("north", "North", on_meridian(0), at("2027-03-01T09:00:00Z"))
-  before.add_field("field", new_field("ann"))
+fn planted_state() -> State {
+  var state = State {}
+  state.add_station("north", "North", on_meridian(0), at("2027-03-01T09:00:00Z"))
+  state.add_field("field", new_field("ann"))
+  state
+}
 
+test "only its grower can set a field's planting date" {
+  before = planted_state()
   var after = copy before
   after.set_planted_on("ann", "field", date("2027-02-02"))
   expect keeps_rules(before, after, "ann", Moment.epoch())
@@ -108,6 +112,16 @@ test "a hold ends when it's due, and no sooner or later" {
 test "a grower has at most 500 fields" {
   expect is_allowed("bo", state => for i in 0..500 { state.add_field("{i}", new_field("bo")) })
   expect not is_allowed("bo", state => for i in 0..501 { state.add_field("{i}", new_field("bo")) })
+}
+
+// ## A corrected planting date
+
+test "a field remembers the date that it was added with, however often that's corrected" {
+  var state = planted_state()
+  for on in ["2027-01-20", "2027-03-10"] {
+    state.set_planted_on("ann", "field", date(on))
+    expect state.field("field").first_planted_on() == first_of_february.1
+  }
 }
 
 // ## The model's steps, on the real State

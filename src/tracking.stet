@@ -340,6 +340,7 @@ pub fn State.set_planted_on(edit self, grower: Str, id: Str, planted_on: Date) {
   var field = @field_of(grower, id)
   @station(field.station).check_on_record(planted_on)
 
+  field.corrected_from = field.first_planted_on()
   field.crop.set_planted_on(planted_on)
   @count_afresh(edit field)
   @fields.put(id, field)

@@ -1,7 +1,7 @@
 // Emails a grower when a stage is expected within the days of notice that they've asked for.
 import json { Json }
 import smtp
-import time
+import time { Date }
 import server/jobs
 import server/mail
 import server/saved_state { Tx }
@@ -16,6 +16,7 @@ data Warning {
   total: DegreeDays,
   estimated_days: Int,
   unmeasured_days: Int,
+  planted_on: Date? = none,  // none if an older release queued it
 }
 
 Warning is Json { is_saved = true }
@@ -56,6 +57,7 @@ pub fn warn_if_due(edit state: State, edit tx: Tx, id: Str) {
     total: field.crop.total,
     estimated_days: field.crop.estimated_days,
     unmeasured_days: state.unmeasured_days(field, tx.now),
+    planted_on: field.crop.planted_on,
   })
 }
 
@@ -102,7 +104,7 @@ fn wording(field: Field, warning: Warning) -> (Text, Text) {
   stages = field.crop.variety.stages
   (first, _) = warning.stages.first() else panic("a warning has at least one stage")
 
-  var text = "{field_mail.heading(field)} is nearing:\n\n"
+  var text = "{field_mail.heading(field, warning.planted_on)} is nearing:\n\n"
   for (number, date) in warning.stages {
     stage = stages[number]
     text.add("- {stage.name}, at {in_words(stage.threshold)}, expected on {date}\n")

@@ -2,6 +2,7 @@ import tasks
 import server/scenarios { OutgoingCall, checkpoint, day, power_loss, set_peer, start, wait }
 import ./farm { Farm, add_variety, date_at, new_farm }
 import ./heat { Celsius }
+import ./samples
 import ./scene { add_station, field_json, set_up, with_server }
 
 with scenarios
@@ -210,6 +211,13 @@ test "a warning outlasts an outage and a power loss as it was, unless its field 
       "Its total came to 10 degree-days, with 1 estimated day and 0 unmeasured days.",
     ]
   })
+}
+
+test "a warning that an older release queued gives the date that its field was added with" {
+  saved = `{"field":"acre","stages":[[0,"2027-03-02"]],"total":15.000,`
+    + `"estimated_days":0,"unmeasured_days":0}`
+  (_, text) = wording(samples.corrected_field(), json.decode<Warning>(saved))
+  expect text.starts_with("Acre (Maize, planted on 2027-02-26) is nearing:")
 }
 
 test "a warning is tried for 14 days, and no longer" {
