@@ -22,6 +22,7 @@ pub type Step =
   | move_station(station: Place, latitude: Place)
   | add_field(Grower, station: Place, planted: DayNumber)
   | remove_field(field: Place)
+  | set_planting(field: Place, planted: DayNumber)
   | set_warning(field: Place, days: Notice)
   | post(station: Place, day: DayNumber, Degrees, Degrees)
   | forty_minutes
@@ -55,7 +56,7 @@ pub data ModelField {
 }
 
 // `stages` are the names of those that the field has just reached or is nearing, with their days.
-pub data Email { grower: Grower, field: Size, stages: List<(Text, Int)>, kind: Kind }
+pub data Email { grower: Grower, field: Size, planted: Int, stages: List<(Text, Int)>, kind: Kind }
 pub type Kind = reached | nearing(halves: Int, estimated: Int, unmeasured: Int)
 
 // The source and the temperatures of each day that a station has.
@@ -171,6 +172,11 @@ pub fn Model.take_step(edit self, step: Step) {
     :add_field(grower, station, planted) =>
       @fields.push(ModelField { grower, station: station % count, planted })
     :remove_field(field) => @fields[field % @fields.size].is_removed = true
+    :set_planting(field, planted) => {
+      @fields[field % @fields.size].planted = planted
+      @advance(field % @fields.size)
+      @warn(field % @fields.size)
+    }
     :set_warning(field, days) => {
       @fields[field % @fields.size].warn_days = days
       @warn(field % @fields.size)
@@ -237,7 +243,14 @@ fn Model.advance(edit self, number: Size) {
     entered.push((stages[stage].0, @reached_on(field, stage) else panic("the total reaches it")))
   }
 
-  @emails.push(Email { grower: field.grower, field: number, stages: entered, kind: :reached })
+  @emails.push(Email {
+    grower: field.grower,
+    field: number,
+    planted: field.planted,
+    stages: entered,
+    kind: :reached,
+  })
+
   @fields[number].stages_reached = reached
 }
 
@@ -259,5 +272,11 @@ fn Model.warn(edit self, number: Size) {
   if due.is_empty() { return }
   (halves, estimates) = @add_up(field)
   kind = Kind.nearing(halves, estimates, @unmeasured_days(field))
-  @emails.push(Email { grower: field.grower, field: number, stages: due, kind })
+  @emails.push(Email {
+    grower: field.grower,
+    field: number,
+    planted: field.planted,
+    stages: due,
+    kind,
+  })
 }

@@ -1,8 +1,9 @@
 // Correcting a field's planting date.
 import json
+import tasks
 import server/scenarios { OutgoingCall, Reply, checkpoint, power_loss, set_peer, start, wait }
 import ./farm { Farm, new_farm }
-import ./scene { field_json, new_grower, with_server }
+import ./scene { add_station, field_json, new_grower, set_up, with_server }
 
 with scenarios
 
@@ -239,5 +240,61 @@ test "only its grower can set a field's date, and only to one that's on record" 
 
     reply = farm.set_planting(farm.acre, "2026-03-10")
     expect reply.json_at("degree_days") == "70.000" and reply.int_at("unmeasured_days") == 358
+  })
+}
+
+// A simulation runs its scene many times, so this farm doesn't wait for 10 March. Acre is maize,
+// planted on 28 February, and Hill's last four days each add 5 degree-days.
+fn quick_farm() -> Farm {
+  coop = set_up()
+  hill = add_station(coop.office, "Hill", 52.0)
+  var farm = Farm { hill, ridge: hill, wheat: coop.maize, since: checkpoint(), coop }
+  farm.hill_reports("2027-02-25", "2027-02-28", 15, 15)
+  farm.acre = farm.plant("Acre", farm.hill, farm.wheat, "2027-02-28")
+  farm
+}
+
+test "the total matches the date that's shown, when two dates and a reading come at once" {
+  with_server(() => {
+    farm = quick_farm()
+    dates = ["2027-02-25", "2027-02-27"]
+    _ = simulate(only: [], () => tasks.map_index(3, i => {
+      if dates.get(i) is some(on) {
+        expect farm.coop.ann.put("{farm.acre}/planting", planting(on)).text_at("planted_on") == on
+      } else {
+        farm.hill.report("2027-02-26", 18, 18)
+      }
+    }))
+
+    shown = farm.coop.ann.get(farm.acre)
+    expect (shown.text_at("planted_on"), shown.json_at("degree_days")) is ("2027-02-25", "23.000")
+      | ("2027-02-27", "10.000")
+    expect farm.subjects() == ["Acre has reached emergence"]
+    expect farm.emails()[0].body.contains("planted on 2027-02-25")
+  })
+}
+
+test "whatever fails, a date is saved with its total and its email, or not at all" {
+  set_time_limit(5m)
+  with_server(() => {
+    farm = quick_farm()
+    reply = simulate(() => {
+      sent = farm.coop.ann.put("{farm.acre}/planting", planting("2027-02-25"))
+      wait(1s)
+      sent
+    })
+
+    shown = farm.coop.ann.get(farm.acre)
+    is_saved = shown.text_at("planted_on") == "2027-02-25"
+    expect is_saved or reply.end is not :status(200)
+    expect shown.json_at("degree_days") == if is_saved { "20.000" } else { "5.000" }
+
+    // A crash can repeat an email, but it's the same one, even once the date has changed again.
+    farm.set_planting(farm.acre, "2027-02-27")
+    wait(30m)
+    emails = farm.emails()
+    expect Set.of(emails.map(call => call.header("message-id"))).size
+      == if is_saved { 1 } else { 0 }
+    expect emails.all(call => call.body.contains("planted on 2027-02-25"))
   })
 }

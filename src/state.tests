@@ -148,6 +148,12 @@ fn State.take_step(edit self, edit now: Moment, plain: Model, step: Step) {
       at = number % plain.fields.size
       if not plain.fields[at].is_removed { @remove_field(plain.fields[at].grower.name, id_of(at)) }
     }
+    :set_planting(number, planted) => {
+      at = number % plain.fields.size
+      if not plain.fields[at].is_removed {
+        @set_planted_on(plain.fields[at].grower.name, id_of(at), day_numbered(planted))
+      }
+    }
     :set_warning(number, days) => {
       at = number % plain.fields.size
       if not plain.fields[at].is_removed {

@@ -47,6 +47,12 @@ fn Service.take_step(edit self, step: Step) {
       reply = @growers[Int(field.grower)].delete(@fields[number % @fields.size])
       expect reply.status() == if field.is_removed { 404 } else { 204 }
     }
+    :set_planting(number, planted) => {
+      field = @plain.fields[number % @fields.size]
+      body = json.object().put("planted_on", day_numbered(planted)).finish()
+      reply = @growers[Int(field.grower)].put("{@fields[number % @fields.size]}/planting", body)
+      expect reply.status() == if field.is_removed { 404 } else { 200 }
+    }
     :set_warning(number, days) => {
       field = @plain.fields[number % @fields.size]
       setting = json.object().put("warn_days", days).finish()
@@ -78,6 +84,7 @@ fn Service.check_fields(self) {
     if field.is_removed { continue }
 
     (halves, estimates) = @plain.add_up(field)
+    expect shown.json_at("planted_on") == as_json(field.planted)
     expect shown.json_at("degree_days") == "{halves / 2}.{(halves % 2 * 500).zero_pad(3)}"
     expect shown.int_at("estimated_days") == estimates
     expect shown.int_at("unmeasured_days") == @plain.unmeasured_days(field)
@@ -154,10 +161,11 @@ fn Service.check_emails(self, since: Checkpoint) {
   }
 }
 
-// Returns the subject, each stage with its date, and a warning's figures.
+// Returns the subject, the planting date, each stage with its date, and a warning's figures.
 fn summary_of_sent(call: OutgoingCall) -> Text {
   var text = call.header("subject")
   for line in call.body.lines() {
+    if line.cut_text("planted on ").1 is some(rest) { text.add(", {rest.first_bytes(10)}") }
     if line.strip_prefix("- ") is some(stage) {
       text.add(", {stage.cut(',').0} {stage.last_bytes(10)}")
     }
@@ -174,11 +182,12 @@ fn summary_of_sent(call: OutgoingCall) -> Text {
 
 fn summary(email: Email) -> Text {
   stages = email.stages.map(((name, on)) => "{name} {day_numbered(on)}").join(", ")
+  dates = "{day_numbered(email.planted)}, {stages}"
   match email.kind {
-    :reached => "Field {email.field} has reached {email.stages[email.stages.size - 1].0}, {stages}"
+    :reached => "Field {email.field} has reached {email.stages[email.stages.size - 1].0}, {dates}"
     :nearing(halves, estimated, unmeasured) => {
       figures = "{F64(halves) / 2.0}, {estimated}, {unmeasured}"
-      "Field {email.field} is nearing {email.stages[0].0}, {stages}, {figures}"
+      "Field {email.field} is nearing {email.stages[0].0}, {dates}, {figures}"
     }
   }
 }
@@ -312,4 +321,24 @@ test "an extra hour covers a new station and a move, and can end on either side 
     :step(:forty_minutes),
     :step(:forty_minutes),
   ])
+}
+
+test "a planting date is corrected around an extra hour, a move and the noon job" {
+  play(
+    each(BacklogWait.all),
+    mild_week + [
+      :step(:set_planting(0, 4)),
+      :step(:post(0, 1, 30, 30)),
+      :step(:set_planting(1, 0)),
+      :step(:forty_minutes),
+      :step(:forty_minutes),
+      :step(:set_planting(0, 1)),
+      :step(:set_planting(1, 5)),
+      :power_cut,
+      :step(:post(2, 2, 30, 30)),
+      :step(:move_station(1, 3)),
+      :step(:next_day),
+      :step(:set_planting(1, 0)),
+    ],
+  )
 }
