@@ -1,4 +1,4 @@
-// What it means for a field to be in the right stage. Only proofs use this.
+// What it means for a field to be in the right stage, or to be left alone. Only proofs use this.
 part of state
 
 // Whether each field is in just the stages that it was in `earlier`, and those that its total now
@@ -35,5 +35,22 @@ spec fn State.has_fields_of(self, earlier: State) -> Bool {
 spec fn State.leaves_fields_elsewhere(self, earlier: State, station: Str) -> Bool {
   every id: Text {
     if earlier.fields.row(id) is some(was) and was.station != station { @fields.row(id) == was }
+  }
+}
+
+// Whether any change to a field's planting date has left every day as it was, and every other field
+// too, but for its record of warnings.
+spec fn State.sets_planting_alone(self, earlier: State) -> Bool {
+  every id: Text {
+    if earlier.fields.row(id) is some(was)
+        and @fields.row(id) is some(now)
+        and was.crop.planted_on != now.crop.planted_on {
+      identical(@days, earlier.days) and every other: Text {
+        other == id or match (earlier.fields.row(other), @fields.row(other)) {
+          (some(left), some(right)) => identical(right, Field { ..left, warned: right.warned })
+          (left, right) => left is none and right is none
+        }
+      }
+    }
   }
 }

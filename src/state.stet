@@ -210,6 +210,7 @@ pub State is saved_state.Stored {
       proved require if before.fields_are_up_to_date() { after.fields_are_up_to_date() }
       proved require if before.fields_are_up_to_date() { after.stages_follow_totals(before) }
       proved require if before.missed_days_are_filled() { after.missed_days_are_filled() }
+      proved require after.sets_planting_alone(before)
     }
   }
 }
