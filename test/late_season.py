@@ -76,6 +76,14 @@ try:
         assert [stage["expected_on"] for stage in calendar] == [None] * 10 + [days_ago(-6)] * 10 + [days_ago(-25)] * 10
     finished("calendars and settings")
 
+    # Every stage has been entered or warned of, so going back to the first date sends no email.
+    for field in fields[0]:
+        for planted, total in [(2, 8), (364, TOTAL + 20)]:
+            shown = call("PUT", f"/fields/{field}/planting", {"planted_on": days_ago(planted)}, growers[0][1])
+            assert shown["degree_days"] == total
+    check_totals(growers, TOTAL + 20)
+    finished("corrected planting dates")
+
     server.terminate()
     assert server.wait(40) == 0, "the server didn't stop cleanly"
     assert has_sent(20_000), "an email was sent twice"
