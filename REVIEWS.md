@@ -48,3 +48,61 @@ otherwise, the variety has base 10, cap 30, and stages at 30, 65 and 150.
    comes. Should growers be told?
 6. **A delayed repeat undoes a correction.** A station sent 60 and 60, then 2 and 5 for the same date,
    and then the first again, which counted. Should a reading say when it was taken?
+
+## 2027-01-07, of 30fbb02, where the first review didn't look
+
+One bug found, which needs the machine's clock to have been wrong for a moment.
+
+### Bug: once the clock has been ahead, days are estimated before they're missed
+**Input.** This ran as a scene, from `silent_network` in src/backlog.tests, with `scenarios.move_clock`.
+Hill, Ridge and Valley each have a field planted on 7 March, with base 10, cap 30 and spray at 30.
+Ridge is nearest to Hill, and never posts. Times are UTC.
+
+1. At 13:00 on 10 March, Hill and Valley post 10 and 26 for 7, 8 and 9 March, which makes 24.
+2. At 15:00 the clock jumps three days ahead. It's put right 30 s later, and the service is restarted.
+3. At 15:00 on 12 March, Valley posts 16 and 26 for that day. A minute later Hill posts 10 and 12.
+
+**Right answer.** Hill's field goes from 24 to 25, with no stage, and only Valley's gets an email.
+NOTES.md says that a day is missed at noon on the following day, so Hill was 21 hours early, and the
+clock had been right for two days. That's what happens without the jump.
+
+**What it did.** Valley's reading was at once used as Hill's estimate, which took its field to 35. It
+ended with 25 but in spray for good, and "Hill has reached spray" and "Ridge has reached spray" were
+both sent. After a jump of a year, for the same 30 s, it was still estimating early 100 days later.
+
+### What else I tried
+All of this was on the built server, but for the cases that need the clock moved, which ran as scenes.
+
+- Data written by builds of dc031bc, 361cd57 and 0fd3a59, and passed through all three, with emails
+  waiting and, in the later two, an extra hour running. Totals, sessions and keys carried over, and
+  each email gave its old planting date after a correction. The old builds then refused that data.
+- A relay that failed in 18 ways, such as hanging, hanging up, or refusing TLS, the login or the sender.
+  Both kinds of email came once it was mended, in all but the case in question 1.
+- A key swapped, and a grower removed, while their request was half sent. Idempotency keys, spent and
+  replaced password codes, and the office's forgotten password. An invitation that's eight days old
+  has expired, and only the office can send another.
+- Addresses and names in other cases and scripts, odd JSON numbers, HTTP/1.0, and a leap day.
+- A journal that couldn't grow. That reading got 507, and just those that got 200 were kept.
+- Ten years of days and 10,000 fields, at 3 stations and at 100, about a third of them silent. The
+  slowest call that I timed was a corrected position, at 3 s.
+
+### For the owner to decide
+README.md and NOTES.md allow each of these, and I saw each happen. The worst is first.
+
+1. **A relay that's set up wrongly can lose every email meanwhile.** It answered the recipient with
+   `550 relay not permitted`, and a stage email and a warning were each given up after one try. That
+   widens the first review's question 4. Should every refusal be tried for the 14 days?
+2. **An outage that ends around noon still calls stages early.** With the fields above, Valley sent 16
+   and 26 for 7 to 10 March at 11:55 on the 11th. Hill sent its own at 12:05, which add up to 25, but
+   its field was in spray and emailed. The docs name this gap, though NOTES.md's rule 8 has no
+   exception. Should a date that's first sent in the hour before noon get a full hour too?
+3. **A mistyped `OFFICE_EMAIL` costs the real address its role for good.** After one start with
+   ofice@example.com, office@example.com couldn't be made the office again, by naming it or by removing
+   it first. Even a start that fails on a bad `SMTP` makes the handover, so going back to the old
+   settings leaves the old office with 403. Should naming a former office restore it?
+4. **The start of a backlog can use up a stage's only warning.** A field had three days of 16 and 24,
+   spray at 200 and `warn_days` 7. Its station then sent eleven late days: four the same, and seven of
+   10 and 16. The first raised a warning for 12 January, and after the last, spray was expected on
+   12 February. Should a forecast from old days raise a warning?
+5. **Stage emails can come out of order after a relay's outage.** "Acre has reached spray" came before
+   "Acre has reached emergence", so the newest email names the older stage. Should they keep their order?
