@@ -1,75 +1,11 @@
 // What happens when the whole network has been down, and the stations send their backlogs.
 import tasks
-import server/scenarios { Checkpoint, checkpoint, day, kill, start, wait }
+import server/scenarios { day, kill, start, wait }
 import ./heat { Celsius }
-import ./scene { Cooperative, TestStation, add_station, log_in, new_grower, with_server }
+import ./network { Network, silent_days, silent_network }
+import ./scene { with_server }
 
 with scenarios
-
-// A station, and the path of Ann's field there.
-data Site { station: TestStation, field: Text }
-
-data Network { coop: Cooperative, hill: Site, ridge: Site, valley: Site, since: Checkpoint }
-
-const beans =
-  `{"name": "Beans", "base": 10, "cap": 30, "stages": [{"name": "spray", "threshold": 30}]}`
-
-const silent_days: List<Text> = ["2027-03-07", "2027-03-08", "2027-03-09"]
-
-// Goes to 13:00 on 10 March. No station has posted, and each has a field from 7 March.
-fn silent_network() -> Network {
-  wait(day * 9 + 4h)
-  office = log_in("office")
-  variety = office.post("/varieties", beans).text_at("id")
-  coop = Cooperative { office, ann: new_grower(office, "ann"), maize: variety }
-  Network {
-    hill: add_site(coop, "Hill", 52.0),
-    ridge: add_site(coop, "Ridge", 52.1),
-    valley: add_site(coop, "Valley", 52.4),
-    since: checkpoint(),
-    coop,
-  }
-}
-
-fn add_site(coop: Cooperative, name: Str, latitude: F64) -> Site {
-  station = add_station(coop.office, name, latitude)
-  body = scene.field_json(name, station.id, coop.maize, silent_days[0])
-  Site { field: "/fields/{coop.ann.post("/fields", body).text_at("id")}", station }
-}
-
-fn Site.send_backlog(self, min: Celsius, max: Celsius) {
-  for date in silent_days { @station.report(date, min, max) }
-}
-
-// Returns a field's total and its stage.
-fn Network.progress(self, site: Site) -> (Text, Text?) {
-  shown = @coop.ann.get(site.field)
-  stage = if shown.json_at("stage") == "null" { none } else { some(shown.text_at("stage.name")) }
-  (shown.json_at("degree_days"), stage)
-}
-
-// Returns the station that each of a field's estimates came from.
-fn Network.sources(self, site: Site) -> List<Text> {
-  days = @coop.ann.get("{site.field}/days")
-  var found = List<Text>()
-  for i in 0..days.int_at("items.size") {
-    if days.json_at("items.{i}.is_estimated") == "true" {
-      found.push(days.text_at("items.{i}.estimated_from"))
-    }
-  }
-
-  found
-}
-
-// Returns the counts at Hill, Ridge and Valley.
-fn Network.unmeasured_days(self) -> List<Int> {
-  [@hill, @ridge, @valley].map(site => @coop.ann.get(site.field).int_at("unmeasured_days"))
-}
-
-fn Network.subjects(self) -> List<Text> {
-  wait(5s)
-  @since.outgoing_calls("MAIL").map(call => call.header("subject")).sorted()
-}
 
 test "the first station to send its backlog doesn't decide the others' stages" {
   with_server(() => {

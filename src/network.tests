@@ -1,0 +1,69 @@
+// The three stations that the scenes about waiting for readings start from.
+import server/scenarios { Checkpoint, checkpoint, day, wait }
+import ./heat { Celsius }
+import ./scene { Cooperative, TestStation, add_station, log_in, new_grower }
+
+// A station, and the path of Ann's field there.
+pub data Site { station: TestStation, field: Text }
+
+pub data Network { coop: Cooperative, hill: Site, ridge: Site, valley: Site, since: Checkpoint }
+
+const beans =
+  `{"name": "Beans", "base": 10, "cap": 30, "stages": [{"name": "spray", "threshold": 30}]}`
+
+pub const silent_days: List<Text> = ["2027-03-07", "2027-03-08", "2027-03-09"]
+
+// Goes to 13:00 on 10 March. No station has posted, and each has a field from 7 March.
+pub fn silent_network() -> Network {
+  wait(day * 9 + 4h)
+  office = log_in("office")
+  variety = office.post("/varieties", beans).text_at("id")
+  coop = Cooperative { office, ann: new_grower(office, "ann"), maize: variety }
+  Network {
+    hill: add_site(coop, "Hill", 52.0),
+    ridge: add_site(coop, "Ridge", 52.1),
+    valley: add_site(coop, "Valley", 52.4),
+    since: checkpoint(),
+    coop,
+  }
+}
+
+fn add_site(coop: Cooperative, name: Str, latitude: F64) -> Site {
+  station = add_station(coop.office, name, latitude)
+  body = scene.field_json(name, station.id, coop.maize, silent_days[0])
+  Site { field: "/fields/{coop.ann.post("/fields", body).text_at("id")}", station }
+}
+
+pub fn Site.send_backlog(self, min: Celsius, max: Celsius) {
+  for date in silent_days { @station.report(date, min, max) }
+}
+
+// Returns a field's total and its stage.
+pub fn Network.progress(self, site: Site) -> (Text, Text?) {
+  shown = @coop.ann.get(site.field)
+  stage = if shown.json_at("stage") == "null" { none } else { some(shown.text_at("stage.name")) }
+  (shown.json_at("degree_days"), stage)
+}
+
+// Returns the station that each of a field's estimates came from.
+pub fn Network.sources(self, site: Site) -> List<Text> {
+  days = @coop.ann.get("{site.field}/days")
+  var found = List<Text>()
+  for i in 0..days.int_at("items.size") {
+    if days.json_at("items.{i}.is_estimated") == "true" {
+      found.push(days.text_at("items.{i}.estimated_from"))
+    }
+  }
+
+  found
+}
+
+// Returns the counts at Hill, Ridge and Valley.
+pub fn Network.unmeasured_days(self) -> List<Int> {
+  [@hill, @ridge, @valley].map(site => @coop.ann.get(site.field).int_at("unmeasured_days"))
+}
+
+pub fn Network.subjects(self) -> List<Text> {
+  wait(5s)
+  @since.outgoing_calls("MAIL").map(call => call.header("subject")).sorted()
+}
