@@ -1,6 +1,7 @@
 // The three stations that the scenes about waiting for readings start from.
 import server/scenarios { Checkpoint, checkpoint, day, wait }
 import ./heat { Celsius }
+import ./samples { at }
 import ./scene { Cooperative, TestStation, add_station, log_in, new_grower }
 
 // A station, and the path of Ann's field there.
@@ -26,6 +27,21 @@ pub fn silent_network() -> Network {
     since: checkpoint(),
     coop,
   }
+}
+
+// Goes on to 14:01, when every field has 24 degree-days. Ridge never posts.
+pub fn usual_network() -> Network {
+  net = silent_network()
+  for site in [net.hill, net.valley] { site.send_backlog(10, 26) }
+  wait_until(10, "14:01")
+  expect net.progress(net.ridge) == ("24.000", none)
+  net
+}
+
+pub fn server_time() -> Moment { Moment.from_ms(checkpoint().at) }
+
+pub fn wait_until(day_of_march: Int, time: Str) {
+  wait(at("2027-03-{day_of_march}T{time}:00Z") - server_time())
 }
 
 fn add_site(coop: Cooperative, name: Str, latitude: F64) -> Site {
