@@ -1,7 +1,9 @@
 // When a date begins to be estimated, if the service has been down.
-import server/scenarios { kill, start, wait }
-import ./network { Network, silent_network, usual_network, wait_until }
-import ./scene { with_server }
+import time { Date }
+import server/scenarios { day, kill, start, wait }
+import ./network { Network, server_time, silent_network, usual_network, wait_until }
+import ./scene { TestStation, add_station, log_in, with_server }
+import ./samples
 
 with scenarios
 
@@ -77,4 +79,107 @@ test "a date that was already being estimated follows a correction straight afte
     net.hill.station.report("2027-03-09", 10, 20)
     expect net.progress(net.ridge) == ("21.000", none)
   })
+}
+
+// ## Any run of readings, stops and starts
+
+table Span        | length: Duration {
+  no_time         | 0s
+  a_while         | 20m
+  most_of_an_hour | 50m
+  hours           | 150m
+  nearly_a_day    | 23h
+  days            | 48h
+}
+
+table Wait | length: Duration {
+  an_hour  | 1h
+  no_wait  | 0s
+  a_day    | 24h
+}
+
+type Sender = Int where 0 <= it <= 1
+type DaysAgo = Int where 0 <= it <= 2
+type Event = send(Sender, DaysAgo) | pass(Span) | down(Span, Wait) | new_station
+type Events = List<Event> where it.size <= 12
+
+// The stations, and when the rules say that each date's wait ends.
+data Watch {
+  stations: List<TestStation> = [],
+  sent: List<(Int, Date)> = [],
+  backlog_wait: Duration = 1h,
+  put_off: Map<Date, Moment> = Map(),
+}
+
+fn noon_after(date: Date) -> Moment { date.start_of_day() + 36h }
+
+fn Watch.wait_ends(self, date: Date) -> Moment { @put_off.get(date) else noon_after(date) }
+
+fn Watch.wait_from_now(edit self, date: Date) {
+  @put_off[date] = max(@wait_ends(date), server_time() + @backlog_wait)
+}
+
+fn Watch.was_sent(self, date: Date) -> Bool { @sent.any(((_, on)) => on == date) }
+
+fn dates_in_play() -> List<Date> {
+  samples.date("2027-02-26").through(samples.date("2027-03-31"))
+}
+
+fn Watch.play(edit self, event: Event) {
+  match event {
+    :send(sender, days_ago) => {
+      date = time.date(server_time() - day * days_ago)
+      if not @was_sent(date) and noon_after(date) <= server_time() { @wait_from_now(date) }
+      @stations[sender].report("{date}", 10, 20)
+      @sent.push((sender, date))
+    }
+    :pass(span) => wait(span.length, jumps: 10)
+    :down(span, setting) => {
+      waiting = dates_in_play().filter(date => server_time() < @wait_ends(date))
+      kill()
+      wait(span.length, jumps: 1)
+      start(["BACKLOG_WAIT={setting.length.seconds()}"])
+      @backlog_wait = setting.length
+      for date in waiting { @wait_from_now(date) }
+    }
+    :new_station => @stations.push(add_station(log_in("office"), "Station", 52.0))
+  }
+}
+
+// Each station has the dates that it sent, and just those others whose wait has ended.
+fn Watch.check(self) {
+  wait(10s)
+  office = log_in("office")
+  for number, station in @stations {
+    listed = office.get("/stations/{station.id}/days")
+    expected = dates_in_play().filter(date => {
+      @sent.has((number, date)) or (@was_sent(date) and @wait_ends(date) <= server_time())
+    })
+
+    expect List.filled_by(listed.int_at("items.size"), i => listed.text_at("items.{i}.date"))
+      == expected.map(date => "{date}")
+  }
+}
+
+fn watch(events: [Event]) {
+  with_server(() => {
+    var watched = Watch {}
+    for _ in 0..3 { watched.play(:new_station) }
+    for event in events {
+      watched.play(event)
+      watched.check()
+    }
+  })
+}
+
+test "a date is estimated just when its noon, its extra hour and each start's wait are over" (
+  events: Events,
+) {
+  set_time_limit(120s)
+  watch([Event.send(0, 1)] + events)
+}
+
+test "a new station or a shorter wait doesn't end the wait that a start gave a noon" {
+  next = each(Event.new_station, :down(:no_time, :no_wait))
+  watch([:down(:hours, :an_hour), :send(0, 1), :pass(:most_of_an_hour), next, :pass(:a_while)])
 }
