@@ -17,7 +17,8 @@
    fields.
 7. I get an email when my field reaches a new stage.
 8. If all stations were down, and all send their backlogs within the hour, no field enters a stage
-   on an estimate of the days that they missed.
+   on an estimate of the days that they missed. The exception is around noon UTC: if one returns just
+   before it and another just after, yesterday is estimated at noon, and that can bring on a stage.
 9. Each date of my field that's past its deadline is exactly one of measured, estimated or
    unmeasured.
 10. A change of office never leaves the service without one.
@@ -28,6 +29,8 @@
     date.
 14. My total is just what my station's days add from the planting date that my field shows.
 15. Only I can change my field's planting date, and that changes no other field and no station's days.
+16. While the clock is right, no date begins to be estimated before its noon, or before the service has
+    been back for the whole of `BACKLOG_WAIT`.
 
 ## Other rules
 - A field is one crop for one season, at one station. For the next crop, add it again.
@@ -46,8 +49,11 @@
 - If a date's first reading from any station comes after that, the others get an extra hour. Each
   reading counts for its own station at once, but the date is estimated for no station, even one
   that's added or corrected meanwhile. Then each that lacks it is filled from the nearest that has it.
-- Each date's hour is fixed when its first reading comes. Further posts, a restart or a new
-  `BACKLOG_WAIT` don't change it, and it runs on while the service is down.
+- Each date's hour runs from its first reading, and further posts don't change it.
+- For `BACKLOG_WAIT` after every start, no date's wait ends. A date whose noon or extra hour passed
+  while the service was down, or passes in that time, is in its extra hour until that time is up. So a
+  restart may lengthen an hour, but doesn't shorten one, even with a smaller `BACKLOG_WAIT`. Estimates
+  that were already made go on following readings and positions meanwhile.
 - A date that any station sent in time gets no extra hour, even if it came at 11:50 UTC at the start
   of a backlog. It's estimated at noon, and that estimate can bring on a stage.
 - Estimates advance stages, and a neighbour may be at any distance.
@@ -59,8 +65,8 @@
   at once, and a field enters only the stages that its new total reaches. A mast that moves is a new
   station.
 - A day that no station measured adds nothing, and isn't listed, until one does.
-- After downtime, the days that were missed are filled one at a time while requests are served, so
-  a total can lag briefly, and stages that are passed on different days get separate emails.
+- After downtime and its wait, the days that were missed are filled one at a time while requests are
+  served, so a total can lag briefly, and stages that are passed on different days get separate emails.
 - Stations are never removed. One that falls silent goes on being estimated.
 - Stages that a field passes at once share one email, as do those it has already passed when it's
   added. A failing email is tried for 14 days, unless the relay rejects its address or its text

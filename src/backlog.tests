@@ -25,11 +25,11 @@ test "the first station to send its backlog doesn't decide the others' stages" {
     expect net.progress(hill) == ("15.000", none) and net.progress(ridge) == ("0.000", none)
     expect net.unmeasured_days() == [0, 3, 0]
 
-    // Neither of these loses or lengthens the hour.
-    wait(25m)
-    valley.send_backlog(16, 26)
+    // A restart begins the hour again, but a repeated backlog doesn't.
     kill()
     start([])
+    wait(30m)
+    valley.send_backlog(16, 26)
 
     wait(29m)
     expect net.progress(ridge) == ("0.000", none)
@@ -55,7 +55,7 @@ test "a station that returns after the hour may have had a stage called early" {
   })
 }
 
-test "an hour and a noon that pass while the service is down are caught up when it starts" {
+test "an hour and a noon that pass while the service is down are caught up an hour after it starts" {
   with_server(() => {
     net = silent_network()
     net.hill.send_backlog(10, 20)
@@ -63,7 +63,9 @@ test "an hour and a noon that pass while the service is down are caught up when 
     kill()
     wait(day)
     start([])
-    wait(10s)
+    wait(59m)
+    expect net.progress(net.ridge) == ("0.000", none)
+    wait(1m + 10s)
     expect net.progress(net.ridge) == ("20.000", none)
   })
 }
@@ -89,15 +91,16 @@ test "with no wait, a backlog fills the other stations at once" {
   })
 }
 
-test "the wait is the one that was set when the first reading came" {
+test "a start with another wait may lengthen a date's, but doesn't shorten it" {
   seconds = each(90, 86_400)
   with_server(() => {
     start(["BACKLOG_WAIT={seconds}"])
     net = silent_network()
     net.hill.send_backlog(10, 20)
-    start(["BACKLOG_WAIT={each(0, 3_600)}"])
+    later = each(0, 3_600)
+    start(["BACKLOG_WAIT={later}"])
     net.hill.send_backlog(10, 20)
-    wait(1s * (seconds - 30))
+    wait(1s * (max(seconds, later) - 30))
     expect net.progress(net.ridge) == ("0.000", none)
     wait(1m)
     expect net.progress(net.ridge) == ("15.000", none)

@@ -184,6 +184,7 @@ pub fn Model.take_step(edit self, step: Step) {
     :post(station, day, a, b) => {
       is_first = not @readings.any(((_, measured), _) => measured == day)
       if is_first and day < @days_over() and @backlog_wait is :an_hour {
+        @held.retain(((held_day, _)) => held_day != day)
         @held.push((day, @minutes + @backlog_wait.minutes))
       }
 
@@ -196,9 +197,22 @@ pub fn Model.take_step(edit self, step: Step) {
   @advance_all()
 }
 
+// Each day that was waiting when the service stopped gets an hour from its start. With no wait,
+// there's only the catching up.
+pub fn Model.stay_down(edit self, days: Int) {
+  if @backlog_wait is :no_wait { return @catch_up(days) }
+
+  awaited = @days_over()
+  @minutes += days * 24 * 60
+  until = @minutes + @backlog_wait.minutes
+  var waiting = @held.map(((day, _)) => day)
+  for day in awaited..days_over_at(until) { waiting.push_unique(day) }
+  @held = waiting.sorted().map(day => (day, until))
+}
+
 // The noons are caught up at the end, before any mail goes. So a warning from the first is dropped
 // if the second enters its stages.
-pub fn Model.stay_down(edit self, days: Int) {
+fn Model.catch_up(edit self, days: Int) {
   sent = @emails.size
   @back_at = @minutes + days * 24 * 60
   @pass(days * 24 * 60)

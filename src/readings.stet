@@ -2,10 +2,12 @@
 import error
 import json { Json }
 import settings
+import tasks
 import time { Date }
 import server/api_keys
 import server/http { Request, Response, SignedIn }
 import server/jobs
+import server/rules
 import server/verbs { Verbs }
 import ./dates
 import ./heat { Celsius, Temperatures }
@@ -29,21 +31,34 @@ pub fn add_routes(edit router: http.Router<Text>) {
     group.write("POST /readings", post)
   })
 
-  router.background(() => {
-    jobs.when_due(
-      database,
-      state => state.stations.times(it => it.deadline),
-      (state, _, id) => { state.close_awaited_day(id) },
-    )
-  })
+  router.background(() => end_waits())
+}
 
-  router.background(() => {
-    jobs.when_due(
-      database,
-      state => state.holds.times(it => it.end),
-      (state, _, date) => { state.end_hold(date) },
-    )
-  })
+// Ends each date's wait when it's due, until the server stops. No station could post while the
+// service was down, so first they get the whole wait. That's timed by the steady clock, since the
+// machine's own may be put right just after a start.
+fn end_waits() {
+  backlog_wait = settings.Given<BacklogWait>.get().duration
+  database.change(rules.no_caller(), (state, tx) => state.extend_waits(tx.now, backlog_wait))
+  if tasks.sleep(backlog_wait) is not :woke { return }
+
+  _ = tasks.all(() => close_days(), () => end_holds())
+}
+
+fn close_days() {
+  jobs.when_due(
+    database,
+    state => state.stations.times(it => it.deadline),
+    (state, _, id) => { state.close_awaited_day(id) },
+  )
+}
+
+fn end_holds() {
+  jobs.when_due(
+    database,
+    state => state.holds.times(it => it.end),
+    (state, _, date) => { state.end_hold(date) },
+  )
 }
 
 pub data DayView {

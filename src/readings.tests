@@ -141,7 +141,7 @@ test "a new station starts with its neighbours' past days" {
   })
 }
 
-test "days that were missed while the service was down are filled when it starts" {
+test "days that were missed while the service was down are filled an hour after it starts" {
   with_server(() => {
     coop = set_up()
     near = add_station(coop.office, "Near", 52.0)
@@ -151,7 +151,7 @@ test "days that were missed while the service was down are filled when it starts
     kill()
     wait(day * 5)
     start([])
-    wait(10s)
+    wait(1h + 10s)
     expect coop.total(field) == "16.000"
   })
 }

@@ -1,5 +1,5 @@
 // The stored data, and the rules that every change to it has to follow.
-part tracking, corrections, calendar, warnings, totals, stages, filling, privacy
+part tracking, holds, corrections, calendar, warnings, totals, stages, filling, privacy
 
 import error
 import time { Date }
@@ -31,8 +31,8 @@ pub StationIndexes is store.Indexes<Text, Station> {
   }
 }
 
-// A date is held when its first reading comes late. It's estimated for no station until the hold
-// ends, so that the others have time to send their own backlogs.
+// A date is held when its first reading comes late, or the service starts while it's awaited. It's
+// estimated for no station until the hold ends, so that they have time to send their backlogs.
 pub data Hold { ends_at: Moment }
 
 pub data HoldIndexes { end: store.Due }
@@ -138,11 +138,11 @@ pub State is saved_state.Stored {
       match (old_hold, new_hold) {
         (none, _) => true
         (some(was), none) => was.ends_at <= tx.now
-        (some(was), some(now)) => was == now
+        (some(was), some(now)) => was.ends_at <= now.ends_at
       }
     })
 
-    tx.guard_rule("a hold is never cut short or lengthened", holds_last)
+    tx.guard_rule("a hold is never cut short", holds_last)
 
     // A station's reading edits other people's fields, but only the heat in them.
     owners_hold = fields.all_changes(before.fields, (_, old_field, new_field) => {

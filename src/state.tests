@@ -95,18 +95,20 @@ test "a warning can't be forgotten, or raised for a stage that's entered" {
   expect not keeps_rules(before, after, "ann", Moment.epoch())
 }
 
-test "a hold ends when it's due, and no sooner or later" {
+test "a hold can be lengthened, but not cut short" {
   held = first_of_february.1
   ends_at = at("2027-03-10T14:00:00Z")
   var before = State {}
   before.holds.put(held, Hold { ends_at })
 
-  var ended = copy before, lengthened = copy before
+  var ended = copy before, lengthened = copy before, shortened = copy before
   ended.end_hold(held)
   lengthened.holds.put(held, Hold { ends_at: ends_at + 1s })
+  shortened.holds.put(held, Hold { ends_at: ends_at - 1s })
   expect keeps_rules(before, ended, "", ends_at)
   expect not keeps_rules(before, ended, "", ends_at - 1ms)
-  expect not keeps_rules(before, lengthened, "", ends_at - 1m)
+  expect keeps_rules(before, lengthened, "", ends_at - 1m)
+  expect not keeps_rules(before, shortened, "", ends_at - 1m)
 }
 
 test "a grower has at most 500 fields" {

@@ -1,11 +1,15 @@
 // Fills the days that stations miss, and keeps each field's crop in step with its station's days.
 part of state
 
-// Adds a station, whose record starts with its neighbours' days from the past year.
+// Adds a station, whose record starts with its neighbours' days from the past year. It doesn't
+// get ahead of the others, which stop waiting for no day just after a start.
 pub fn State.add_station(edit self, id: Str, name: Name, position: Position, now: Moment) {
   claim @stations.row(id) is some(added)
     and added.first_day == dates.first_day_on_record(now)
-    and now < dates.missed_at(added.awaited_day)
+    and (now < dates.missed_at(added.awaited_day) or any other: Text {
+      (old @stations).row(other) is some(behind) and behind.awaited_day <= added.awaited_day
+    })
+
   claim @has_days_of(old self) and @has_fields_of(old self)
   claim if (old self).fields_are_up_to_date() {
     @fields_are_up_to_date() and @stages_follow_totals(old self)
@@ -15,10 +19,12 @@ pub fn State.add_station(edit self, id: Str, name: Name, position: Position, now
   claim if (old self).missed_days_are_filled() { @missed_days_are_filled() }
 
   first_day = dates.first_day_on_record(now)
+  still_awaited = @earliest_awaited_day()
   @stations.insert(id, Station { name, position, first_day, awaited_day: first_day })
   while dates.missed_at(@station(id).awaited_day) <= now {
     invariant @has_days_of(old self) and @has_fields_of(old self)
 
+    if still_awaited is some(date) and date <= @station(id).awaited_day { break }
     @close_awaited_day(id)
   }
 }
@@ -44,11 +50,11 @@ pub fn State.record_reading(
   claim identical(@stations, old @stations)
   claim @has_days_of(old self) and @fields.has_same_origin(old @fields)
 
-  // A hold begins just when a date's first reading is late, and no later reading changes it.
+  // A date's first reading holds it for the whole wait if it's late, and no other changes its hold.
   claim @holds.differs_only_at(old @holds, date)
   claim @holds.row(date)
     == if backlog_wait > 0s and dates.missed_at(date) <= now and (old self).nobody_measured(date) {
-      some(Hold { ends_at: now + backlog_wait })
+      some(Hold { ends_at: max(now + backlog_wait, (old @holds).row(date)?.ends_at else now) })
     } else {
       (old @holds).row(date)
     }
@@ -80,7 +86,7 @@ pub fn State.record_reading(
   }
 
   if backlog_wait > 0s and dates.missed_at(date) <= now and not @has_any_reading(date) {
-    @holds.insert(date, Hold { ends_at: now + backlog_wait })
+    @hold(date, now + backlog_wait)
   }
 
   @put_day(id, date, Day { temperatures })

@@ -209,9 +209,6 @@ fn play(backlog_wait: BacklogWait, events: [Event]) {
       match event {
         :step(step) => service.take_step(step)
         :two_days_down => {
-          // Overdue hours and noons are caught up in either order, which decides what stages share
-          // an email. So the hours end first here, and backlog.tests has them end in downtime.
-          while not service.plain.held.is_empty() { service.take_step(:forty_minutes) }
           kill()
           wait(day * 2)
 
@@ -225,6 +222,7 @@ fn play(backlog_wait: BacklogWait, events: [Event]) {
         :power_cut => {
           power_loss()
           start([])
+          service.plain.stay_down(0)
         }
       }
 
@@ -296,6 +294,8 @@ test "emails come from a late reading, the noon job, downtime, a move and a new 
     :step(:post(2, 3, 20, 20)),
     :step(:post(2, 4, 30, 30)),
     :two_days_down,
+    :step(:forty_minutes),
+    :step(:forty_minutes),
     :step(:add_field(:bo, 2, 0)),
     :step(:add_field(:ann, 0, 5)),
     :step(:post(1, 5, 10, 10)),
