@@ -1,6 +1,6 @@
-// When a date begins to be estimated, if the service has been down.
+// When a date begins to be estimated, if the service has been down or its clock has been wrong.
 import time { Date }
-import server/scenarios { day, kill, start, wait }
+import server/scenarios { day, kill, move_clock, start, wait }
 import ./network { Network, server_time, silent_network, usual_network, wait_until }
 import ./scene { TestStation, add_station, log_in, with_server }
 import ./samples
@@ -78,6 +78,73 @@ test "a date that was already being estimated follows a correction straight afte
     net = down_over_noon([])
     net.hill.station.report("2027-03-09", 10, 20)
     expect net.progress(net.ridge) == ("21.000", none)
+  })
+}
+
+// From 15:00 on 10 March, the clock is ahead for 30 s.
+fn after_wrong_clock(days_ahead: Int, meanwhile: fn(Network)) -> Network {
+  var net = usual_network()
+  wait_until(10, "15:00")
+  move_clock(day * days_ahead)
+  wait(15s)
+  meanwhile(net)
+  wait(15s)
+  move_clock(day * -days_ahead)
+
+  net.coop.ann = log_in("ann")  // Her session may have expired.
+  net
+}
+
+test "a day isn't estimated before its noon because the clock was once ahead" {
+  with_server(() => {
+    net = after_wrong_clock(each(3, 100), _ => {})
+    if each(false, true) { start([]) }
+
+    wait_until(12, "15:00")
+    net.valley.station.report("2027-03-12", 16, 26)
+    wait(1m)
+    net.hill.station.report("2027-03-12", 10, 12)
+    expect net.progress(net.hill) == ("25.000", none)
+
+    wait_until(13, "11:59")
+    expect net.progress(net.ridge) == ("24.000", none)
+    wait_until(13, "12:01")
+    expect net.progress(net.ridge) == ("25.000", none)
+    expect net.subjects() == ["Valley has reached spray"]
+  })
+}
+
+test "an extra hour that began under a wrong clock ends after the next start, at its date's noon" {
+  with_server(() => {
+    net = after_wrong_clock(each(3, 100), wrong => wrong.hill.station.report("2027-03-10", 10, 12))
+    start([])
+
+    wait_until(11, "11:59")
+    expect net.progress(net.ridge) == ("24.000", none)
+    wait_until(11, "12:01")
+    expect net.progress(net.ridge) == ("25.000", none)
+  })
+}
+
+test "a start under a wrong clock neither skips the wait nor puts estimates off for long" {
+  error = day * each(-100, -1, 100)
+  with_server(() => {
+    var net = usual_network()
+    net.valley.station.report("2027-03-10", 16, 26)
+    kill()
+    wait_until(11, "14:00")
+    move_clock(error)
+    start([])
+    wait(30s)
+    move_clock(error * -1)
+
+    net.coop.ann = log_in("ann")
+    added = add_station(log_in("office"), "New", 52.3)
+    wait_until(11, "14:59")
+    expect net.progress(net.ridge) == ("24.000", none)
+    expect net.coop.ann.get("/stations/{added.id}/days").int_at("items.size") == 3
+    wait_until(11, if error < 0s { "15:01" } else { "16:01" })
+    expect net.progress(net.ridge) == ("35.000", "spray")
   })
 }
 
