@@ -189,7 +189,7 @@ fn Watch.wait_from_now(edit self, date: Date) {
 fn Watch.was_sent(self, date: Date) -> Bool { @sent.any(((_, on)) => on == date) }
 
 fn dates_in_play() -> List<Date> {
-  samples.date("2027-02-26").through(samples.date("2027-03-31"))
+  samples.date("2027-02-01").through(samples.date("2027-04-30"))
 }
 
 fn Watch.play(edit self, event: Event) {
@@ -213,25 +213,35 @@ fn Watch.play(edit self, event: Event) {
   }
 }
 
-// Each station has the dates that it sent, and just those others whose wait has ended.
-fn Watch.check(self) {
+// Returns the dates that each station has a reading or an estimate of.
+fn Watch.records(self) -> List<List<Date>> {
   wait(10s)
   office = log_in("office")
-  for number, station in @stations {
+  @stations.map(station => {
     listed = office.get("/stations/{station.id}/days")
-    expected = dates_in_play().filter(date => {
+    List.filled_by(listed.int_at("items.size"), i => samples.date(listed.text_at("items.{i}.date")))
+  })
+}
+
+// Each station has the dates that it sent, and just those others whose wait has ended.
+fn Watch.check(self) {
+  for number, record in @records() {
+    expect record == dates_in_play().filter(date => {
       @sent.has((number, date)) or (@was_sent(date) and @wait_ends(date) <= server_time())
     })
-
-    expect List.filled_by(listed.int_at("items.size"), i => listed.text_at("items.{i}.date"))
-      == expected.map(date => "{date}")
   }
+}
+
+// The third station never posts.
+fn new_watch() -> Watch {
+  var watched = Watch {}
+  for _ in 0..3 { watched.play(:new_station) }
+  watched
 }
 
 fn watch(events: [Event]) {
   with_server(() => {
-    var watched = Watch {}
-    for _ in 0..3 { watched.play(:new_station) }
+    var watched = new_watch()
     for event in events {
       watched.play(event)
       watched.check()
@@ -249,4 +259,38 @@ test "a date is estimated just when its noon, its extra hour and each start's wa
 test "a new station or a shorter wait doesn't end the wait that a start gave a noon" {
   next = each(Event.new_station, :down(:no_time, :no_wait))
   watch([:down(:hours, :an_hour), :send(0, 1), :pass(:most_of_an_hour), next, :pass(:a_while)])
+}
+
+type FewEvents = List<Event> where it.size <= 4
+type DaysAhead = Int where -3 <= it <= 9
+
+test "once the clock is right, no date is first estimated before its noon, or long after a start" (
+  days_ahead: DaysAhead,
+  while_wrong: FewEvents,
+  once_right: FewEvents,
+) {
+  set_time_limit(120s)
+  with_server(() => {
+    var watched = new_watch()
+    watched.play(:pass(:hours))
+    move_clock(day * days_ahead)
+    wait(10s)
+    for event in while_wrong { watched.play(event) }
+    wait(10s)
+    move_clock(day * -days_ahead)
+
+    made_while_wrong = watched.records()[2]
+    for event in [Event.send(0, 0)] + once_right {
+      watched.play(event)
+      for date in watched.records()[2] {
+        expect made_while_wrong.has(date) or noon_after(date) <= server_time()
+      }
+    }
+
+    watched.play(:down(:no_time, :an_hour))
+    wait(day)
+    expect watched.records()[2] == dates_in_play().filter(date => {
+      made_while_wrong.has(date) or (watched.was_sent(date) and noon_after(date) <= server_time())
+    })
+  })
 }

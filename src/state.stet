@@ -134,6 +134,15 @@ pub State is saved_state.Stored {
       tx.keeps_rule("no day is lost, and no estimate replaces a reading", readings_hold)
     proved require kept_readings
 
+    estimates_wait = days.all_changes(before.days, ((_, date), old_day, new_day) => {
+      match (old_day, new_day) {
+        (none, some(day)) if day.is_estimated() => dates.missed_at(date) <= tx.now
+        else => true
+      }
+    })
+
+    tx.guard_rule("no day is first estimated before its noon", estimates_wait)
+
     holds_last = holds.all_changes(before.holds, (_, old_hold, new_hold) => {
       match (old_hold, new_hold) {
         (none, _) => true

@@ -95,6 +95,15 @@ test "a warning can't be forgotten, or raised for a stage that's entered" {
   expect not keeps_rules(before, after, "ann", Moment.epoch())
 }
 
+test "a day can't be first estimated before its noon" {
+  noon = at("2027-02-02T12:00:00Z")
+  before = State {}
+  var after = copy before
+  temperatures = Temperatures { min: 4, max: 12 }
+  after.days.put(first_of_february, Day { temperatures, estimated_from: "south" })
+  expect keeps_rules(before, after, "", noon) and not keeps_rules(before, after, "", noon - 1ms)
+}
+
 test "a hold can be lengthened, but not cut short" {
   held = first_of_february.1
   ends_at = at("2027-03-10T14:00:00Z")

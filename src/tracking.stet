@@ -66,6 +66,13 @@ pub fn State.record_reading(
     }
   }
 
+  // Before the date's noon, no station gets its first estimate of it, whatever the clock once said.
+  claim if (old self).missed_days_are_filled() and now < dates.missed_at(date) {
+    every other: Text {
+      other == id or (old @days).row((other, date)) is not none or @days.row((other, date)) is none
+    }
+  }
+
   // Each station that missed the date is filled from the nearest, and no other's day changes.
   claim if (old self).missed_days_are_filled() {
     every other: Text {
