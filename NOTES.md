@@ -54,6 +54,9 @@
   while the service was down, or passes in that time, is in its extra hour until that time is up. So a
   restart may lengthen an hour, but doesn't shorten one, even with a smaller `BACKLOG_WAIT`. Estimates
   that were already made go on following readings and positions meanwhile.
+- An extra hour that would end over a day from now was timed by a wrong clock. That's looked for at
+  each start, and when the start's wait is up. The hour then begins again, and lasts at least until its
+  date's noon. Moving the clock doesn't shorten a start's wait.
 - A date that any station sent in time gets no extra hour, even if it came at 11:50 UTC at the start
   of a backlog. It's estimated at noon, and that estimate can bring on a stage.
 - Estimates advance stages, and a neighbour may be at any distance.

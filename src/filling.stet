@@ -21,6 +21,12 @@ spec fn State.nobody_measured(self, date: Date) -> Bool {
   every id: Text { @stations.row(id) is none or @measured((id, date)) is none }
 }
 
+spec fn State.everyone_awaits(self, date: Date) -> Bool {
+  every id: Text {
+    if @stations.row(id) is some(station) { station.awaited_day <= date }
+  }
+}
+
 // Whether a day is a copy of a real reading, and names its source. It may be empty only if no
 // station measured it.
 spec fn State.is_filled(self, key: DayKey) -> Bool {

@@ -1,6 +1,8 @@
 // Which dates are held back from being estimated, and until when.
 part of state
 
+pub const longest_wait = 24h
+
 // For a start of the service. Holds each date that's still waiting, so that its wait lasts for at
 // least `wait` from now, even if the service is started again with a shorter one.
 pub fn State.extend_waits(edit self, now: Moment, wait: Duration) {
@@ -20,6 +22,22 @@ pub fn State.extend_waits(edit self, now: Moment, wait: Duration) {
   }
 }
 
+// No wait is over a day, so one that ends later than that was timed by a wrong clock. It begins
+// again, and still lasts until its date's noon.
+pub fn State.restart_mistimed_waits(edit self, now: Moment, wait: Duration) {
+  claim identical(self, State { ..old self, holds: @holds })
+  claim @holds.has_same_origin(old @holds)
+  claim every date: Date {
+    (@holds.row(date) is none) == ((old @holds).row(date) is none)
+  }
+
+  for date in @holds.all().keys() {
+    if @holds.get(date) is some(hold) and hold.ends_at > now + longest_wait {
+      @holds.put(date, Hold { ends_at: max(now + wait, dates.missed_at(date)) })
+    }
+  }
+}
+
 // Holds a date until `ends_at`, unless it's already held for longer.
 fn State.hold(edit self, date: Date, ends_at: Moment) {
   if @holds.get(date) is some(hold) and ends_at <= hold.ends_at { return }
@@ -33,6 +51,16 @@ fn State.earliest_awaited_day(self) -> Date? {
   }
 
   @stations.all().values().min_by(station => station.awaited_day)?.awaited_day
+}
+
+fn State.is_closed_anywhere(self, date: Date) -> Bool {
+  claim result != @everyone_awaits(date)
+
+  for row in @stations.all() {
+    if date < row.value().awaited_day { return true }
+  }
+
+  false
 }
 
 fn State.has_any_estimate(self, date: Date) -> Bool {

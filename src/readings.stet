@@ -12,14 +12,14 @@ import server/verbs { Verbs }
 import ./dates
 import ./heat { Celsius, Temperatures }
 import ./paging { Page, Wanted }
-import ./state { State, database }
+import ./state { State, database, longest_wait }
 import ./weather { Day }
 
 // How long the other stations get to send a date, once its first reading has come late.
 pub data BacklogWait { duration: Duration }
 
 pub fn backlog_wait_from_env() -> BacklogWait {
-  seconds = settings.int("BACKLOG_WAIT", min: 0, max: 86_400) else 3_600
+  seconds = settings.int("BACKLOG_WAIT", min: 0, max: longest_wait.seconds()) else 3_600
   BacklogWait { duration: Duration.from_seconds(seconds) }
 }
 
@@ -39,8 +39,17 @@ pub fn add_routes(edit router: http.Router<Text>) {
 // machine's own may be put right just after a start.
 fn end_waits() {
   backlog_wait = settings.Given<BacklogWait>.get().duration
-  database.change(rules.no_caller(), (state, tx) => state.extend_waits(tx.now, backlog_wait))
+  database.change(rules.no_caller(), (state, tx) => {
+    state.restart_mistimed_waits(tx.now, backlog_wait)
+    state.extend_waits(tx.now, backlog_wait)
+  })
+
   if tasks.sleep(backlog_wait) is not :woke { return }
+
+  // If the clock was ahead at the start, so are the holds that were made then.
+  database.change(rules.no_caller(), (state, tx) => {
+    state.restart_mistimed_waits(tx.now, backlog_wait)
+  })
 
   _ = tasks.all(() => close_days(), () => end_holds())
 }

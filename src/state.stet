@@ -14,7 +14,8 @@ import ./stage_mail
 import ./warning_mail
 import ./weather { DatedDay, Day, Neighbour, is_in_order }
 
-// `awaited_day` is the first day that it's still too soon to count as missed.
+// `awaited_day` is the first day that it's still too soon to count as missed. It doesn't go back
+// with the clock.
 pub data Station { name: Name, position: Position, first_day: Date, awaited_day: Date }
 
 pub fn Station.check_on_record(self, date: Date) {
@@ -32,7 +33,8 @@ pub StationIndexes is store.Indexes<Text, Station> {
 }
 
 // A date is held when its first reading comes late, or the service starts while it's awaited. It's
-// estimated for no station until the hold ends, so that they have time to send their backlogs.
+// estimated for no station until the hold ends, so that they have time to send their backlogs. A
+// date that was closed too soon, by a clock that was ahead, is held until its noon.
 pub data Hold { ends_at: Moment }
 
 pub data HoldIndexes { end: store.Due }
@@ -147,11 +149,11 @@ pub State is saved_state.Stored {
       match (old_hold, new_hold) {
         (none, _) => true
         (some(was), none) => was.ends_at <= tx.now
-        (some(was), some(now)) => was.ends_at <= now.ends_at
+        (some(was), some(now)) => was.ends_at <= now.ends_at or was.ends_at > tx.now + longest_wait
       }
     })
 
-    tx.guard_rule("a hold is never cut short", holds_last)
+    tx.guard_rule("a hold that ends within a day is never cut short", holds_last)
 
     // A station's reading edits other people's fields, but only the heat in them.
     owners_hold = fields.all_changes(before.fields, (_, old_field, new_field) => {

@@ -104,7 +104,7 @@ test "a day can't be first estimated before its noon" {
   expect keeps_rules(before, after, "", noon) and not keeps_rules(before, after, "", noon - 1ms)
 }
 
-test "a hold can be lengthened, but not cut short" {
+test "a hold can be lengthened, but not cut short within a day of its end" {
   held = first_of_february.1
   ends_at = at("2027-03-10T14:00:00Z")
   var before = State {}
@@ -117,7 +117,11 @@ test "a hold can be lengthened, but not cut short" {
   expect keeps_rules(before, ended, "", ends_at)
   expect not keeps_rules(before, ended, "", ends_at - 1ms)
   expect keeps_rules(before, lengthened, "", ends_at - 1m)
-  expect not keeps_rules(before, shortened, "", ends_at - 1m)
+  for left in [1m, 24h] {
+    expect not keeps_rules(before, shortened, "", ends_at - left)
+  }
+
+  expect keeps_rules(before, shortened, "", ends_at - 24h - 1ms)
 }
 
 test "a grower has at most 500 fields" {

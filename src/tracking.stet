@@ -50,11 +50,17 @@ pub fn State.record_reading(
   claim identical(@stations, old @stations)
   claim @has_days_of(old self) and @fields.has_same_origin(old @fields)
 
-  // A date's first reading holds it for the whole wait if it's late, and no other changes its hold.
+  // A date's first reading holds it for the whole wait if it's late, or until its noon if a wrong
+  // clock has closed it. No other reading changes its hold.
+  spec held_until = (old @holds).row(date)?.ends_at else now
   claim @holds.differs_only_at(old @holds, date)
   claim @holds.row(date)
-    == if backlog_wait > 0s and dates.missed_at(date) <= now and (old self).nobody_measured(date) {
-      some(Hold { ends_at: max(now + backlog_wait, (old @holds).row(date)?.ends_at else now) })
+    == if not (old self).nobody_measured(date) {
+      (old @holds).row(date)
+    } else if backlog_wait > 0s and dates.missed_at(date) <= now {
+      some(Hold { ends_at: max(now + backlog_wait, held_until) })
+    } else if now < dates.missed_at(date) and not (old self).everyone_awaits(date) {
+      some(Hold { ends_at: max(dates.missed_at(date), held_until) })
     } else {
       (old @holds).row(date)
     }
@@ -92,8 +98,12 @@ pub fn State.record_reading(
     totals_still_add_up(old self, self, date)
   }
 
-  if backlog_wait > 0s and dates.missed_at(date) <= now and not @has_any_reading(date) {
-    @hold(date, now + backlog_wait)
+  if not @has_any_reading(date) {
+    noon = dates.missed_at(date)
+    if backlog_wait > 0s and noon <= now { @hold(date, now + backlog_wait) }
+
+    // Only a clock that was once ahead can have closed a date before its noon.
+    if now < noon and @is_closed_anywhere(date) { @hold(date, noon) }
   }
 
   @put_day(id, date, Day { temperatures })
