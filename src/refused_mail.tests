@@ -1,8 +1,10 @@
 // What happens to stage emails and warnings that the relay refuses.
-import server/scenarios { Behavior, day, set_peer, set_peer_behavior, wait }
+import server/scenarios { Behavior, TestClient, checkpoint, day, set_peer, set_peer_behavior, wait }
 import ./farm { new_farm }
 import ./network { usual_network }
-import ./scene { with_server }
+import ./scene {
+  Cooperative, TestStation, add_station, field_json, new_grower, set_up, with_server,
+}
 
 with scenarios
 
@@ -33,4 +35,58 @@ test "a warning that was refused for three days arrives once" {
     expect farm.since.outgoing_calls("MAIL").map(call => call.header("subject"))
       == ["Acre has reached emergence", "Acre is nearing spray"]
   })
+}
+
+// ## Every kind of refusal
+
+// A field that's planted on this date is sent one email of this kind at once.
+table Kind    | planted_on: Str | warn_days: Int {
+  stage_email | "2027-02-25"    | 0
+  warning     | "2027-03-01"    | 5
+}
+
+fn Cooperative.cause(self, kind: Kind, grower: TestClient, station: TestStation) {
+  details = field_json("Acre", station.id, @maize, kind.planted_on).trim_suffix("}")
+  expect grower.post("/fields", "{details}, \"warn_days\": {kind.warn_days}}").status() == 201
+}
+
+// The relay gives this answer to each of Ann's emails until their 14 days are nearly up.
+fn refuse(code: Int, kind: Kind, count: Int) {
+  with_server(() => {
+    coop = set_up()
+    bo = new_grower(coop.office, "bo")
+    hill = add_station(coop.office, "Hill", 52.0)
+    for on in 25..=28 { hill.report("2027-02-{on}", 16, 16) }
+
+    since = checkpoint()
+    set_peer_behavior("smtp", Behavior { response: :status(code), path: "ann@example.com" })
+    for _ in 0..count { coop.cause(kind, coop.ann, hill) }
+    for sent, pause in [0s, 5s, 20m] {
+      wait(pause, jumps: 5)
+      coop.cause(kind, bo, hill)
+      wait(2s)
+      expect since.outgoing_calls("MAIL bo@example.com").size == sent + 1
+    }
+
+    wait(day * 14 - 1h, jumps: 14)
+    expect since.outgoing_calls("MAIL ann@example.com").is_empty()
+    set_peer_behavior("smtp", Behavior { path: "ann@example.com" })
+    wait(30m, jumps: 5)
+    expect since.outgoing_calls("MAIL ann@example.com").size == count
+  })
+}
+
+type Refusal = Int where 400 <= it <= 599
+
+test "whatever the relay answers, an email is tried for 14 days and holds up nobody else's" (
+  code: Refusal,
+  kind: Kind,
+) {
+  set_time_limit(120s)
+  refuse(code, kind, 1)
+}
+
+test "the same goes for many emails, under each of the usual refusals" {
+  set_time_limit(120s)
+  refuse(each(421, 450, 452, 530, 550, 552, 553, 554), each(Kind.all), 20)
 }
