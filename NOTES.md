@@ -31,6 +31,7 @@
 15. Only I can change my field's planting date, and that changes no other field and no station's days.
 16. While the clock is right, no date begins to be estimated before its noon, or before the service has
     been back for the whole of `BACKLOG_WAIT`.
+17. Nothing that the relay answers makes my stage email or warning be given up before its 14 days.
 
 ## Other rules
 - A field is one crop for one season, at one station. For the next crop, add it again.
@@ -72,9 +73,10 @@
   served, so a total can lag briefly, and stages that are passed on different days get separate emails.
 - Stations are never removed. One that falls silent goes on being estimated.
 - Stages that a field passes at once share one email, as do those it has already passed when it's
-  added. A failing email is tried for 14 days, unless the relay rejects its address or its text
-  for good, and is dropped if its field is removed. After a crash it may be sent twice, with the
-  same Message-ID.
+  added. A failing email is tried for 14 days, and is dropped if its field is removed. After a crash
+  it may be sent twice, with the same Message-ID.
+- An email that keeps being refused holds up no other grower's. So a relay that refuses the service's
+  login is tried again for each grower who has mail waiting.
 - A stage's `reached_on` is the first date on which the field's days, added in date order, reach its
   threshold. It follows every late reading, estimate and correction, and is null while the total is
   below the threshold, even for a stage that was entered.

@@ -8,7 +8,13 @@ import server/members
 import ./heat { DegreeDays }
 import ./state { Field, database }
 
-pub fn retries() -> jobs.Options { jobs.Options { give_up: :after(24h * 14) } }
+// Each grower's mail is paced by itself, so that the relay's answer to one holds up no other.
+pub const pace = jobs.Pace.peer_per_owner
+
+// They still share one relay, which gets eight tries at a time. No grower can take them all.
+pub fn retries() -> jobs.Options {
+  jobs.Options { give_up: :after(24h * 14), max_concurrent: 8, max_concurrent_per_owner: 4 }
+}
 
 // Returns a field and its grower, unless either has been removed since the email was queued.
 pub fn recipient(id: Str) -> (Field, members.Member)? {
@@ -28,7 +34,11 @@ pub fn send(sender: smtp.Address, grower: members.Member, key: Str, subject: Str
     text,
   }
 
-  jobs.require_sent(mail.try_send(key, email))
+  verdict = mail.try_send(key, email)
+
+  // A relay may word a sending limit as a final refusal, so none is taken as one.
+  if verdict is :give_up(refusal, _) { fail error.with_retry_after(refusal, 5m) }
+  jobs.require_sent(verdict)
 }
 
 // `planted_on` is the date that was saved with the email. One that has none was queued before any

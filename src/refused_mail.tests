@@ -37,6 +37,19 @@ test "a warning that was refused for three days arrives once" {
   })
 }
 
+test "a refused email is given up after its 14 days" {
+  with_server(() => {
+    net = usual_network()
+    set_peer("smtp", :status(550))
+    net.valley.station.report("2027-03-09", 30, 30)
+    wait(day * 14 + 6h)
+
+    set_peer("smtp", :ok, optional: true)
+    wait(day)
+    expect net.subjects() == []
+  })
+}
+
 // ## Every kind of refusal
 
 // A field that's planted on this date is sent one email of this kind at once.

@@ -111,7 +111,7 @@ fn stages_of(field: Field?) -> Size { field?.crop.stages_reached else 0 }
 
 // Sends the queued emails until the server stops.
 pub fn send_queued(sender: smtp.Address) {
-  Advances {}.run_calls(database, :one_peer, job => send(sender, job), field_mail.retries())
+  Advances {}.run_calls(database, field_mail.pace, job => send(sender, job), field_mail.retries())
 }
 
 fn send(sender: smtp.Address, job: jobs.Job<Advance>) {

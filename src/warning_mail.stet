@@ -66,7 +66,7 @@ fn queue(edit tx: Tx, grower: Str, warning: Warning) { Warnings {}.add(edit tx, 
 
 // Sends the queued emails until the server stops.
 pub fn send_queued(sender: smtp.Address) {
-  Warnings {}.run_calls(database, :one_peer, job => send(sender, job), field_mail.retries())
+  Warnings {}.run_calls(database, field_mail.pace, job => send(sender, job), field_mail.retries())
 }
 
 fn send(sender: smtp.Address, job: jobs.Job<Warning>) {
