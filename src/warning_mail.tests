@@ -76,6 +76,39 @@ test "a stage that's expected in the past gets no warning" {
   })
 }
 
+// Hill has only sent 24 to 26 February, and Ann wants a week's notice of spray.
+fn farm_behind() -> Farm {
+  farm = new_farm("2027-02-24", "2027-02-26", planted_on: "2027-02-24", spray_at: "200")
+  farm.set_warn_days(farm.acre, 7)
+  farm
+}
+
+test "the warm start of a backlog doesn't use up a warning" {
+  with_server(() => {
+    farm = farm_behind()
+    farm.hill_reports("2027-02-27", "2027-03-02", 16, 24)
+    farm.hill_reports("2027-03-03", "2027-03-09", 10, 16)
+    expect farm.subjects() == []
+    expect farm.coop.total(farm.acre) == "91.000" and farm.next_expected(farm.acre) == "2027-04-15"
+  })
+}
+
+test "a backlog raises its warning once it's within two days of today" {
+  with_server(() => {
+    farm = farm_behind()
+    farm.hill_reports("2027-02-27", "2027-03-07", 16, 24)
+    expect farm.subjects() == [] and farm.next_expected(farm.acre) == "2027-03-15"
+
+    farm.hill.report("2027-03-08", 16, 24)
+    expect farm.subjects() == ["Acre is nearing spray"]
+    text = farm.warnings()[0].body
+    expect text.contains("expected on 2027-03-15") and text.contains("came to 130 degree-days")
+
+    farm.hill.report("2027-03-09", 16, 24)
+    expect farm.subjects() == ["Acre is nearing spray"]
+  })
+}
+
 test "a warning is dropped if its field enters the stage before the relay is back" {
   is_hot = each(true, false)
   with_server(() => {
