@@ -35,6 +35,15 @@ pub fn State.take_due_stages(edit self, id: Str, today: Date) -> List<DueStage> 
       and 0 <= time.epoch_day(date) - time.epoch_day(today) <= field.warn_days
   }
 
+  // No warning rests on days that are all over two days old, and one that's withheld isn't used up.
+  claim result.is_empty()
+    or (@fields.row(id) is some(field) and any date: Date {
+      @days.row((field.station, date)) is not none
+        and time.epoch_day(today) - time.epoch_day(date) <= 2
+    })
+
+  claim if result.is_empty() { identical(self, old self) }
+
   var field = @field(id)
   var due = List<DueStage>()
   for stage, expected in @expected_dates(field) {
