@@ -91,7 +91,9 @@
   be over 60 days after the week.
 - A stage is due a warning if it isn't entered, has had none, and is expected from today (UTC) to
   `warn_days` days later, inclusive. With `warn_days` 0 there are none, even for today.
-- That's checked when a field is added, when `warn_days` or the planting date is set, even to what it
+- A warning is raised only if the station's latest date with a reading or an estimate is at most two
+  days before today. One that's withheld isn't used up, and the expected dates are shown all the same.
+- Both are checked when a field is added, when `warn_days` or the planting date is set, even to what it
   was, and when its station's days change, by how things stand after the whole change. Time passing
   isn't a change, and nor is a reading that's posted again unchanged. Each date of a backlog, and each
   that's filled at noon or after its extra hour, is a change of its own.

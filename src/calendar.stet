@@ -35,9 +35,17 @@ pub fn State.expected_dates(self, field: Field) -> List<Date?> {
   crop.variety.stages.map(stage => (try pace).expected_on(crop, stage.threshold))
 }
 
+// Returns the latest date that a station has a reading or an estimate of.
+fn State.latest_date(self, station: Str) -> Date? {
+  claim if result is some(date) { @days.row((station, date)) is not none }
+
+  for row in @days.all().under(station).reversed() { return row.key().1 }
+  none
+}
+
 // Returns a station's latest day, and any that it has of the six dates before.
 fn State.last_week(self, station: Str) -> List<DatedDay> {
-  [(_, latest)] = @days.all().under(station).reversed().limit(1).keys() else return []
+  latest = @latest_date(station) else return []
   first = latest.plus_days(1 - forecast.days_in_week) else panic("no record starts in the year 0")
   @days_from(station, first)
 }

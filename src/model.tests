@@ -273,6 +273,8 @@ fn Model.warn(edit self, number: Size) {
   if field.is_removed or field.warn_days == 0 { return }
 
   today = 3 + @clock() / (24 * 60)
+  if not @record(field.station).any(((day, _, _)) => day >= today - 2) { return }
+
   var due = List<(Text, Int)>()
   for stage in field.stages_reached..stages.size {
     name = stages[stage].0

@@ -69,8 +69,9 @@ test "a new field's stages that are due share one email" {
 }
 
 test "a stage that's expected in the past gets no warning" {
+  (last, planted_on) = each(("2027-02-28", "2027-02-24"), ("2027-03-08", "2027-02-28"))
   with_server(() => {
-    farm = new_farm(first: "2027-02-22", last: "2027-02-28", planted_on: "2027-02-24")
+    farm = new_farm(first: "2027-02-22", last, planted_on)
     farm.set_warn_days(farm.acre, 7)
     expect farm.subjects() == []
   })

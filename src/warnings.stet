@@ -3,6 +3,9 @@ part of state
 
 pub type DueStage = (Size, Date)  // its place among the variety's stages, and when it's expected
 
+// A station that's further behind may be partway through a backlog, so its forecast warns nobody.
+const max_days_behind = 2
+
 // Returns the fields that want warnings, at each station whose days a change has edited. A day
 // before planting doesn't edit the field, but it does move the pace.
 pub fn State.fields_to_check(self, before: State) -> List<Text> {
@@ -45,6 +48,9 @@ pub fn State.take_due_stages(edit self, id: Str, today: Date) -> List<DueStage> 
   claim if result.is_empty() { identical(self, old self) }
 
   var field = @field(id)
+  latest = @latest_date(field.station) else return []
+  if time.days_between(latest, today) > max_days_behind { return [] }
+
   var due = List<DueStage>()
   for stage, expected in @expected_dates(field) {
     if expected is some(date) and field.is_due_warning(stage, date, today) {

@@ -274,16 +274,15 @@ test "a warning comes from the end of an extra hour, or from the noon job" {
 
 test "catching up after downtime raises a warning, which the next day may overtake" {
   last_day = each(10, 30)
+  to_afternoon: List<Event> =
+    [Event.step(:set_warning(1, 1)), :step(:next_day)] + List.filled(5, Event.step(:forty_minutes))
   later: List<Event> = [
-    :step(:set_warning(1, 1)),
-    :step(:next_day),
-    :step(:next_day),
     :step(:post(2, 4, 12, 12)),
     :step(:post(2, 5, last_day, last_day)),
     :two_days_down,
   ]
 
-  play(:no_wait, mild_week + later)
+  play(:no_wait, mild_week + to_afternoon + later)
 }
 
 test "emails come from a late reading, the noon job, downtime, a move and a new field" {

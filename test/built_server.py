@@ -5,7 +5,9 @@ PROGRAM is the server and PORT a free port. Its data and its log go in the curre
 import datetime, http.client, json, os, re, subprocess, threading, time
 from concurrent.futures import ThreadPoolExecutor
 
-TODAY = datetime.datetime.now(datetime.timezone.utc).date()
+# The scripts' days turn at noon UTC. So two days ago is the latest date that's past its deadline, and
+# it's still recent enough for a warning if midnight comes during a run.
+TODAY = (datetime.datetime.now(datetime.timezone.utc) + datetime.timedelta(hours=12)).date()
 PASSWORD = "a long password"
 SETTINGS = dict(os.environ, SMTP="log", MAIL_FROM="tracker@example.com", BACKLOG_WAIT="2",
                 OFFICE_EMAIL="office@example.com", OFFICE_PASSWORD=PASSWORD)
