@@ -1,7 +1,7 @@
 // How the office's account is handed over, by starting the service with another OFFICE_EMAIL.
 import server/members
 import server/saved_state
-import server/scenarios { TestClient, checkpoint, kill, run_command, start }
+import server/scenarios { TestClient, checkpoint, kill, run_command, start, start_command }
 import ./main
 import ./scene { add_station, field_json, log_in, set_up, with_server }
 import ./state { database }
@@ -59,6 +59,44 @@ test "the log says why a start changed no roles" {
       start(["OFFICE_EMAIL={name}@example.com", "OFFICE_PASSWORD={password}"])
       expect is_office(new) and since.was_logged(reason)
     }
+  })
+}
+
+test "naming a former office undoes a mistyped handover" {
+  with_server(() => {
+    coop = set_up()
+    body = field_json("Yard", add_station(coop.office, "Hill", 52.0).id, coop.maize, "2027-02-01")
+    field = "/fields/{coop.office.post("/fields", body).text_at("id")}"
+
+    start_as("ofice")
+    mistyped = log_in("ofice")
+    start(["OFFICE_EMAIL=office@example.com"])  // OFFICE_PASSWORD is still the other's.
+    office = log_in("office")
+    expect is_office(office) and office.get(field).status() == 200
+    expect not is_office(mistyped) and not is_office(log_in("ofice"))
+    expect office.delete("/growers/{office.get("/growers").text_at("items.2.id")}").status() == 204
+
+    start_as("ann")
+    expect is_office(office) and not is_office(coop.ann)
+  })
+}
+
+// Names an office in a start that's refused, and then starts with none named.
+fn fail_to_start_as(name: Str, bad_setting: Str) {
+  kill()
+  named = "OFFICE_EMAIL={name}@example.com 'OFFICE_PASSWORD={name} password'"
+  expect start_command("{named} {bad_setting}").wait_for_exit(1m) is some(code) and code != 0
+  start(["OFFICE_EMAIL="])
+}
+
+test "a start that's refused for its mail settings doesn't hand the office over" {
+  with_server(() => {
+    office = log_in("office")
+    fail_to_start_as("newcomer", each("SMTP=nonsense", "SMTP_LOGIN=nonsense"))
+    expect is_office(office) and not office.get("/growers").contains("newcomer@example.com")
+
+    start_as("newcomer")
+    expect is_office(log_in("newcomer")) and not is_office(office)
   })
 }
 
