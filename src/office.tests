@@ -1,7 +1,9 @@
 // How the office's account is handed over, by starting the service with another OFFICE_EMAIL.
 import server/members
 import server/saved_state
-import server/scenarios { TestClient, checkpoint, kill, run_command, start, start_command }
+import server/scenarios {
+  TestClient, checkpoint, kill, listen_at, run_command, start, start_command,
+}
 import ./main
 import ./scene { add_station, field_json, log_in, set_up, with_server }
 import ./state { database }
@@ -147,9 +149,28 @@ test "whatever fails during a handover, there's an office, and the next start fi
   })
 }
 
+table BadSetting | text: Str {
+  relay          | "SMTP=nonsense"
+  no_relay       | "SMTP="
+  relay_login    | "SMTP_LOGIN=nonsense"
+  sender         | "MAIL_FROM=nonsense"
+  backlog_wait   | "BACKLOG_WAIT=soon"
+  host_names     | "HOSTS=a/b"
+  public_log     | "HOST=0.0.0.0 SMTP=log"
+  port           | "PORT=99999"
+  taken_port     | "PORT=9000"
+}
+
 // At first `office` is the office and `ann` is a grower. The others have no account.
 type Person = office | ann | bo | cy
-type Event = named(Person) | named_without_password(Person) | unset | remove(Person)
+
+type Event =
+  | named(Person)
+  | named_without_password(Person)
+  | refused(Person, BadSetting)
+  | unset
+  | remove(Person)
+
 type Events = List<Event> where it.size <= 8
 
 data Account { id: Text, session: TestClient }
@@ -165,36 +186,45 @@ fn signed_in(office: TestClient, person: Person) -> Account {
   panic("they have an account")
 }
 
-// After each event, the one office is the last account that a start added.
+// After each event, the one office is the last that a good start named, of those that it added or
+// that had been the office before. The accounts are just those that were added and not removed.
 fn play(events: [Event]) {
   with_server(() => {
     coop = set_up()
     var office = Person.office
     var used = Set.of([Person.office])  // those whose account a start has named
+    var was_office = Set.of([Person.office])
     var accounts = Map.of([Person.office, :ann], person => (person, signed_in(coop.office, person)))
+    listen_at("another program", 9000)
     for event in events {
       match event {
         :named(person) => {
           start_as(person.name)
           if not accounts.has(person) and not used.has(person) {
-            office = person
+            was_office.add(person)
             accounts[person] = signed_in(log_in(person.name), person)
           }
 
+          if was_office.has(person) { office = person }
           used.add(person)
         }
         :named_without_password(person) => {
           start(["OFFICE_EMAIL={person.name}@example.com", "OFFICE_PASSWORD="])
           if accounts.has(person) { used.add(person) }
+          if was_office.has(person) { office = person }
         }
+        :refused(person, setting) => fail_to_start_as(person.name, setting.text)
         :unset => start(["OFFICE_EMAIL="])
         :remove(person) => if person != office and accounts.swap_remove(person) is some(removed) {
           current = accounts.get(office) else panic("the office has an account")
           expect current.session.delete("/growers/{removed.id}").status() == 204
+          _ = was_office.swap_remove(person)
         }
       }
 
       for person, account in accounts { expect is_office(account.session) == (person == office) }
+      in_charge = accounts.get(office) else panic("the office has an account")
+      expect in_charge.session.get("/growers").int_at("items.size") == accounts.size
     }
   })
 }
@@ -207,4 +237,17 @@ test "there's always just one office" (events: Events) {
 test "a removed grower's address can become the office's, unless a start has named their account" {
   first = each(Event.unset, :named(:ann), :named_without_password(:ann))
   play([first, :remove(:ann), :named(:ann), :named_without_password(:bo), :named(:bo)])
+}
+
+test "no bad setting adds an account, brings a former office back or uses up an address" {
+  bad = each(BadSetting.all)
+  play([
+    :named(:bo),
+    :refused(:office, bad),
+    :refused(:cy, bad),
+    :refused(:ann, bad),
+    :named(:cy),
+    :remove(:ann),
+    :named(:ann),
+  ])
 }
