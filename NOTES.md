@@ -32,6 +32,7 @@
 16. While the clock is right, no date begins to be estimated before its noon, or before the service has
     been back for the whole of `BACKLOG_WAIT`.
 17. Nothing that the relay answers makes my stage email or warning be given up before its 14 days.
+18. A start that's refused for a bad setting leaves every account as it was.
 
 ## Other rules
 - A field is one crop for one season, at one station. For the next crop, add it again.
@@ -104,6 +105,10 @@
   `warn_days` is now 0. One that's given up still counts as its stages' warning.
 - Once `OFFICE_EMAIL` has named an account, even a grower's, no later start makes one with that
   address after it's removed. So going back to a removed office takes a new address.
+- An office that lost the role before former offices were recorded counts as an ordinary grower. So
+  does one that was removed and then invited.
+- A `HOST` and `PORT` that can't be listened on count as a bad setting. A request that comes while the
+  data is loading waits for it.
 - An address whose form rules out sending to it is refused, in an invitation or as `OFFICE_EMAIL`.
 - The office can't see growers' fields. No reply tells anyone of another's field, except the 409 that
   says the cooperative has reached its quota of them.

@@ -13,21 +13,22 @@ import server/rules
 import server/saved_state { Tx }
 import server/verbs { Verbs }
 import ./paging { Page, Wanted }
-import ./state { database }
+import ./state { State, database }
 
 const grower_role = 0
 pub const office_role = 1
 
-// Adds the account that OFFICE_EMAIL names, if it's new. If it's then an office, it becomes the
-// only one. Otherwise no roles change, so that a wrong setting can't leave the service with no
-// office.
+// Adds the account that OFFICE_EMAIL names, if it's new. If it's then an office, or once was, it
+// becomes the only one. Otherwise no roles change, so that a wrong setting can't leave the service
+// with no office.
 pub fn appoint_office() {
   members.add_admin_from_env("OFFICE_EMAIL", "OFFICE_PASSWORD", database, office_role)
   email = settings.text("OFFICE_EMAIL") else return
 
-  database.change(rules.no_caller(), (_, tx) => {
+  database.change(rules.no_caller(), (state, tx) => {
     match tx.members.by_name(email) {
-      some(office) if office.role == office_role => demote_all_but(edit tx, office)
+      some(office) if office.role == office_role or state.former_offices.has(office.id) =>
+        hand_over(edit state, edit tx, office)
       some(_) => tx.log_after_commit("no roles change, since OFFICE_EMAIL names an ordinary grower")
       none => {
         tx.log_after_commit("no roles change, since OFFICE_EMAIL's account can't be made")
@@ -37,11 +38,18 @@ pub fn appoint_office() {
   })
 }
 
-fn demote_all_but(edit tx: Tx, office: members.Member) {
+fn hand_over(edit state: State, edit tx: Tx, office: members.Member) {
   tx.allow_when_full()
+  if office.role != office_role {
+    members.set_role(edit tx, office.id, office_role, members.allowed_by_app(), database)
+    state.former_offices.remove(office.id)
+    tx.log_after_commit("{office.id} is the office again, since OFFICE_EMAIL names it")
+  }
+
   for member in tx.members.list().items {
     if member.role == office_role and member.id != office.id {
       members.set_role(edit tx, member.id, grower_role, members.allowed_by_app(), database)
+      state.former_offices.put(member.id, ())
       tx.log_after_commit("{member.id} is no longer the office, since OFFICE_EMAIL names another")
     }
   }
@@ -86,8 +94,9 @@ fn invite(office: Staff<Text>, request: Request, address: Address) -> Response {
 }
 
 fn remove(office: Staff<Text>, request: Request, id: Str) -> Response {
-  database.write(request, office, (_, tx) => {
+  database.write(request, office, (state, tx) => {
     members.remove_account(edit tx, id, members.as_staff(office), database)
+    state.former_offices.remove(id)
     http.empty(204)
   })
 }

@@ -60,8 +60,12 @@ pub fn main() {
     logged_params: ["id"],  // The log shows each write's :id, so it mustn't be a secret.
   }
 
-  // Check the settings first, since opening the data may upgrade it, and that can't be undone.
+  // Check every setting first, since what follows may upgrade the data and hand the office over.
   http_config.validate(host)
+  _ = mail_relay()
+  core_count = config.core_count(port)
+  config.reserve_port(host, port)
+
   store_options = saved_state.Options {
     members: members.Options { names: :emails },
 
@@ -71,7 +75,7 @@ pub fn main() {
 
   with saved_state.Store = database.open(store_options) {
     accounts.appoint_office()
-    cores.each(config.core_count(port), _ => {
+    cores.each(core_count, _ => {
       with mail.Transport = mail_relay(), settings.Given = settings.give(backlog_wait) {
         http.serve(
           host,

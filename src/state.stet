@@ -80,6 +80,7 @@ pub FieldIndexes is store.Indexes<Text, Field> {
 // Stations, days, holds and fields have to change together, so only this module edits them.
 pub type State {
   pub varieties: store.Table<Text, Variety> = store.Table(),
+  pub former_offices: store.Table<Text, ()> = store.Table(),  // by the account's id
   pub readonly stations: store.Table<Text, Station, store.InMemory, StationIndexes> = store.Table(),
   pub readonly days: store.Table<(Text, Date), Day> = store.Table(),  // by station and date
   pub readonly holds: store.Table<Date, Hold, store.InMemory, HoldIndexes> = store.Table(),
@@ -112,7 +113,7 @@ pub State is saved_state.Stored {
 
   fn rules(before: State, after: State, edit tx: Tx) {
     // A new table won't compile until it's listed here.
-    State { varieties, stations, days, holds, fields } = after
+    State { varieties, former_offices: _, stations, days, holds, fields } = after
 
     stages_hold = fields.all_changes(before.fields, (_, old_field, new_field) => {
       match (old_field, new_field) {
