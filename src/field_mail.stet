@@ -37,7 +37,7 @@ pub fn send(sender: smtp.Address, grower: members.Member, key: Str, subject: Str
   verdict = mail.try_send(key, email)
 
   // A relay may word a sending limit as a final refusal, so none is taken as one.
-  if verdict is :give_up(refusal, _) { fail error.with_retry_after(refusal, 5m) }
+  if verdict is :give_up(refusal, _) { fail refusal }
   jobs.require_sent(verdict)
 }
 

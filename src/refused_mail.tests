@@ -37,6 +37,19 @@ test "a warning that was refused for three days arrives once" {
   })
 }
 
+test "a refused email doesn't pause its own grower's next one" {
+  with_server(() => {
+    net = usual_network()
+    set_peer("smtp", :status(550))
+    net.valley.station.report("2027-03-10", 16, 26)
+    wait(1m)
+
+    set_peer("smtp", :ok)
+    net.hill.station.report("2027-03-10", 16, 26)
+    expect net.subjects().has("Hill has reached spray")
+  })
+}
+
 test "a refused email is given up after its 14 days" {
   with_server(() => {
     net = usual_network()
