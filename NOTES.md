@@ -55,7 +55,8 @@
 - For `BACKLOG_WAIT` after every start, no date's wait ends. A date whose noon or extra hour passed
   while the service was down, or passes in that time, is in its extra hour until that time is up. So a
   restart may lengthen an hour, but doesn't shorten one, even with a smaller `BACKLOG_WAIT`. Estimates
-  that were already made go on following readings and positions meanwhile.
+  that were already made go on following readings and positions meanwhile. If the service stopped
+  partway through a noon, the stations that it hadn't reached wait for that time too.
 - An extra hour that would end over a day from now was timed by a wrong clock. That's looked for at
   each start, and when the start's wait is up. The hour then begins again, and lasts at least until its
   date's noon. Moving the clock doesn't shorten a start's wait.

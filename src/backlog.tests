@@ -55,7 +55,7 @@ test "a station that returns after the hour may have had a stage called early" {
   })
 }
 
-test "an hour and a noon that pass while the service is down are caught up an hour after it starts" {
+test "an hour and a noon that pass in downtime are caught up an hour after the start" {
   with_server(() => {
     net = silent_network()
     net.hill.send_backlog(10, 20)
