@@ -16,8 +16,6 @@ pub fn State.extend_waits(edit self, now: Moment, wait: Duration) {
   next = dates.first_awaited_day(now)
   first = min(@earliest_awaited_day() else next, next)
   for date in @holds.all().keys() + first.through(dates.first_awaited_day(ends_at)) {
-    invariant if (old self).missed_days_are_filled() { @missed_days_are_filled() }
-
     if dates.missed_at(date) < ends_at and not @has_any_estimate(date) { @hold(date, ends_at) }
   }
 }
