@@ -3,7 +3,7 @@ import tasks
 import server/scenarios { day, kill, start, wait }
 import ./heat { Celsius }
 import ./network { Network, silent_days, silent_network }
-import ./scene { with_server }
+import ./scene { move_station, wait_until, with_server }
 
 with scenarios
 
@@ -73,7 +73,7 @@ test "an hour and a noon that pass in downtime are caught up an hour after the s
 test "a date that one station sent in time gets no extra hour" {
   with_server(() => {
     net = silent_network()
-    wait(22h + 55m)
+    wait_until("2027-03-11", "11:55")
     net.valley.station.report("2027-03-10", 16, 26)
     wait(10m)
     expect net.progress(net.ridge) == ("11.000", none)
@@ -137,10 +137,7 @@ test "if every backlog comes within the hour, only a field's own readings advanc
         :send(site, on) => sites[site].station.report(silent_days[on], highs[site], highs[site])
         :four_minutes => wait(4m)
         :restart => start([])
-        :move(site) => {
-          moved = `{"name": "Moved", "latitude": 52.3, "longitude": 0}`
-          expect net.coop.office.put("/stations/{sites[site].station.id}", moved).status() == 200
-        }
+        :move(site) => { move_station(net.coop.office, sites[site].station, 52.3) }
       }
     }
 

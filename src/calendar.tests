@@ -1,6 +1,6 @@
 import server/scenarios
 import ./farm { add_variety, date_at, new_farm }
-import ./scene { add_station, with_server }
+import ./scene { add_station, move_station, with_server }
 
 with scenarios
 
@@ -48,8 +48,7 @@ test "the dates that stages came follow late readings, estimates and corrections
     expect farm.dates(slope, "reached_on")
       == ["2027-03-07", "2027-03-07", "2027-03-08", "2027-03-09"]
 
-    moved = `{"name": "Ridge", "latitude": 52.01, "longitude": 0}`
-    expect farm.coop.office.put("/stations/{farm.ridge.id}", moved).status() == 200
+    move_station(farm.coop.office, farm.ridge, 52.01)
     expect farm.dates(slope, "reached_on")
       == ["2027-03-05", "2027-03-06", "2027-03-06", "2027-03-08"]
   })

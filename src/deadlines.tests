@@ -1,8 +1,8 @@
 // When a date begins to be estimated, if the service has been down or its clock has been wrong.
 import time { Date }
 import server/scenarios { day, kill, move_clock, start, wait }
-import ./network { Network, server_time, silent_network, usual_network, wait_until }
-import ./scene { TestStation, add_station, log_in, with_server }
+import ./network { Network, silent_network, usual_network }
+import ./scene { TestStation, add_station, log_in, server_time, wait_until, with_server }
 import ./samples
 
 with scenarios
@@ -10,11 +10,11 @@ with scenarios
 // Only Valley has sent 10 March when the service stops. It's back at 14:00 on the 11th.
 fn down_over_noon(settings: [Text]) -> Network {
   net = usual_network()
-  wait_until(11, "01:00")
+  wait_until("2027-03-11", "01:00")
   net.valley.station.report("2027-03-10", 16, 26)
-  wait_until(11, "01:05")
+  wait_until("2027-03-11", "01:05")
   kill()
-  wait_until(11, "14:00")
+  wait_until("2027-03-11", "14:00")
   start(settings)
   wait(10s)
   net
@@ -26,9 +26,9 @@ test "a station that posts as soon as the service is back has no stage called ea
     net.hill.station.report("2027-03-10", 10, 12)
     expect net.progress(net.hill) == ("25.000", none)
 
-    wait_until(11, "14:59")
+    wait_until("2027-03-11", "14:59")
     expect net.progress(net.ridge) == ("24.000", none) and net.unmeasured_days() == [0, 1, 0]
-    wait_until(11, "15:01")
+    wait_until("2027-03-11", "15:01")
     expect net.progress(net.ridge) == ("25.000", none)
     expect net.sources(net.ridge) == List.filled(4, net.hill.station.id)
     expect net.subjects() == ["Valley has reached spray"]
@@ -38,9 +38,9 @@ test "a station that posts as soon as the service is back has no stage called ea
 test "a station that stays silent is estimated once the service has been back for the wait" {
   with_server(() => {
     net = down_over_noon([])
-    wait_until(11, "14:59")
+    wait_until("2027-03-11", "14:59")
     for site in [net.hill, net.ridge] { expect net.progress(site) == ("24.000", none) }
-    wait_until(11, "15:01")
+    wait_until("2027-03-11", "15:01")
     for site in [net.hill, net.ridge] { expect net.progress(site) == ("35.000", "spray") }
   })
 }
@@ -58,17 +58,17 @@ test "an extra hour lasts until the service has been back for the whole wait" {
   with_server(() => {
     net = silent_network()
     net.valley.send_backlog(16, 26)
-    wait_until(10, stopped)
+    wait_until("2027-03-10", stopped)
     kill()
-    wait_until(10, back)
+    wait_until("2027-03-10", back)
     start([])
 
     wait(1m)
     net.hill.send_backlog(10, 20)
     expect net.progress(net.hill) == ("15.000", none)
-    wait_until(10, still_waiting)
+    wait_until("2027-03-10", still_waiting)
     expect net.progress(net.ridge) == ("0.000", none)
-    wait_until(10, filled)
+    wait_until("2027-03-10", filled)
     expect net.progress(net.ridge) == ("15.000", none)
   })
 }
@@ -84,7 +84,7 @@ test "a date that was already being estimated follows a correction straight afte
 // From 15:00 on 10 March, the clock is ahead for 30 s.
 fn after_wrong_clock(days_ahead: Int, meanwhile: fn(Network)) -> Network {
   var net = usual_network()
-  wait_until(10, "15:00")
+  wait_until("2027-03-10", "15:00")
   move_clock(day * days_ahead)
   wait(15s)
   meanwhile(net)
@@ -100,15 +100,15 @@ test "a day isn't estimated before its noon because the clock was once ahead" {
     net = after_wrong_clock(each(3, 100), _ => {})
     if each(false, true) { start([]) }
 
-    wait_until(12, "15:00")
+    wait_until("2027-03-12", "15:00")
     net.valley.station.report("2027-03-12", 16, 26)
     wait(1m)
     net.hill.station.report("2027-03-12", 10, 12)
     expect net.progress(net.hill) == ("25.000", none)
 
-    wait_until(13, "11:59")
+    wait_until("2027-03-13", "11:59")
     expect net.progress(net.ridge) == ("24.000", none)
-    wait_until(13, "12:01")
+    wait_until("2027-03-13", "12:01")
     expect net.progress(net.ridge) == ("25.000", none)
     expect net.subjects() == ["Valley has reached spray"]
   })
@@ -119,9 +119,9 @@ test "an extra hour that began under a wrong clock ends after the next start, at
     net = after_wrong_clock(each(3, 100), wrong => wrong.hill.station.report("2027-03-10", 10, 12))
     start([])
 
-    wait_until(11, "11:59")
+    wait_until("2027-03-11", "11:59")
     expect net.progress(net.ridge) == ("24.000", none)
-    wait_until(11, "12:01")
+    wait_until("2027-03-11", "12:01")
     expect net.progress(net.ridge) == ("25.000", none)
   })
 }
@@ -132,7 +132,7 @@ test "a start under a wrong clock neither skips the wait nor puts estimates off 
     var net = usual_network()
     net.valley.station.report("2027-03-10", 16, 26)
     kill()
-    wait_until(11, "14:00")
+    wait_until("2027-03-11", "14:00")
     move_clock(error)
     start([])
     wait(30s)
@@ -140,10 +140,10 @@ test "a start under a wrong clock neither skips the wait nor puts estimates off 
 
     net.coop.ann = log_in("ann")
     added = add_station(log_in("office"), "New", 52.3)
-    wait_until(11, "14:59")
+    wait_until("2027-03-11", "14:59")
     expect net.progress(net.ridge) == ("24.000", none)
     expect net.coop.ann.get("/stations/{added.id}/days").int_at("items.size") == 3
-    wait_until(11, if error < 0s { "15:01" } else { "16:01" })
+    wait_until("2027-03-11", if error < 0s { "15:01" } else { "16:01" })
     expect net.progress(net.ridge) == ("35.000", "spray")
   })
 }

@@ -4,7 +4,9 @@ import json
 import server/scenarios { Checkpoint, Reply, checkpoint, day, start, wait }
 import ./heat { Celsius }
 import ./samples { date }
-import ./scene { Cooperative, TestStation, add_station, field_json, log_in, new_grower }
+import ./scene {
+  Cooperative, TestStation, add_station, field_json, log_in, new_grower, wait_until, warning_json,
+}
 
 // `acre` is the path of Ann's field at Hill.
 pub data Farm {
@@ -25,7 +27,7 @@ pub fn new_farm(
   harvest_at: Str = "1000",
 ) -> Farm {
   start(["BACKLOG_WAIT=0"])
-  wait(day * 9 + 4h)
+  wait_until("2027-03-10", "13:00")
   office = log_in("office")
   coop = Cooperative { office, ann: new_grower(office, "ann"), maize: "" }
   var farm = Farm {
@@ -58,8 +60,7 @@ pub fn Farm.plant(self, name: Str, station: TestStation, variety: Str, on: Str) 
 }
 
 pub fn Farm.set_warn_days(self, field: Str, days: Int) {
-  setting = json.object().put("warn_days", days).finish()
-  expect @coop.ann.put("{field}/warning", setting).status() == 200
+  expect @coop.ann.put("{field}/warning", warning_json("{days}")).status() == 200
 }
 
 // Returns one of the dates of each of a field's stages, with "-" for a null.

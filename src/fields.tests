@@ -1,7 +1,9 @@
 import tasks
 import server/scenarios { anonymous, becomes_true, day, stored_rows, wait }
 import server/two_worlds
-import ./scene { add_station, field_json, new_grower, set_up, with_server }
+import ./scene {
+  add_station, field_json, new_grower, set_up, wait_until, warning_json, with_server,
+}
 
 with scenarios
 
@@ -47,12 +49,12 @@ test "wherever a field is shown, it counts the overdue days that no station meas
   with_server(() => {
     coop = set_up()
     north = add_station(coop.office, "North", 52.5)
-    wait(day * 9 + 4h)  // It's 13:00 on 10 March.
+    wait_until("2027-03-10", "13:00")
     added = coop.ann.post("/fields", field_json("Long Acre", north.id, coop.maize, "2027-03-07"))
     expect added.int_at("unmeasured_days") == 3
 
     fields = ["2027-03-10", "2027-03-20", "9999-12-31"].map(date => coop.plant(north, date))
-    wait(22h + 59m)
+    wait_until("2027-03-11", "11:59")
     expect fields.map(field => coop.ann.get(field).int_at("unmeasured_days")) == [0, 0, 0]
     wait(1m)
     expect fields.map(field => coop.ann.get(field).int_at("unmeasured_days")) == [1, 0, 0]
@@ -87,20 +89,19 @@ test "warn_days is a whole number from 0 to 30, which is 0 unless it's given" {
     field = coop.plant(north, "2027-02-01")
     expect coop.ann.get(field).int_at("warn_days") == 0
 
-    details = field_json("Long Acre", north.id, coop.maize, "2027-02-01").trim_suffix("}")
     for good in [0, 30, 7] {
-      setting = "\"warn_days\": {good}}"
-      expect coop.ann.post("/fields", "{details}, {setting}").int_at("warn_days") == good
-      reply = coop.ann.put("{field}/warning", "\{{setting}")
+      details = field_json("Long Acre", north.id, coop.maize, "2027-02-01", warn_days: "{good}")
+      expect coop.ann.post("/fields", details).int_at("warn_days") == good
+      reply = coop.ann.put("{field}/warning", warning_json("{good}"))
       expect reply.status() == 200 and reply.int_at("warn_days") == good
       expect reply.body == coop.ann.get(field).body
     }
 
     before = coop.ann.get("/fields").body
     for bad in ["-1", "31", "2.5", `"7"`, "null", "true"] {
-      setting = "\"warn_days\": {bad}}"
-      expect coop.ann.post("/fields", "{details}, {setting}").status() == 400
-      expect coop.ann.put("{field}/warning", "\{{setting}").status() == 400
+      details = field_json("Long Acre", north.id, coop.maize, "2027-02-01", warn_days: bad)
+      expect coop.ann.post("/fields", details).status() == 400
+      expect coop.ann.put("{field}/warning", warning_json(bad)).status() == 400
     }
 
     expect coop.ann.put("{field}/warning", `{}`).status() == 400

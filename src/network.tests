@@ -1,8 +1,7 @@
 // The three stations that the scenes about waiting for readings start from.
 import server/scenarios { Checkpoint, checkpoint, day, wait }
 import ./heat { Celsius }
-import ./samples { at }
-import ./scene { Cooperative, TestStation, add_station, log_in, new_grower }
+import ./scene { Cooperative, TestStation, add_station, log_in, new_grower, wait_until }
 
 // A station, and the path of Ann's field there.
 pub data Site { station: TestStation, field: Text }
@@ -16,7 +15,7 @@ pub const silent_days: List<Text> = ["2027-03-07", "2027-03-08", "2027-03-09"]
 
 // Goes to 13:00 on 10 March. No station has posted, and each has a field from 7 March.
 pub fn silent_network() -> Network {
-  wait(day * 9 + 4h)
+  wait_until("2027-03-10", "13:00")
   office = log_in("office")
   variety = office.post("/varieties", beans).text_at("id")
   coop = Cooperative { office, ann: new_grower(office, "ann"), maize: variety }
@@ -33,15 +32,9 @@ pub fn silent_network() -> Network {
 pub fn usual_network() -> Network {
   net = silent_network()
   for site in [net.hill, net.valley] { site.send_backlog(10, 26) }
-  wait_until(10, "14:01")
+  wait_until("2027-03-10", "14:01")
   expect net.progress(net.ridge) == ("24.000", none)
   net
-}
-
-pub fn server_time() -> Moment { Moment.from_ms(checkpoint().at) }
-
-pub fn wait_until(day_of_march: Int, time: Str) {
-  wait(at("2027-03-{day_of_march}T{time}:00Z") - server_time())
 }
 
 fn add_site(coop: Cooperative, name: Str, latitude: F64) -> Site {

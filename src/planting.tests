@@ -115,8 +115,8 @@ test "a new date that takes the field to a stage sends the usual email" {
 test "a new date that brings a stage near sends a warning, but only once" {
   with_server(() => {
     farm = settled_farm()
-    details = field_json("Slope", farm.ridge.id, farm.wheat, "2027-03-20").trim_suffix("}")
-    slope = "/fields/{farm.coop.ann.post("/fields", "{details}, \"warn_days\": 3}").text_at("id")}"
+    details = field_json("Slope", farm.ridge.id, farm.wheat, "2027-03-20", warn_days: "3")
+    slope = "/fields/{farm.coop.ann.post("/fields", details).text_at("id")}"
     expect farm.subjects() == []
 
     reply = farm.set_planting(slope, "2027-03-08")

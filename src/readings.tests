@@ -1,6 +1,8 @@
 import tasks
 import server/scenarios { anonymous, day, kill, power_loss, start, wait }
-import ./scene { add_station, log_in, new_grower, new_modem, set_up, with_server }
+import ./scene {
+  add_station, log_in, move_station, new_grower, new_modem, set_up, wait_until, with_server,
+}
 
 with scenarios
 
@@ -94,7 +96,7 @@ test "a missed day is filled from the nearest neighbour, until its real reading 
     far.report("2027-02-28", 10, 14)
     near.report("2027-02-28", 30, 30)
 
-    wait(2h + 58m)  // It's not yet noon.
+    wait_until("2027-03-01", "11:58")
     expect coop.total(field) == "0.000"
     wait(3m)
     expect coop.total(field) == "20.000" and coop.ann.get(field).int_at("estimated_days") == 1
@@ -165,8 +167,7 @@ test "a corrected position counts for the estimates before it and after it" {
     for station in [north, south] { station.report("2027-02-20", 12, 24) }
     wait(past_the_hour)
 
-    moved = `{"name": "Home", "latitude": 50.5, "longitude": 0}`
-    expect coop.office.put("/stations/{home.id}", moved).status() == 200
+    move_station(coop.office, home, 50.5)
     for station in [north, south] { station.report("2027-02-21", 12, 24) }
     wait(past_the_hour)
 
@@ -192,9 +193,8 @@ test "correcting a neighbour's position brings on only the stages that the new t
     wait(past_the_hour)
     field = coop.plant(add_station(coop.office, "Home", 52.5), "2027-02-01")
 
-    for (latitude, total) in [("52.4", "18.000"), ("25", "15.000")] {
-      details = `{"name": "Other", "latitude": X, "longitude": 0}`.replace("X", latitude)
-      expect coop.office.put("/stations/{other.id}", details).status() == 200
+    for (latitude, total) in [(52.4, "18.000"), (25.0, "15.000")] {
+      move_station(coop.office, other, latitude)
       expect coop.total(field) == total and coop.ann.get(field).json_at("stage") == "null"
     }
   })
@@ -212,8 +212,7 @@ test "a station that was added with a mistyped position is filled from its real 
 
     wait(past_the_hour)
     home = add_station(coop.office, "Home", 25.5)
-    corrected = `{"name": "Home", "latitude": 52.5, "longitude": 0}`
-    expect coop.office.put("/stations/{home.id}", corrected).status() == 200
+    move_station(coop.office, home, 52.5)
 
     field = coop.plant(home, "2027-02-01")
     expect coop.total(field) == "8.000" and coop.ann.get(field).json_at("stage") == "null"

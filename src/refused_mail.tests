@@ -72,8 +72,8 @@ table Kind    | planted_on: Str | warn_days: Int {
 }
 
 fn Cooperative.cause(self, kind: Kind, grower: TestClient, station: TestStation) {
-  details = field_json("Acre", station.id, @maize, kind.planted_on).trim_suffix("}")
-  expect grower.post("/fields", "{details}, \"warn_days\": {kind.warn_days}}").status() == 201
+  details = field_json("Acre", station.id, @maize, kind.planted_on, warn_days: "{kind.warn_days}")
+  expect grower.post("/fields", details).status() == 201
 }
 
 // The relay gives this answer to each of Ann's emails until their 14 days are nearly up.

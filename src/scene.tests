@@ -3,10 +3,11 @@
 import json
 import server/scenarios {
   Reply, TestClient, anonymous, as_user, becomes_true, checkpoint, last_as_reply,
-  mail_relay_address,
+  mail_relay_address, wait,
 }
 import ./heat { Celsius }
 import ./main
+import ./samples
 
 pub fn with_server(scene: fn()) {
   scenarios.run(
@@ -20,6 +21,11 @@ pub fn with_server(scene: fn()) {
     scene,
   )
 }
+
+pub fn server_time() -> Moment { Moment.from_ms(checkpoint().at) }
+
+// `time` is the hour and the minute in UTC, as in "13:00".
+pub fn wait_until(date: Str, time: Str) { wait(samples.at("{date}T{time}:00Z") - server_time()) }
 
 pub fn log_in(name: Str) -> TestClient {
   login = json.object().put("email", "{name}@example.com").put("password", "{name} password")
@@ -65,13 +71,21 @@ pub const maize = """
   """
 
 // `modem` is a client that has the station's key.
-pub data TestStation { id: Text, modem: TestClient }
+pub data TestStation { id: Text, name: Text, modem: TestClient }
 
-// Adds a station on the prime meridian.
+// Every station in these scenes is on the prime meridian.
+pub fn station_json(name: Str, latitude: F64) -> Text {
+  json.object().put("name", name).put("latitude", latitude).put("longitude", 0).finish()
+}
+
 pub fn add_station(office: TestClient, name: Str, latitude: F64) -> TestStation {
-  details = json.object().put("name", name).put("latitude", latitude).put("longitude", 0)
-  id = office.post("/stations", details.finish()).text_at("id")
-  TestStation { id, modem: new_modem(office, id) }
+  id = office.post("/stations", station_json(name, latitude)).text_at("id")
+  TestStation { id, name, modem: new_modem(office, id) }
+}
+
+// Corrects a station's position, which has to be accepted.
+pub fn move_station(office: TestClient, station: TestStation, latitude: F64) {
+  expect office.put("/stations/{station.id}", station_json(station.name, latitude)).status() == 200
 }
 
 pub fn new_modem(office: TestClient, station: Str) -> TestClient {
@@ -88,14 +102,24 @@ pub fn TestStation.report(self, date: Str, min: Celsius, max: Celsius) {
   expect @post(date, min, max).status() == 200
 }
 
-pub fn field_json(name: Str, station: Str, variety: Str, planted_on: Str) -> Text {
-  json.object()
+// `warn_days` is any JSON, so that a test can send a bad value. It's left out unless it's given.
+pub fn field_json(
+  name: Str,
+  station: Str,
+  variety: Str,
+  planted_on: Str,
+  warn_days: Str? = none,
+) -> Text {
+  var field = json.object()
     .put("name", name)
     .put("station", station)
     .put("variety", variety)
     .put("planted_on", planted_on)
-    .finish()
+  if warn_days is some(value) { field = field.raw("warn_days", value) }
+  field.finish()
 }
+
+pub fn warning_json(warn_days: Str) -> Text { json.object().raw("warn_days", warn_days).finish() }
 
 // A cooperative with one variety, maize, and one grower, Ann.
 pub data Cooperative { office: TestClient, ann: TestClient, maize: Text }

@@ -3,7 +3,7 @@ import server/scenarios { OutgoingCall, checkpoint, day, power_loss, set_peer, s
 import ./farm { Farm, add_variety, date_at, new_farm }
 import ./heat { Celsius }
 import ./samples
-import ./scene { add_station, field_json, set_up, with_server }
+import ./scene { add_station, field_json, move_station, set_up, with_server }
 
 with scenarios
 
@@ -55,8 +55,8 @@ test "a stage that's entered gets no warning, though it's expected again" {
 test "a new field's stages that are due share one email" {
   with_server(() => {
     farm = new_farm()
-    details = field_json("Slope", farm.ridge.id, farm.wheat, "2027-03-10").trim_suffix("}")
-    added = farm.coop.ann.post("/fields", "{details}, \"warn_days\": 9}")
+    details = field_json("Slope", farm.ridge.id, farm.wheat, "2027-03-10", warn_days: "9")
+    added = farm.coop.ann.post("/fields", details)
     expect added.json_at("degree_days") == "0.000" and added.json_at("stage") == "null"
     expect date_at(added, "next_stage_expected_on") == "2027-03-12"
 
@@ -214,8 +214,7 @@ test "a corrected position is judged once all of its estimates are made again" {
     farm.set_warn_days(slope, 3)
 
     // The hot day alone would bring spray within three days.
-    moved = `{"name": "Ridge", "latitude": 52.9, "longitude": 0}`
-    expect farm.coop.office.put("/stations/{farm.ridge.id}", moved).status() == 200
+    move_station(farm.coop.office, farm.ridge, 52.9)
     expect farm.subjects().size == expected
     expect farm.warnings().all(call => call.body.contains("60 degree-days, with 5 estimated days"))
   })

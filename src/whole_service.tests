@@ -7,7 +7,7 @@ import server/scenarios {
 import ./heat { Celsius }
 import ./model { BacklogWait, Email, Grower, Model, Step, day_numbered, opening }
 import ./scene {
-  Cooperative, TestStation, add_station, field_json, new_grower, set_up, with_server,
+  Cooperative, TestStation, add_station, field_json, move_station, new_grower, set_up, with_server,
 }
 
 with scenarios
@@ -30,13 +30,8 @@ fn Service.take_step(edit self, step: Step) {
   match step {
     :add_station(latitude) =>
       @stations.push(add_station(@coop.office, "Station", F64(50 + latitude)))
-    :move_station(station, latitude) => {
-      details =
-        json.object().put("name", "Moved").put("latitude", 50 + latitude).put("longitude", 0)
-      expect @coop.office.put("/stations/{@stations[station % count].id}", details.finish())
-          .status()
-        == 200
-    }
+    :move_station(station, latitude) =>
+      move_station(@coop.office, @stations[station % count], F64(50 + latitude))
     :add_field(grower, station, planted) => {
       name = "Field {@fields.size}"
       body = field_json(name, @stations[station % count].id, @coop.maize, "{day_numbered(planted)}")
