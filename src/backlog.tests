@@ -16,7 +16,7 @@ test "the first station to send its backlog doesn't decide the others' stages" {
 
     valley.send_backlog(16, 26)
     expect net.progress(valley) == ("33.000", "spray")
-    expect net.subjects() == ["Valley has reached spray"]
+    expect net.mail.subjects() == ["Valley has reached spray"]
     for site in [hill, ridge] { expect net.progress(site) == ("0.000", none) }
     expect net.unmeasured_days() == [3, 3, 0]
 
@@ -38,7 +38,7 @@ test "the first station to send its backlog doesn't decide the others' stages" {
     expect net.coop.ann.get(ridge.field).int_at("estimated_days") == 3
     expect net.sources(ridge) == List.filled(3, hill.station.id)
     expect net.unmeasured_days() == [0, 0, 0]
-    expect net.subjects() == ["Valley has reached spray"]
+    expect net.mail.subjects() == ["Valley has reached spray"]
   })
 }
 
@@ -149,7 +149,7 @@ test "if every backlog comes within the hour, only a field's own readings advanc
         == if is_warm[i] { ("60.000", some("spray")) } else { ("6.000", none) }
     }
 
-    expect net.subjects().size == is_warm.count(warm => warm)
-    expect net.since.outgoing_calls("MAIL").all(mail => not mail.body.contains("estimated"))
+    expect net.mail.subjects().size == is_warm.count(warm => warm)
+    expect net.mail.emails().all(email => not email.body.contains("estimated"))
   })
 }

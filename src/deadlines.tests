@@ -31,7 +31,7 @@ test "a station that posts as soon as the service is back has no stage called ea
     wait_until("2027-03-11", "15:01")
     expect net.progress(net.ridge) == ("25.000", none)
     expect net.sources(net.ridge) == List.filled(4, net.hill.station.id)
-    expect net.subjects() == ["Valley has reached spray"]
+    expect net.mail.subjects() == ["Valley has reached spray"]
   })
 }
 
@@ -110,7 +110,7 @@ test "a day isn't estimated before its noon because the clock was once ahead" {
     expect net.progress(net.ridge) == ("24.000", none)
     wait_until("2027-03-13", "12:01")
     expect net.progress(net.ridge) == ("25.000", none)
-    expect net.subjects() == ["Valley has reached spray"]
+    expect net.mail.subjects() == ["Valley has reached spray"]
   })
 }
 

@@ -3,6 +3,7 @@
 import json
 import server/scenarios { Checkpoint, Reply, checkpoint, day, start, wait }
 import ./heat { Celsius }
+import ./mailbox { Mailbox, open_mailbox }
 import ./samples { date }
 import ./scene {
   Cooperative, TestStation, add_station, field_json, log_in, new_grower, wait_until, warning_json,
@@ -15,7 +16,7 @@ pub data Farm {
   ridge: TestStation,
   wheat: Text,
   acre: Text = "",
-  since: Checkpoint,
+  mail: Mailbox,
 }
 
 // Hill posts 16 and 24 for each day from `first` to `last`, which adds 10 degree-days.
@@ -34,7 +35,7 @@ pub fn new_farm(
     hill: add_station(office, "Hill", 52.0),
     ridge: add_station(office, "Ridge", 52.1),
     wheat: add_variety(coop, [("emergence", "30"), ("spray", spray_at), ("harvest", harvest_at)]),
-    since: checkpoint(),
+    mail: open_mailbox(),
     coop,
   }
 

@@ -1,12 +1,13 @@
 // The three stations that the scenes about waiting for readings start from.
 import server/scenarios { Checkpoint, checkpoint, day, wait }
 import ./heat { Celsius }
+import ./mailbox { Mailbox, open_mailbox }
 import ./scene { Cooperative, TestStation, add_station, log_in, new_grower, wait_until }
 
 // A station, and the path of Ann's field there.
 pub data Site { station: TestStation, field: Text }
 
-pub data Network { coop: Cooperative, hill: Site, ridge: Site, valley: Site, since: Checkpoint }
+pub data Network { coop: Cooperative, hill: Site, ridge: Site, valley: Site, mail: Mailbox }
 
 const beans =
   `{"name": "Beans", "base": 10, "cap": 30, "stages": [{"name": "spray", "threshold": 30}]}`
@@ -23,7 +24,7 @@ pub fn silent_network() -> Network {
     hill: add_site(coop, "Hill", 52.0),
     ridge: add_site(coop, "Ridge", 52.1),
     valley: add_site(coop, "Valley", 52.4),
-    since: checkpoint(),
+    mail: open_mailbox(),
     coop,
   }
 }
@@ -70,9 +71,4 @@ pub fn Network.sources(self, site: Site) -> List<Text> {
 // Returns the counts at Hill, Ridge and Valley.
 pub fn Network.unmeasured_days(self) -> List<Int> {
   [@hill, @ridge, @valley].map(site => @coop.ann.get(site.field).int_at("unmeasured_days"))
-}
-
-pub fn Network.subjects(self) -> List<Text> {
-  wait(5s)
-  @since.outgoing_calls("MAIL").map(call => call.header("subject")).sorted()
 }

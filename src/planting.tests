@@ -3,6 +3,7 @@ import json
 import tasks
 import server/scenarios { OutgoingCall, Reply, checkpoint, power_loss, set_peer, start, wait }
 import ./farm { Farm, new_farm }
+import ./mailbox { open_mailbox }
 import ./scene { add_station, field_json, new_grower, set_up, with_server }
 
 with scenarios
@@ -10,8 +11,8 @@ with scenarios
 // Acre was planted on 5 March. It has 50 degree-days, and its email for emergence has gone.
 fn settled_farm() -> Farm {
   farm = new_farm(spray_at: "65", harvest_at: "150")
-  expect farm.subjects() == ["Acre has reached emergence"]
-  Farm { ..farm, since: checkpoint() }
+  expect farm.mail.subjects() == ["Acre has reached emergence"]
+  Farm { ..farm, mail: open_mailbox() }
 }
 
 fn planting(on: Str) -> Text { json.object().put("planted_on", on).finish() }
@@ -28,14 +29,6 @@ fn Farm.listed_days(self, field: Str) -> List<Text> {
   days = @coop.ann.get("{field}/days")
   List.filled_by(days.int_at("items.size"), i => days.text_at("items.{i}.date"))
 }
-
-// Waits for queued emails to go out, and returns all that anyone was sent.
-fn Farm.emails(self) -> List<OutgoingCall> {
-  wait(1m)
-  @since.outgoing_calls("MAIL")
-}
-
-fn Farm.subjects(self) -> List<Text> { @emails().map(call => call.header("subject")) }
 
 test "an earlier date adds its days, and is safe to repeat" {
   with_server(() => {
@@ -54,7 +47,8 @@ test "an earlier date adds its days, and is safe to repeat" {
       expect farm.listed_days(farm.acre) == List.filled_by(6, i => "2027-03-0{4 + i}")
       expect farm.dates(farm.acre, "reached_on") == ["2027-03-06", "-", "-"]
       expect farm.dates(farm.acre, "expected_on") == ["-", "2027-03-10", "2027-03-18"]
-      expect farm.subjects() == []
+      wait(1m)
+      expect farm.mail.subjects() == []
     }
   })
 }
@@ -98,8 +92,9 @@ test "a new date that takes the field to a stage sends the usual email" {
     reply = farm.set_planting(farm.acre, "2027-03-01")
     expect reply.json_at("degree_days") == "70.000" and reply.int_at("unmeasured_days") == 2
     expect reply.text_at("stage.name") == "spray"
-    expect farm.subjects() == ["Acre has reached spray"]
-    expect farm.emails()[0].body.lines()[..3] == [
+    wait(1m)
+    expect farm.mail.subjects() == ["Acre has reached spray"]
+    expect farm.mail.emails()[0].body.lines()[..3] == [
       "Acre (Wheat, planted on 2027-03-01) has reached:",
       "",
       "- spray, at 65 degree-days, on 2027-03-09",
@@ -117,17 +112,18 @@ test "a new date that brings a stage near sends a warning, but only once" {
     farm = settled_farm()
     details = field_json("Slope", farm.ridge.id, farm.wheat, "2027-03-20", warn_days: "3")
     slope = "/fields/{farm.coop.ann.post("/fields", details).text_at("id")}"
-    expect farm.subjects() == []
+    expect farm.mail.subjects() == []
 
     reply = farm.set_planting(slope, "2027-03-08")
     expect reply.json_at("degree_days") == "20.000" and reply.int_at("estimated_days") == 2
     expect reply.int_at("warn_days") == 3
-    expect farm.subjects() == ["Slope is nearing emergence"]
-    expect farm.emails()[0].body.lines().filter(line => line.starts_with("- "))
+    expect farm.mail.subjects() == ["Slope is nearing emergence"]
+    expect farm.mail.emails()[0].body.lines().filter(line => line.starts_with("- "))
       == ["- emergence, at 30 degree-days, expected on 2027-03-10"]
 
     for on in ["2027-03-20", "2027-03-08"] { farm.set_planting(slope, on) }
-    expect farm.subjects() == ["Slope is nearing emergence"]
+    wait(1m)
+    expect farm.mail.subjects() == ["Slope is nearing emergence"]
   })
 }
 
@@ -137,9 +133,10 @@ test "setting the date that a field already has checks for warnings" {
     slope = farm.plant("Slope", farm.ridge, farm.wheat, "2027-03-10")
     farm.set_warn_days(slope, 1)
     wait(24h)
-    expect farm.subjects() == []
+    expect farm.mail.subjects() == []
     farm.set_planting(slope, "2027-03-10")
-    expect farm.subjects() == ["Slope is nearing emergence"]
+    wait(1m)
+    expect farm.mail.subjects() == ["Slope is nearing emergence"]
   })
 }
 
@@ -168,7 +165,8 @@ test "a later date lowers the total, but the stage stays and isn't announced aga
 
     farm.set_warn_days(farm.acre, 1)
     farm.set_planting(farm.acre, "2027-03-05")
-    expect farm.subjects() == ["Acre is nearing spray"]
+    wait(1m)
+    expect farm.mail.subjects() == ["Acre is nearing spray"]
   })
 }
 
@@ -181,8 +179,9 @@ test "a waiting stage email gives the date that the field had then" {
     expect reply.json_at("degree_days") == "70.000" and reply.int_at("unmeasured_days") == 1
 
     set_peer("smtp", :ok)
-    expect farm.subjects() == ["Acre has reached spray"]
-    expect farm.emails()[0].body.lines()[..3] == [
+    wait(1m)
+    expect farm.mail.subjects() == ["Acre has reached spray"]
+    expect farm.mail.emails()[0].body.lines()[..3] == [
       "Acre (Wheat, planted on 2027-03-03) has reached:",
       "",
       "- spray, at 65 degree-days, on 2027-03-09",
@@ -202,11 +201,12 @@ test "a waiting warning goes as it stood, unless a new date enters its stage" {
     start([])
 
     set_peer("smtp", :ok)
+    wait(1m)
     if is_overtaken {
-      expect farm.subjects() == ["Acre has reached spray"]
+      expect farm.mail.subjects() == ["Acre has reached spray"]
     } else {
-      expect farm.subjects() == ["Acre is nearing spray"]
-      expect farm.emails()[0].body.lines()[..5] == [
+      expect farm.mail.subjects() == ["Acre is nearing spray"]
+      expect farm.mail.emails()[0].body.lines()[..5] == [
         "Acre (Wheat, planted on 2027-03-06) is nearing:",
         "",
         "- spray, at 65 degree-days, expected on 2027-03-12",
@@ -248,7 +248,7 @@ test "only its grower can set a field's date, and only to one that's on record" 
 fn quick_farm() -> Farm {
   coop = set_up()
   hill = add_station(coop.office, "Hill", 52.0)
-  var farm = Farm { hill, ridge: hill, wheat: coop.maize, since: checkpoint(), coop }
+  var farm = Farm { hill, ridge: hill, wheat: coop.maize, mail: open_mailbox(), coop }
   farm.hill_reports("2027-02-25", "2027-02-28", 15, 15)
   farm.acre = farm.plant("Acre", farm.hill, farm.wheat, "2027-02-28")
   farm
@@ -269,8 +269,9 @@ test "the total matches the date that's shown, when two dates and a reading come
     shown = farm.coop.ann.get(farm.acre)
     expect (shown.text_at("planted_on"), shown.json_at("degree_days")) is ("2027-02-25", "23.000")
       | ("2027-02-27", "10.000")
-    expect farm.subjects() == ["Acre has reached emergence"]
-    expect farm.emails()[0].body.contains("planted on 2027-02-25")
+    wait(1m)
+    expect farm.mail.subjects() == ["Acre has reached emergence"]
+    expect farm.mail.emails()[0].body.contains("planted on 2027-02-25")
   })
 }
 
@@ -292,7 +293,7 @@ test "whatever fails, a date is saved with its total and its email, or not at al
     // A crash can repeat an email, but it's the same one, even once the date has changed again.
     farm.set_planting(farm.acre, "2027-02-27")
     wait(30m)
-    emails = farm.emails()
+    emails = farm.mail.emails()
     expect Set.of(emails.map(call => call.header("message-id"))).size
       == if is_saved { 1 } else { 0 }
     expect emails.all(call => call.body.contains("planted on 2027-02-25"))

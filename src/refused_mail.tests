@@ -14,11 +14,11 @@ test "a stage email that was refused for three days arrives once" {
     set_peer("smtp", :status(550))
     net.valley.station.report("2027-03-10", 16, 26)
     wait(day * 3)
-    expect net.subjects() == []
+    expect net.mail.subjects() == []
 
     set_peer("smtp", :ok)
     wait(day)
-    expect net.subjects().count(subject => subject == "Valley has reached spray") == 1
+    expect net.mail.subjects().count(subject => subject == "Valley has reached spray") == 1
   })
 }
 
@@ -32,8 +32,7 @@ test "a warning that was refused for three days arrives once" {
 
     set_peer("smtp", :ok)
     wait(day)
-    expect farm.since.outgoing_calls("MAIL").map(call => call.header("subject"))
-      == ["Acre has reached emergence", "Acre is nearing spray"]
+    expect farm.mail.subjects() == ["Acre has reached emergence", "Acre is nearing spray"]
   })
 }
 
@@ -46,7 +45,7 @@ test "a refused email doesn't pause its own grower's next one" {
 
     set_peer("smtp", :ok)
     net.hill.station.report("2027-03-10", 16, 26)
-    expect net.subjects().has("Hill has reached spray")
+    expect net.mail.subjects().has("Hill has reached spray")
   })
 }
 
@@ -59,7 +58,7 @@ test "a refused email is given up after its 14 days" {
 
     set_peer("smtp", :ok, optional: true)
     wait(day)
-    expect net.subjects() == []
+    expect net.mail.subjects() == []
   })
 }
 

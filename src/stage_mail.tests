@@ -4,16 +4,11 @@ import server/scenarios {
 }
 import ./crop { Crop }
 import ./farm { new_farm }
+import ./mailbox { open_mailbox }
 import ./samples
 import ./scene { add_station, new_grower, set_up, with_server }
 
 with scenarios
-
-// Waits for queued emails to go out, and returns the subjects of all that anyone was sent.
-fn subjects(since: Checkpoint) -> List<Text> {
-  wait(5s)
-  since.outgoing_calls("MAIL").map(call => call.header("subject"))
-}
 
 test "a field's grower is told of each stage once, though the total falls and rises again" {
   with_server(() => {
@@ -21,19 +16,19 @@ test "a field's grower is told of each stage once, though the total falls and ri
     _ = new_grower(coop.office, "bo")
     north = add_station(coop.office, "North", 52.5)
     _ = coop.plant(north, "2027-02-01")
-    since = checkpoint()
+    mail = open_mailbox()
 
     north.report("2027-02-10", 29, 29)
-    expect subjects(since) == []
+    expect mail.subjects() == []
     north.report("2027-02-11", 11, 11)
-    expect subjects(since) == ["Long Acre has reached emergence"]
-    expect since.outgoing_calls("MAIL ann@example.com").size == 1
+    expect mail.subjects() == ["Long Acre has reached emergence"]
+    expect mail.emails(to: "ann").size == 1
 
     north.report("2027-02-11", 11, 11)
     north.report("2027-02-11", 0, 0)
     north.report("2027-02-11", 30, 30)
     north.report("2027-02-12", 21, 21)
-    expect subjects(since) == ["Long Acre has reached emergence", "Long Acre has reached silking"]
+    expect mail.subjects() == ["Long Acre has reached emergence", "Long Acre has reached silking"]
   })
 }
 
@@ -47,10 +42,10 @@ test "one email lists the stages that are passed together, and says what was est
     _ = coop.plant(home, "2027-02-26")
     wait(5s)
 
-    since = checkpoint()
+    mail = open_mailbox()
     wait(3h)
-    expect subjects(since) == ["Long Acre has reached maturity"]
-    expect last_as_reply(since.outgoing_calls("MAIL")).body.lines() == [
+    expect mail.subjects() == ["Long Acre has reached maturity"]
+    expect last_as_reply(mail.emails()).body.lines() == [
       "Long Acre (Maize, planted on 2027-02-26) has reached:",
       "",
       "- silking, at 50 degree-days, on 2027-02-28",
@@ -65,8 +60,8 @@ test "one email lists the stages that are passed together, and says what was est
 test "an email gives the date that a stage came, as it stood when the field entered it" {
   with_server(() => {
     farm = new_farm()
-    expect subjects(farm.since) == ["Acre has reached emergence"]
-    expect last_as_reply(farm.since.outgoing_calls("MAIL")).body
+    expect farm.mail.subjects() == ["Acre has reached emergence"]
+    expect last_as_reply(farm.mail.emails()).body
       .lines()
       .has("- emergence, at 30 degree-days, on 2027-03-07")
 
@@ -78,7 +73,7 @@ test "an email gives the date that a stage came, as it stood when the field ente
 
     set_peer("smtp", :ok)
     wait(1m)
-    expect last_as_reply(farm.since.outgoing_calls("MAIL")).body
+    expect last_as_reply(farm.mail.emails()).body
       .lines()
       .has("- spray, at 100 degree-days, on 2027-03-09")
   })
@@ -118,10 +113,10 @@ test "an email outlasts an outage and a power loss, unless its field is removed"
     power_loss()
     start([])
 
-    since = checkpoint()
+    mail = open_mailbox()
     set_peer("smtp", :ok)
     wait(30m)
-    expect subjects(since) == ["Long Acre has reached emergence"]
+    expect mail.subjects() == ["Long Acre has reached emergence"]
   })
 }
 
@@ -134,10 +129,10 @@ fn sent_after_outage(outage: Duration) -> List<Text> {
   north.report("2027-02-10", 30, 30)
   wait(outage)
 
-  since = checkpoint()
+  mail = open_mailbox()
   set_peer("smtp", :ok)
   wait(day)
-  subjects(since)
+  mail.subjects()
 }
 
 test "an email arrives once when the relay comes back ten days later" {
@@ -158,7 +153,7 @@ test "whatever fails, an acknowledged day is kept, a retry counts once, and the 
     north = add_station(coop.office, "North", 52.5)
     field = coop.plant(north, "2027-02-01")
     dates = ["2027-02-10", "2027-02-11"]
-    since = checkpoint()
+    mail = open_mailbox()
     replies = simulate(() => {
       sent = tasks.map(dates, date => north.post(date, 20, 24))
       wait(1s)
@@ -174,9 +169,9 @@ test "whatever fails, an acknowledged day is kept, a retry counts once, and the 
     expect coop.total(field) == "24.000"
 
     // A crash can repeat an email, but a mailbox can tell by its id that it's the same one.
-    expect becomes_true(30m, () => not since.outgoing_calls("MAIL").is_empty())
+    expect becomes_true(30m, () => not mail.emails().is_empty())
     wait(1m)
-    ids = since.outgoing_calls("MAIL").map(call => call.header("message-id"))
+    ids = mail.emails().map(call => call.header("message-id"))
     expect ids.all(id => id == ids[0])
   })
 }

@@ -2,28 +2,20 @@ import tasks
 import server/scenarios { OutgoingCall, checkpoint, day, power_loss, set_peer, start, wait }
 import ./farm { Farm, add_variety, date_at, new_farm }
 import ./heat { Celsius }
+import ./mailbox { open_mailbox }
 import ./samples
 import ./scene { add_station, field_json, move_station, set_up, with_server }
 
 with scenarios
 
-// Waits for queued emails to go out, and returns the warnings that Ann has been sent.
-fn Farm.warnings(self) -> List<OutgoingCall> {
-  wait(5s)
-  @since.outgoing_calls("MAIL ann@example.com")
-    .filter(call => call.header("subject").contains("is nearing"))
-}
-
-fn Farm.subjects(self) -> List<Text> { @warnings().map(call => call.header("subject")) }
-
 test "a stage is warned of once, however its forecast or warn_days moves" {
   with_server(() => {
     farm = new_farm()
     farm.set_warn_days(farm.acre, 3)
-    expect farm.subjects() == []
+    expect farm.mail.warning_subjects() == []
     farm.set_warn_days(farm.acre, 4)
-    expect farm.subjects() == ["Acre is nearing spray"]
-    expect farm.warnings()[0].body.lines() == [
+    expect farm.mail.warning_subjects() == ["Acre is nearing spray"]
+    expect farm.mail.warnings()[0].body.lines() == [
       "Acre (Wheat, planted on 2027-03-05) is nearing:",
       "",
       "- spray, at 100 degree-days, expected on 2027-03-14",
@@ -37,7 +29,7 @@ test "a stage is warned of once, however its forecast or warn_days moves" {
     for days in [0, 30] { farm.set_warn_days(farm.acre, days) }
     start([])
     farm.set_warn_days(farm.acre, 30)
-    expect farm.subjects() == ["Acre is nearing spray"]
+    expect farm.mail.warning_subjects() == ["Acre is nearing spray"]
     expect farm.coop.total(farm.acre) == "50.000"
     expect farm.coop.ann.get(farm.acre).text_at("stage.name") == "emergence"
   })
@@ -48,7 +40,7 @@ test "a stage that's entered gets no warning, though it's expected again" {
     farm = new_farm()
     farm.hill_reports("2027-03-05", "2027-03-07", 10, 10)
     farm.set_warn_days(farm.acre, 7)
-    expect farm.subjects() == []
+    expect farm.mail.warning_subjects() == []
   })
 }
 
@@ -60,8 +52,8 @@ test "a new field's stages that are due share one email" {
     expect added.json_at("degree_days") == "0.000" and added.json_at("stage") == "null"
     expect date_at(added, "next_stage_expected_on") == "2027-03-12"
 
-    expect farm.subjects() == ["Slope is nearing emergence"]
-    expect farm.warnings()[0].body.lines().filter(line => line.starts_with("- ")) == [
+    expect farm.mail.warning_subjects() == ["Slope is nearing emergence"]
+    expect farm.mail.warnings()[0].body.lines().filter(line => line.starts_with("- ")) == [
       "- emergence, at 30 degree-days, expected on 2027-03-12",
       "- spray, at 100 degree-days, expected on 2027-03-19",
     ]
@@ -73,7 +65,7 @@ test "a stage that's expected in the past gets no warning" {
   with_server(() => {
     farm = new_farm(first: "2027-02-22", last, planted_on)
     farm.set_warn_days(farm.acre, 7)
-    expect farm.subjects() == []
+    expect farm.mail.warning_subjects() == []
   })
 }
 
@@ -89,7 +81,7 @@ test "the warm start of a backlog doesn't use up a warning" {
     farm = farm_behind()
     farm.hill_reports("2027-02-27", "2027-03-02", 16, 24)
     farm.hill_reports("2027-03-03", "2027-03-09", 10, 16)
-    expect farm.subjects() == []
+    expect farm.mail.warning_subjects() == []
     expect farm.coop.total(farm.acre) == "91.000" and farm.next_expected(farm.acre) == "2027-04-15"
   })
 }
@@ -98,15 +90,15 @@ test "a backlog raises its warning once it's within two days of today" {
   with_server(() => {
     farm = farm_behind()
     farm.hill_reports("2027-02-27", "2027-03-07", 16, 24)
-    expect farm.subjects() == [] and farm.next_expected(farm.acre) == "2027-03-15"
+    expect farm.mail.warning_subjects() == [] and farm.next_expected(farm.acre) == "2027-03-15"
 
     farm.hill.report("2027-03-08", 16, 24)
-    expect farm.subjects() == ["Acre is nearing spray"]
-    text = farm.warnings()[0].body
+    expect farm.mail.warning_subjects() == ["Acre is nearing spray"]
+    text = farm.mail.warnings()[0].body
     expect text.contains("expected on 2027-03-15") and text.contains("came to 130 degree-days")
 
     farm.hill.report("2027-03-09", 16, 24)
-    expect farm.subjects() == ["Acre is nearing spray"]
+    expect farm.mail.warning_subjects() == ["Acre is nearing spray"]
   })
 }
 
@@ -120,10 +112,10 @@ test "a warning is dropped if its field enters the stage before the relay is bac
     if is_hot { farm.hill_reports("2027-03-07", "2027-03-10", 30, 30) }
     wait(1h)
 
-    since = checkpoint()
+    mail = open_mailbox()
     set_peer("smtp", :ok)
     wait(1h)
-    [sent] = since.outgoing_calls("MAIL") else panic("there's just one email")
+    [sent] = mail.emails() else panic("there's just one email")
     if is_hot {
       expect sent.header("subject") == "Acre has reached spray"
       expect sent.body.lines().has("- spray, at 100 degree-days, on 2027-03-10")
@@ -139,10 +131,11 @@ test "a day before planting can bring on a warning, at its own station or as an 
     slope = farm.plant("Slope", farm.ridge, farm.wheat, "2027-03-05")
     farm.hill.report("2027-03-03", 5, 9)
     for field in [farm.acre, slope] { farm.set_warn_days(field, 4) }
-    expect farm.subjects() == []
+    expect farm.mail.warning_subjects() == []
 
     farm.hill.report("2027-03-03", 16, 24)
-    expect farm.subjects().sorted() == ["Acre is nearing spray", "Slope is nearing spray"]
+    expect farm.mail.warning_subjects().sorted()
+      == ["Acre is nearing spray", "Slope is nearing spray"]
   })
 }
 
@@ -152,9 +145,9 @@ test "with warn_days 0 there's no warning, even of a stage that's expected today
     field = farm.plant("Like", farm.hill, add_variety(farm.coop, [("a", "60")]), "2027-03-05")
     farm.hill.report("2027-03-03", 17, 24)
     farm.set_warn_days(field, 0)
-    expect farm.next_expected(field) == "2027-03-10" and farm.subjects() == []
+    expect farm.next_expected(field) == "2027-03-10" and farm.mail.warning_subjects() == []
     farm.set_warn_days(field, 1)
-    expect farm.subjects() == ["Like is nearing a"]
+    expect farm.mail.warning_subjects() == ["Like is nearing a"]
   })
 }
 
@@ -164,10 +157,10 @@ test "time passing checks nothing, but setting the same warn_days does" {
     farm.set_warn_days(farm.acre, 3)
     wait(day)
     farm.hill.report("2027-03-09", 16, 24)
-    expect farm.subjects() == []
+    expect farm.mail.warning_subjects() == []
     farm.set_warn_days(farm.acre, 3)
-    expect farm.subjects() == ["Acre is nearing spray"]
-    expect farm.warnings()[0].body.contains("0 estimated days and 1 unmeasured day.")
+    expect farm.mail.warning_subjects() == ["Acre is nearing spray"]
+    expect farm.mail.warnings()[0].body.contains("0 estimated days and 1 unmeasured day.")
   })
 }
 
@@ -178,11 +171,11 @@ test "a later stage's warning doesn't use up an earlier one's" {
     field = farm.plant("Like", farm.hill, close, "2027-03-05")
     farm.set_warn_days(field, 7)
     expect farm.dates(field, "expected_on") == ["2027-03-09", "2027-03-10"]
-    expect farm.subjects() == ["Like is nearing b"]
+    expect farm.mail.warning_subjects() == ["Like is nearing b"]
 
     farm.hill.report("2027-03-09", 10, 10)
-    expect farm.subjects() == ["Like is nearing b", "Like is nearing a"]
-    expect farm.warnings()[1].body.lines().count(line => line.starts_with("- ")) == 1
+    expect farm.mail.warning_subjects() == ["Like is nearing b", "Like is nearing a"]
+    expect farm.mail.warnings()[1].body.lines().count(line => line.starts_with("- ")) == 1
   })
 }
 
@@ -195,11 +188,9 @@ test "a day that enters one stage and nears another sends two emails" {
     farm.set_warn_days(field, 1)
 
     wait(day)
-    since = checkpoint()
+    mail = open_mailbox()
     farm.hill.report("2027-03-10", 30, 30)
-    wait(5s)
-    expect since.outgoing_calls("MAIL").map(call => call.header("subject")).sorted()
-      == ["Like has reached a", "Like is nearing b"]
+    expect mail.subjects().sorted() == ["Like has reached a", "Like is nearing b"]
   })
 }
 
@@ -215,8 +206,9 @@ test "a corrected position is judged once all of its estimates are made again" {
 
     // The hot day alone would bring spray within three days.
     move_station(farm.coop.office, farm.ridge, 52.9)
-    expect farm.subjects().size == expected
-    expect farm.warnings().all(call => call.body.contains("60 degree-days, with 5 estimated days"))
+    expect farm.mail.warnings().size == expected
+    expect farm.mail.warnings()
+      .all(call => call.body.contains("60 degree-days, with 5 estimated days"))
   })
 }
 
@@ -236,8 +228,8 @@ test "a warning outlasts an outage and a power loss as it was, unless its field 
 
     set_peer("smtp", :ok)
     wait(30m)
-    expect farm.subjects() == ["Slope is nearing emergence"]
-    expect farm.warnings()[0].body.lines()[2..6] == [
+    expect farm.mail.warning_subjects() == ["Slope is nearing emergence"]
+    expect farm.mail.warnings()[0].body.lines()[2..6] == [
       "- emergence, at 30 degree-days, expected on 2027-03-11",
       "- spray, at 100 degree-days, expected on 2027-03-18",
       "",
@@ -262,7 +254,7 @@ test "a warning is tried for 14 days, and no longer" {
     wait(outage)
     set_peer("smtp", :ok)
     wait(day)
-    expect farm.subjects().size == emails
+    expect farm.mail.warnings().size == emails
   })
 }
 
@@ -271,7 +263,7 @@ test "a warning is tried for 14 days, and no longer" {
 fn quick_farm() -> Farm {
   coop = set_up()
   hill = add_station(coop.office, "Hill", 52.0)
-  var farm = Farm { hill, ridge: hill, wheat: coop.maize, since: checkpoint(), coop }
+  var farm = Farm { hill, ridge: hill, wheat: coop.maize, mail: open_mailbox(), coop }
   farm.hill_reports("2027-02-25", "2027-02-28", 12, 16)
   farm.acre = farm.plant("Acre", farm.hill, farm.wheat, "2027-03-01")
   farm
@@ -281,14 +273,14 @@ test "callers who act at the same time raise one warning" {
   with_server(() => {
     farm = quick_farm()
     farm.set_warn_days(farm.acre, 3)
-    expect farm.subjects() == []
+    expect farm.mail.warning_subjects() == []
 
     // Any one of these makes emergence due.
     _ = simulate(only: [], () => tasks.map_index(4, i => {
       if i < 2 { farm.set_warn_days(farm.acre, 4) } else { farm.hill.report("2027-03-01", 16, 20) }
     }))
 
-    expect farm.subjects() == ["Acre is nearing emergence"]
+    expect farm.mail.warning_subjects() == ["Acre is nearing emergence"]
   })
 }
 
@@ -304,6 +296,6 @@ test "whatever fails, a stage gets one warning" {
     // A crash can repeat an email, but a mailbox can tell by its id that it's the same one.
     farm.set_warn_days(farm.acre, 7)
     wait(30m)
-    expect Set.of(farm.warnings().map(call => call.header("message-id"))).size == 1
+    expect Set.of(farm.mail.warnings().map(call => call.header("message-id"))).size == 1
   })
 }
