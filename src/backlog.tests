@@ -11,18 +11,18 @@ test "the first station to send its backlog doesn't decide the others' stages" {
   with_server(() => {
     net = silent_network()
     Network { hill, ridge, valley, .. } = net
-    for site in [hill, ridge, valley] { expect net.progress(site) == ("0.000", none) }
+    for site in [hill, ridge, valley] { expect site.field.progress() == ("0.000", none) }
     expect net.unmeasured_days() == [3, 3, 3]
 
     valley.send_backlog(16, 26)
-    expect net.progress(valley) == ("33.000", "spray")
+    expect valley.field.progress() == ("33.000", "spray")
     expect net.mail.subjects() == ["Valley has reached spray"]
-    for site in [hill, ridge] { expect net.progress(site) == ("0.000", none) }
+    for site in [hill, ridge] { expect site.field.progress() == ("0.000", none) }
     expect net.unmeasured_days() == [3, 3, 0]
 
     wait(5m)
     hill.send_backlog(10, 20)
-    expect net.progress(hill) == ("15.000", none) and net.progress(ridge) == ("0.000", none)
+    expect hill.field.progress() == ("15.000", none) and ridge.field.progress() == ("0.000", none)
     expect net.unmeasured_days() == [0, 3, 0]
 
     // A restart begins the hour again, but a repeated backlog doesn't.
@@ -32,11 +32,11 @@ test "the first station to send its backlog doesn't decide the others' stages" {
     valley.send_backlog(16, 26)
 
     wait(29m)
-    expect net.progress(ridge) == ("0.000", none)
+    expect ridge.field.progress() == ("0.000", none)
     wait(2m)
-    expect net.progress(ridge) == ("15.000", none)
-    expect net.coop.ann.get(ridge.field).int_at("estimated_days") == 3
-    expect net.sources(ridge) == List.filled(3, hill.station.id)
+    expect ridge.field.progress() == ("15.000", none)
+    expect ridge.field.show().int_at("estimated_days") == 3
+    expect ridge.field.sources() == List.filled(3, hill.station.id)
     expect net.unmeasured_days() == [0, 0, 0]
     expect net.mail.subjects() == ["Valley has reached spray"]
   })
@@ -47,11 +47,11 @@ test "a station that returns after the hour may have had a stage called early" {
     net = silent_network()
     net.valley.send_backlog(16, 26)
     wait(1h + 1m)
-    for site in [net.hill, net.ridge] { expect net.progress(site) == ("33.000", "spray") }
+    for site in [net.hill, net.ridge] { expect site.field.progress() == ("33.000", "spray") }
 
     wait(29m)
     net.hill.send_backlog(10, 20)
-    for site in [net.hill, net.ridge] { expect net.progress(site) == ("15.000", "spray") }
+    for site in [net.hill, net.ridge] { expect site.field.progress() == ("15.000", "spray") }
   })
 }
 
@@ -64,9 +64,9 @@ test "an hour and a noon that pass in downtime are caught up an hour after the s
     wait(day)
     start([])
     wait(59m)
-    expect net.progress(net.ridge) == ("0.000", none)
+    expect net.ridge.field.progress() == ("0.000", none)
     wait(1m + 10s)
-    expect net.progress(net.ridge) == ("20.000", none)
+    expect net.ridge.field.progress() == ("20.000", none)
   })
 }
 
@@ -76,9 +76,9 @@ test "a date that one station sent in time gets no extra hour" {
     wait_until("2027-03-11", "11:55")
     net.valley.station.report("2027-03-10", 16, 26)
     wait(10m)
-    expect net.progress(net.ridge) == ("11.000", none)
+    expect net.ridge.field.progress() == ("11.000", none)
     net.hill.station.report("2027-03-10", 10, 20)
-    expect net.progress(net.ridge) == ("5.000", none)
+    expect net.ridge.field.progress() == ("5.000", none)
   })
 }
 
@@ -87,7 +87,7 @@ test "with no wait, a backlog fills the other stations at once" {
     start(["BACKLOG_WAIT=0"])
     net = silent_network()
     net.valley.send_backlog(16, 26)
-    expect net.progress(net.hill) == ("33.000", "spray")
+    expect net.hill.field.progress() == ("33.000", "spray")
   })
 }
 
@@ -101,9 +101,9 @@ test "a start with another wait may lengthen a date's, but doesn't shorten it" {
     start(["BACKLOG_WAIT={later}"])
     net.hill.send_backlog(10, 20)
     wait(1s * (max(seconds, later) - 30))
-    expect net.progress(net.ridge) == ("0.000", none)
+    expect net.ridge.field.progress() == ("0.000", none)
     wait(1m)
-    expect net.progress(net.ridge) == ("15.000", none)
+    expect net.ridge.field.progress() == ("15.000", none)
   })
 }
 
@@ -145,7 +145,7 @@ test "if every backlog comes within the hour, only a field's own readings advanc
     _ = tasks.map_index(3, site => sites[site].send_backlog(highs[site], highs[site]))
     wait(2h)
     for i, site in sites {
-      expect net.progress(site)
+      expect site.field.progress()
         == if is_warm[i] { ("60.000", some("spray")) } else { ("6.000", none) }
     }
 

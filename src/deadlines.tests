@@ -24,13 +24,13 @@ test "a station that posts as soon as the service is back has no stage called ea
   with_server(() => {
     net = down_over_noon([])
     net.hill.station.report("2027-03-10", 10, 12)
-    expect net.progress(net.hill) == ("25.000", none)
+    expect net.hill.field.progress() == ("25.000", none)
 
     wait_until("2027-03-11", "14:59")
-    expect net.progress(net.ridge) == ("24.000", none) and net.unmeasured_days() == [0, 1, 0]
+    expect net.ridge.field.progress() == ("24.000", none) and net.unmeasured_days() == [0, 1, 0]
     wait_until("2027-03-11", "15:01")
-    expect net.progress(net.ridge) == ("25.000", none)
-    expect net.sources(net.ridge) == List.filled(4, net.hill.station.id)
+    expect net.ridge.field.progress() == ("25.000", none)
+    expect net.ridge.field.sources() == List.filled(4, net.hill.station.id)
     expect net.mail.subjects() == ["Valley has reached spray"]
   })
 }
@@ -39,16 +39,16 @@ test "a station that stays silent is estimated once the service has been back fo
   with_server(() => {
     net = down_over_noon([])
     wait_until("2027-03-11", "14:59")
-    for site in [net.hill, net.ridge] { expect net.progress(site) == ("24.000", none) }
+    for site in [net.hill, net.ridge] { expect site.field.progress() == ("24.000", none) }
     wait_until("2027-03-11", "15:01")
-    for site in [net.hill, net.ridge] { expect net.progress(site) == ("35.000", "spray") }
+    for site in [net.hill, net.ridge] { expect site.field.progress() == ("35.000", "spray") }
   })
 }
 
 test "with no wait, a noon that passed while the service was down takes effect at once" {
   with_server(() => {
     net = down_over_noon(["BACKLOG_WAIT=0"])
-    for site in [net.hill, net.ridge] { expect net.progress(site) == ("35.000", "spray") }
+    for site in [net.hill, net.ridge] { expect site.field.progress() == ("35.000", "spray") }
   })
 }
 
@@ -65,11 +65,11 @@ test "an extra hour lasts until the service has been back for the whole wait" {
 
     wait(1m)
     net.hill.send_backlog(10, 20)
-    expect net.progress(net.hill) == ("15.000", none)
+    expect net.hill.field.progress() == ("15.000", none)
     wait_until("2027-03-10", still_waiting)
-    expect net.progress(net.ridge) == ("0.000", none)
+    expect net.ridge.field.progress() == ("0.000", none)
     wait_until("2027-03-10", filled)
-    expect net.progress(net.ridge) == ("15.000", none)
+    expect net.ridge.field.progress() == ("15.000", none)
   })
 }
 
@@ -77,7 +77,7 @@ test "a date that was already being estimated follows a correction straight afte
   with_server(() => {
     net = down_over_noon([])
     net.hill.station.report("2027-03-09", 10, 20)
-    expect net.progress(net.ridge) == ("21.000", none)
+    expect net.ridge.field.progress() == ("21.000", none)
   })
 }
 
@@ -104,12 +104,12 @@ test "a day isn't estimated before its noon because the clock was once ahead" {
     net.valley.station.report("2027-03-12", 16, 26)
     wait(1m)
     net.hill.station.report("2027-03-12", 10, 12)
-    expect net.progress(net.hill) == ("25.000", none)
+    expect net.hill.field.progress() == ("25.000", none)
 
     wait_until("2027-03-13", "11:59")
-    expect net.progress(net.ridge) == ("24.000", none)
+    expect net.ridge.field.progress() == ("24.000", none)
     wait_until("2027-03-13", "12:01")
-    expect net.progress(net.ridge) == ("25.000", none)
+    expect net.ridge.field.progress() == ("25.000", none)
     expect net.mail.subjects() == ["Valley has reached spray"]
   })
 }
@@ -120,9 +120,9 @@ test "an extra hour that began under a wrong clock ends after the next start, at
     start([])
 
     wait_until("2027-03-11", "11:59")
-    expect net.progress(net.ridge) == ("24.000", none)
+    expect net.ridge.field.progress() == ("24.000", none)
     wait_until("2027-03-11", "12:01")
-    expect net.progress(net.ridge) == ("25.000", none)
+    expect net.ridge.field.progress() == ("25.000", none)
   })
 }
 
@@ -141,10 +141,10 @@ test "a start under a wrong clock neither skips the wait nor puts estimates off 
     net.coop.ann = log_in("ann")
     added = add_station(log_in("office"), "New", 52.3)
     wait_until("2027-03-11", "14:59")
-    expect net.progress(net.ridge) == ("24.000", none)
+    expect net.ridge.field.progress() == ("24.000", none)
     expect net.coop.ann.get("/stations/{added.id}/days").int_at("items.size") == 3
     wait_until("2027-03-11", if error < 0s { "15:01" } else { "16:01" })
-    expect net.progress(net.ridge) == ("35.000", "spray")
+    expect net.ridge.field.progress() == ("35.000", "spray")
   })
 }
 

@@ -1,9 +1,8 @@
 import tasks
 import server/scenarios { anonymous, becomes_true, day, stored_rows, wait }
 import server/two_worlds
-import ./scene {
-  add_station, field_json, new_grower, set_up, wait_until, warning_json, with_server,
-}
+import ./scene { add_station, new_grower, set_up, wait_until, with_server }
+import ./test_field { field_json, warning_json }
 
 with scenarios
 
@@ -14,17 +13,17 @@ test "a field counts its own station's days since planting, whenever they were p
     north.report("2027-02-25", 20, 30)
     north.report("2027-02-26", 12, 24)
     field = coop.plant(north, "2027-02-26")
-    expect coop.total(field) == "8.000" and coop.ann.get(field).json_at("stage") == "null"
+    expect field.total() == "8.000" and field.show().json_at("stage") == "null"
 
     north.report("2027-02-28", 20, 40)
     north.report("2027-02-24", 20, 30)
     add_station(coop.office, "South", 50.0).report("2027-03-01", 20, 30)
-    shown = coop.ann.get(field)
+    shown = field.show()
     expect shown.json_at("degree_days") == "23.000"
     expect shown.text_at("stage.name") == "emergence"
       and shown.text_at("next_stage.name") == "silking"
 
-    days = coop.ann.get("{field}/days")
+    days = field.days()
     expect days.int_at("items.size") == 2
     expect days.text_at("items.1.date") == "2027-02-28"
       and days.json_at("items.1.degree_days") == "15.000"
@@ -40,7 +39,7 @@ test "a day counts once, though it's posted several times while a field is being
       if i == 0 { _ = coop.plant(north, "2027-02-01") } else { north.report("2027-02-28", 12, 24) }
     }))
 
-    expect coop.total(early) == "8.000"
+    expect early.total() == "8.000"
     expect coop.ann.get("/fields").json_at("items.1.degree_days") == "8.000"
   })
 }
@@ -55,9 +54,9 @@ test "wherever a field is shown, it counts the overdue days that no station meas
 
     fields = ["2027-03-10", "2027-03-20", "9999-12-31"].map(date => coop.plant(north, date))
     wait_until("2027-03-11", "11:59")
-    expect fields.map(field => coop.ann.get(field).int_at("unmeasured_days")) == [0, 0, 0]
+    expect fields.map(field => field.show().int_at("unmeasured_days")) == [0, 0, 0]
     wait(1m)
-    expect fields.map(field => coop.ann.get(field).int_at("unmeasured_days")) == [1, 0, 0]
+    expect fields.map(field => field.show().int_at("unmeasured_days")) == [1, 0, 0]
     expect coop.ann.get("/fields").int_at("items.0.unmeasured_days") == 4
 
     // Only the second is both past its deadline and since planting.
@@ -78,7 +77,7 @@ test "a field needs a station, a variety and a date that's on record" {
       expect coop.ann.post("/fields", body).status() == 400
     }
 
-    expect coop.total(coop.plant(north, "9999-12-31")) == "0.000"
+    expect coop.plant(north, "9999-12-31").total() == "0.000"
   })
 }
 
@@ -87,24 +86,24 @@ test "warn_days is a whole number from 0 to 30, which is 0 unless it's given" {
     coop = set_up()
     north = add_station(coop.office, "North", 52.5)
     field = coop.plant(north, "2027-02-01")
-    expect coop.ann.get(field).int_at("warn_days") == 0
+    expect field.show().int_at("warn_days") == 0
 
     for good in [0, 30, 7] {
       details = field_json("Long Acre", north.id, coop.maize, "2027-02-01", warn_days: "{good}")
       expect coop.ann.post("/fields", details).int_at("warn_days") == good
-      reply = coop.ann.put("{field}/warning", warning_json("{good}"))
+      reply = coop.ann.put("{field.path}/warning", warning_json("{good}"))
       expect reply.status() == 200 and reply.int_at("warn_days") == good
-      expect reply.body == coop.ann.get(field).body
+      expect reply.body == field.show().body
     }
 
     before = coop.ann.get("/fields").body
     for bad in ["-1", "31", "2.5", `"7"`, "null", "true"] {
       details = field_json("Long Acre", north.id, coop.maize, "2027-02-01", warn_days: bad)
       expect coop.ann.post("/fields", details).status() == 400
-      expect coop.ann.put("{field}/warning", warning_json(bad)).status() == 400
+      expect coop.ann.put("{field.path}/warning", warning_json(bad)).status() == 400
     }
 
-    expect coop.ann.put("{field}/warning", `{}`).status() == 400
+    expect coop.ann.put("{field.path}/warning", `{}`).status() == 400
     expect coop.ann.get("/fields").body == before
   })
 }
@@ -116,7 +115,7 @@ test "a field goes on after its variety has left the list" {
     field = coop.plant(north, "2027-02-01")
     expect coop.office.delete("/varieties/{coop.maize}").status() == 204
     north.report("2027-02-28", 12, 24)
-    expect coop.total(field) == "8.000"
+    expect field.total() == "8.000"
   })
 }
 
@@ -126,15 +125,16 @@ test "only its grower can see, change or remove a field" {
     field = coop.plant(add_station(coop.office, "North", 52.5), "2027-02-01")
     for other in [new_grower(coop.office, "bo"), coop.office] {
       expect other.get("/fields").int_at("items.size") == 0
-      expect other.get(field).status() == 404 and other.get("{field}/days").status() == 404
-      expect other.get("{field}/stages").status() == 404
-      expect other.put("{field}/warning", `{"warn_days": 7}`).status() == 404
-      expect other.delete(field).status() == 404
+      expect other.get(field.path).status() == 404
+        and other.get("{field.path}/days").status() == 404
+      expect other.get("{field.path}/stages").status() == 404
+      expect other.put("{field.path}/warning", `{"warn_days": 7}`).status() == 404
+      expect other.delete(field.path).status() == 404
     }
 
-    expect coop.ann.get(field).int_at("warn_days") == 0
-    expect coop.ann.delete(field).status() == 204
-    expect coop.ann.get(field).status() == 404
+    expect field.show().int_at("warn_days") == 0
+    field.remove()
+    expect field.show().status() == 404
   })
 }
 
@@ -149,7 +149,7 @@ test "a removed grower's fields are deleted, and nobody else's are" {
 
     expect coop.office.delete("/growers/{bo}").status() == 204
     expect becomes_true(1m, () => stored_rows("fields").size == 1)
-    expect coop.ann.get(field).status() == 200
+    expect field.show().status() == 200
   })
 }
 

@@ -2,7 +2,8 @@
 import server/access_test { Customer }
 import server/request_search
 import server/scenarios
-import ./scene { add_station, field_json, invite, log_in, maize, with_server }
+import ./scene { add_station, invite, log_in, maize, with_server }
+import ./test_field { field_json }
 
 with scenarios
 

@@ -3,9 +3,10 @@ import server/scenarios { Checkpoint, checkpoint, day, wait }
 import ./heat { Celsius }
 import ./mailbox { Mailbox, open_mailbox }
 import ./scene { Cooperative, TestStation, add_station, log_in, new_grower, wait_until }
+import ./test_field { TestField, add_field, field_json }
 
-// A station, and the path of Ann's field there.
-pub data Site { station: TestStation, field: Text }
+// A station, and Ann's field there.
+pub data Site { station: TestStation, field: TestField }
 
 pub data Network { coop: Cooperative, hill: Site, ridge: Site, valley: Site, mail: Mailbox }
 
@@ -34,41 +35,21 @@ pub fn usual_network() -> Network {
   net = silent_network()
   for site in [net.hill, net.valley] { site.send_backlog(10, 26) }
   wait_until("2027-03-10", "14:01")
-  expect net.progress(net.ridge) == ("24.000", none)
+  expect net.ridge.field.progress() == ("24.000", none)
   net
 }
 
 fn add_site(coop: Cooperative, name: Str, latitude: F64) -> Site {
   station = add_station(coop.office, name, latitude)
-  body = scene.field_json(name, station.id, coop.maize, silent_days[0])
-  Site { field: "/fields/{coop.ann.post("/fields", body).text_at("id")}", station }
+  body = field_json(name, station.id, coop.maize, silent_days[0])
+  Site { field: add_field(coop.ann, body), station }
 }
 
 pub fn Site.send_backlog(self, min: Celsius, max: Celsius) {
   for date in silent_days { @station.report(date, min, max) }
 }
 
-// Returns a field's total and its stage.
-pub fn Network.progress(self, site: Site) -> (Text, Text?) {
-  shown = @coop.ann.get(site.field)
-  stage = if shown.json_at("stage") == "null" { none } else { some(shown.text_at("stage.name")) }
-  (shown.json_at("degree_days"), stage)
-}
-
-// Returns the station that each of a field's estimates came from.
-pub fn Network.sources(self, site: Site) -> List<Text> {
-  days = @coop.ann.get("{site.field}/days")
-  var found = List<Text>()
-  for i in 0..days.int_at("items.size") {
-    if days.json_at("items.{i}.is_estimated") == "true" {
-      found.push(days.text_at("items.{i}.estimated_from"))
-    }
-  }
-
-  found
-}
-
 // Returns the counts at Hill, Ridge and Valley.
 pub fn Network.unmeasured_days(self) -> List<Int> {
-  [@hill, @ridge, @valley].map(site => @coop.ann.get(site.field).int_at("unmeasured_days"))
+  [@hill, @ridge, @valley].map(site => site.field.show().int_at("unmeasured_days"))
 }

@@ -5,8 +5,9 @@ import server/scenarios {
   TestClient, checkpoint, kill, listen_at, run_command, start, start_command,
 }
 import ./main
-import ./scene { add_station, field_json, log_in, set_up, with_server }
+import ./scene { add_station, log_in, set_up, with_server }
 import ./state { database }
+import ./test_field { add_field, field_json }
 
 with scenarios
 
@@ -27,10 +28,10 @@ test "the old office becomes a grower, and its stations' keys outlast its remova
     former_id = former.get("/growers").text_at("items.0.id")
     hill = add_station(former, "Hill", 52.0)
     body = field_json("Yard", hill.id, coop.maize, "2027-02-01")
-    field = "/fields/{former.post("/fields", body).text_at("id")}"
+    field = add_field(former, body)
 
     start_as("successor")
-    expect not is_office(former) and former.get(field).status() == 200
+    expect not is_office(former) and former.get(field.path).status() == 200
     expect former.post("/stations/{hill.id}/key", `{"password": "office password"}`).status() == 403
     hill.report("2027-02-27", 12, 24)
 
@@ -68,13 +69,13 @@ test "naming a former office undoes a mistyped handover" {
   with_server(() => {
     coop = set_up()
     body = field_json("Yard", add_station(coop.office, "Hill", 52.0).id, coop.maize, "2027-02-01")
-    field = "/fields/{coop.office.post("/fields", body).text_at("id")}"
+    field = add_field(coop.office, body)
 
     start_as("ofice")
     mistyped = log_in("ofice")
     start(["OFFICE_EMAIL=office@example.com"])  // OFFICE_PASSWORD is still the other's.
     office = log_in("office")
-    expect is_office(office) and office.get(field).status() == 200
+    expect is_office(office) and office.get(field.path).status() == 200
     expect not is_office(mistyped) and not is_office(log_in("ofice"))
     expect office.delete("/growers/{office.get("/growers").text_at("items.2.id")}").status() == 204
 

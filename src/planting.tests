@@ -1,10 +1,10 @@
 // Correcting a field's planting date.
-import json
 import tasks
 import server/scenarios { OutgoingCall, Reply, checkpoint, power_loss, set_peer, start, wait }
 import ./farm { Farm, new_farm }
 import ./mailbox { open_mailbox }
-import ./scene { add_station, field_json, new_grower, set_up, with_server }
+import ./scene { add_station, new_grower, set_up, with_server }
+import ./test_field { add_field, field_json, listed_dates, planting_json }
 
 with scenarios
 
@@ -15,38 +15,23 @@ fn settled_farm() -> Farm {
   Farm { ..farm, mail: open_mailbox() }
 }
 
-fn planting(on: Str) -> Text { json.object().put("planted_on", on).finish() }
-
-// The date has to be accepted, and the reply has to be the field as it now stands.
-fn Farm.set_planting(self, field: Str, on: Str) -> ignorable Reply {
-  reply = @coop.ann.put("{field}/planting", planting(on))
-  expect reply.status() == 200 and reply.text_at("planted_on") == on
-  expect reply.body == @coop.ann.get(field).body
-  reply
-}
-
-fn Farm.listed_days(self, field: Str) -> List<Text> {
-  days = @coop.ann.get("{field}/days")
-  List.filled_by(days.int_at("items.size"), i => days.text_at("items.{i}.date"))
-}
-
 test "an earlier date adds its days, and is safe to repeat" {
   with_server(() => {
     farm = settled_farm()
-    before = farm.coop.ann.get(farm.acre)
-    reply = farm.set_planting(farm.acre, "2027-03-04")
+    before = farm.acre.show()
+    reply = farm.acre.set_planting("2027-03-04")
     for kept in ["id", "name", "station", "variety", "warn_days"] {
       expect reply.json_at(kept) == before.json_at(kept)
     }
 
     expect reply.json_at("degree_days") == "60.000"
     for round in 0..3 {
-      if round == 1 { farm.set_planting(farm.acre, "2027-03-04") }
+      if round == 1 { farm.acre.set_planting("2027-03-04") }
       if round == 2 { start([]) }
-      expect farm.coop.ann.get(farm.acre).body == reply.body
-      expect farm.listed_days(farm.acre) == List.filled_by(6, i => "2027-03-0{4 + i}")
-      expect farm.dates(farm.acre, "reached_on") == ["2027-03-06", "-", "-"]
-      expect farm.dates(farm.acre, "expected_on") == ["-", "2027-03-10", "2027-03-18"]
+      expect farm.acre.show().body == reply.body
+      expect listed_dates(farm.acre.days()) == List.filled_by(6, i => "2027-03-0{4 + i}")
+      expect farm.acre.stage_dates("reached_on") == ["2027-03-06", "-", "-"]
+      expect farm.acre.stage_dates("expected_on") == ["-", "2027-03-10", "2027-03-18"]
       wait(1m)
       expect farm.mail.subjects() == []
     }
@@ -59,13 +44,13 @@ test "a new date changes no other field, and no station's days" {
     bo = new_grower(farm.coop.office, "bo")
     like = bo.post("/fields", field_json("Acre", farm.hill.id, farm.wheat, "2027-03-05"))
     others = [
-      farm.plant("Other", farm.hill, farm.wheat, "2027-03-05"),
+      farm.plant("Other", farm.hill, farm.wheat, "2027-03-05").path,
       "/stations/{farm.hill.id}/days",
       "/stations/{farm.ridge.id}/days",
     ]
 
     before = others.map(path => farm.coop.ann.get(path).body)
-    farm.set_planting(farm.acre, "2027-03-04")
+    farm.acre.set_planting("2027-03-04")
     expect others.map(path => farm.coop.ann.get(path).body) == before
     expect bo.get("/fields/{like.text_at("id")}").body == like.body
     expect like.json_at("degree_days") == "50.000"
@@ -75,21 +60,21 @@ test "a new date changes no other field, and no station's days" {
 test "later readings count from the new date" {
   with_server(() => {
     farm = settled_farm()
-    expect farm.set_planting(farm.acre, "2027-03-06").json_at("degree_days") == "40.000"
-    expect farm.dates(farm.acre, "reached_on") == ["2027-03-08", "-", "-"]
-    expect farm.next_expected(farm.acre) == "2027-03-12"
+    expect farm.acre.set_planting("2027-03-06").json_at("degree_days") == "40.000"
+    expect farm.acre.stage_dates("reached_on") == ["2027-03-08", "-", "-"]
+    expect farm.acre.next_expected() == "2027-03-12"
 
     farm.hill.report("2027-03-05", 30, 30)
-    expect farm.coop.total(farm.acre) == "40.000"
+    expect farm.acre.total() == "40.000"
     farm.hill.report("2027-03-10", 16, 24)
-    expect farm.coop.total(farm.acre) == "50.000"
+    expect farm.acre.total() == "50.000"
   })
 }
 
 test "a new date that takes the field to a stage sends the usual email" {
   with_server(() => {
     farm = settled_farm()
-    reply = farm.set_planting(farm.acre, "2027-03-01")
+    reply = farm.acre.set_planting("2027-03-01")
     expect reply.json_at("degree_days") == "70.000" and reply.int_at("unmeasured_days") == 2
     expect reply.text_at("stage.name") == "spray"
     wait(1m)
@@ -101,9 +86,9 @@ test "a new date that takes the field to a stage sends the usual email" {
     ]
 
     farm.hill.report("2027-03-02", 16, 24)
-    shown = farm.coop.ann.get(farm.acre)
+    shown = farm.acre.show()
     expect shown.json_at("degree_days") == "80.000" and shown.int_at("unmeasured_days") == 1
-    expect farm.dates(farm.acre, "reached_on")[1] == "2027-03-08"
+    expect farm.acre.stage_dates("reached_on")[1] == "2027-03-08"
   })
 }
 
@@ -111,17 +96,17 @@ test "a new date that brings a stage near sends a warning, but only once" {
   with_server(() => {
     farm = settled_farm()
     details = field_json("Slope", farm.ridge.id, farm.wheat, "2027-03-20", warn_days: "3")
-    slope = "/fields/{farm.coop.ann.post("/fields", details).text_at("id")}"
+    slope = add_field(farm.coop.ann, details)
     expect farm.mail.subjects() == []
 
-    reply = farm.set_planting(slope, "2027-03-08")
+    reply = slope.set_planting("2027-03-08")
     expect reply.json_at("degree_days") == "20.000" and reply.int_at("estimated_days") == 2
     expect reply.int_at("warn_days") == 3
     expect farm.mail.subjects() == ["Slope is nearing emergence"]
     expect farm.mail.emails()[0].body.lines().filter(line => line.starts_with("- "))
       == ["- emergence, at 30 degree-days, expected on 2027-03-10"]
 
-    for on in ["2027-03-20", "2027-03-08"] { farm.set_planting(slope, on) }
+    for on in ["2027-03-20", "2027-03-08"] { slope.set_planting(on) }
     wait(1m)
     expect farm.mail.subjects() == ["Slope is nearing emergence"]
   })
@@ -131,10 +116,10 @@ test "setting the date that a field already has checks for warnings" {
   with_server(() => {
     farm = settled_farm()
     slope = farm.plant("Slope", farm.ridge, farm.wheat, "2027-03-10")
-    farm.set_warn_days(slope, 1)
+    slope.set_warn_days(1)
     wait(24h)
     expect farm.mail.subjects() == []
-    farm.set_planting(slope, "2027-03-10")
+    slope.set_planting("2027-03-10")
     wait(1m)
     expect farm.mail.subjects() == ["Slope is nearing emergence"]
   })
@@ -145,26 +130,25 @@ test "a date in the future leaves the field with no days" {
   with_server(() => {
     farm = settled_farm()
     slope = farm.plant("Slope", farm.ridge, farm.wheat, "2027-03-08")
-    expect farm.coop.total(slope) == "20.000"
-      and farm.coop.ann.get(slope).json_at("stage") == "null"
+    expect slope.total() == "20.000" and slope.show().json_at("stage") == "null"
 
-    reply = farm.set_planting(slope, on)
-    expect reply.json_at("degree_days") == "0.000" and farm.listed_days(slope) == []
+    reply = slope.set_planting(on)
+    expect reply.json_at("degree_days") == "0.000" and listed_dates(slope.days()) == []
     expect reply.int_at("estimated_days") == 0 and reply.int_at("unmeasured_days") == 0
-    expect farm.next_expected(slope) == expected
+    expect slope.next_expected() == expected
   })
 }
 
 test "a later date lowers the total, but the stage stays and isn't announced again" {
   with_server(() => {
     farm = settled_farm()
-    reply = farm.set_planting(farm.acre, "2027-03-09")
+    reply = farm.acre.set_planting("2027-03-09")
     expect reply.json_at("degree_days") == "10.000" and reply.text_at("stage.name") == "emergence"
-    expect farm.dates(farm.acre, "reached_on") == ["-", "-", "-"]
-    expect farm.dates(farm.acre, "expected_on") == ["2027-03-11", "2027-03-15", "2027-03-23"]
+    expect farm.acre.stage_dates("reached_on") == ["-", "-", "-"]
+    expect farm.acre.stage_dates("expected_on") == ["2027-03-11", "2027-03-15", "2027-03-23"]
 
-    farm.set_warn_days(farm.acre, 1)
-    farm.set_planting(farm.acre, "2027-03-05")
+    farm.acre.set_warn_days(1)
+    farm.acre.set_planting("2027-03-05")
     wait(1m)
     expect farm.mail.subjects() == ["Acre is nearing spray"]
   })
@@ -174,8 +158,8 @@ test "a waiting stage email gives the date that the field had then" {
   with_server(() => {
     farm = settled_farm()
     set_peer("smtp", :down)
-    farm.set_planting(farm.acre, "2027-03-03")
-    reply = farm.set_planting(farm.acre, "2027-03-02")
+    farm.acre.set_planting("2027-03-03")
+    reply = farm.acre.set_planting("2027-03-02")
     expect reply.json_at("degree_days") == "70.000" and reply.int_at("unmeasured_days") == 1
 
     set_peer("smtp", :ok)
@@ -194,9 +178,9 @@ test "a waiting warning goes as it stood, unless a new date enters its stage" {
   with_server(() => {
     farm = settled_farm()
     set_peer("smtp", :down)
-    farm.set_planting(farm.acre, "2027-03-06")
-    farm.set_warn_days(farm.acre, 2)
-    farm.set_planting(farm.acre, if is_overtaken { "2027-03-03" } else { "2027-03-20" })
+    farm.acre.set_planting("2027-03-06")
+    farm.acre.set_warn_days(2)
+    farm.acre.set_planting(if is_overtaken { "2027-03-03" } else { "2027-03-20" })
     power_loss()
     start([])
 
@@ -220,25 +204,25 @@ test "a waiting warning goes as it stood, unless a new date enters its stage" {
 test "only its grower can set a field's date, and only to one that's on record" {
   with_server(() => {
     farm = settled_farm()
-    path = "{farm.acre}/planting"
-    before = farm.coop.ann.get(farm.acre).body
+    path = "{farm.acre.path}/planting"
+    before = farm.acre.show().body
 
-    too_early = farm.coop.ann.put(path, planting("2026-03-09"))
+    too_early = farm.coop.ann.put(path, planting_json("2026-03-09"))
     expect too_early.status() == 400 and too_early.contains("before_first_day")
-    for body in [planting("2027-02-30"), `{"planted_on": null}`, "null", `{}`] {
+    for body in [planting_json("2027-02-30"), `{"planted_on": null}`, "null", `{}`] {
       expect farm.coop.ann.put(path, body).status() == 400
     }
 
     for other in [new_grower(farm.coop.office, "bo"), farm.coop.office] {
       for on in ["2027-03-04", "2026-03-09"] {
-        expect other.put(path, planting(on)).status() == 404
+        expect other.put(path, planting_json(on)).status() == 404
       }
     }
 
-    expect farm.hill.modem.put(path, planting("2027-03-04")).status() == 401
-    expect farm.coop.ann.get(farm.acre).body == before
+    expect farm.hill.modem.put(path, planting_json("2027-03-04")).status() == 401
+    expect farm.acre.show().body == before
 
-    reply = farm.set_planting(farm.acre, "2026-03-10")
+    reply = farm.acre.set_planting("2026-03-10")
     expect reply.json_at("degree_days") == "70.000" and reply.int_at("unmeasured_days") == 358
   })
 }
@@ -248,10 +232,9 @@ test "only its grower can set a field's date, and only to one that's on record" 
 fn quick_farm() -> Farm {
   coop = set_up()
   hill = add_station(coop.office, "Hill", 52.0)
-  var farm = Farm { hill, ridge: hill, wheat: coop.maize, mail: open_mailbox(), coop }
-  farm.hill_reports("2027-02-25", "2027-02-28", 15, 15)
-  farm.acre = farm.plant("Acre", farm.hill, farm.wheat, "2027-02-28")
-  farm
+  hill.report_days("2027-02-25", "2027-02-28", 15, 15)
+  acre = add_field(coop.ann, field_json("Acre", hill.id, coop.maize, "2027-02-28"))
+  Farm { hill, ridge: hill, wheat: coop.maize, acre, mail: open_mailbox(), coop }
 }
 
 test "the total matches the date that's shown, when two dates and a reading come at once" {
@@ -260,13 +243,15 @@ test "the total matches the date that's shown, when two dates and a reading come
     dates = ["2027-02-25", "2027-02-27"]
     _ = simulate(only: [], () => tasks.map_index(3, i => {
       if dates.get(i) is some(on) {
-        expect farm.coop.ann.put("{farm.acre}/planting", planting(on)).text_at("planted_on") == on
+        expect farm.coop.ann.put("{farm.acre.path}/planting", planting_json(on))
+            .text_at("planted_on")
+          == on
       } else {
         farm.hill.report("2027-02-26", 18, 18)
       }
     }))
 
-    shown = farm.coop.ann.get(farm.acre)
+    shown = farm.acre.show()
     expect (shown.text_at("planted_on"), shown.json_at("degree_days")) is ("2027-02-25", "23.000")
       | ("2027-02-27", "10.000")
     wait(1m)
@@ -280,18 +265,18 @@ test "whatever fails, a date is saved with its total and its email, or not at al
   with_server(() => {
     farm = quick_farm()
     reply = simulate(() => {
-      sent = farm.coop.ann.put("{farm.acre}/planting", planting("2027-02-25"))
+      sent = farm.coop.ann.put("{farm.acre.path}/planting", planting_json("2027-02-25"))
       wait(1s)
       sent
     })
 
-    shown = farm.coop.ann.get(farm.acre)
+    shown = farm.acre.show()
     is_saved = shown.text_at("planted_on") == "2027-02-25"
     expect is_saved or reply.end is not :status(200)
     expect shown.json_at("degree_days") == if is_saved { "20.000" } else { "5.000" }
 
     // A crash can repeat an email, but it's the same one, even once the date has changed again.
-    farm.set_planting(farm.acre, "2027-02-27")
+    farm.acre.set_planting("2027-02-27")
     wait(30m)
     emails = farm.mail.emails()
     expect Set.of(emails.map(call => call.header("message-id"))).size

@@ -97,18 +97,18 @@ test "a missed day is filled from the nearest neighbour, until its real reading 
     near.report("2027-02-28", 30, 30)
 
     wait_until("2027-03-01", "11:58")
-    expect coop.total(field) == "0.000"
+    expect field.total() == "0.000"
     wait(3m)
-    expect coop.total(field) == "20.000" and coop.ann.get(field).int_at("estimated_days") == 1
-    filled = coop.ann.get("{field}/days")
+    expect field.total() == "20.000" and field.show().int_at("estimated_days") == 1
+    filled = field.days()
     expect filled.json_at("items.0.is_estimated") == "true"
     expect filled.text_at("items.0.estimated_from") == near.id
 
     home.report("2027-02-28", 12, 24)
     near.report("2027-02-28", 29, 29)
-    expect coop.total(field) == "8.000" and coop.ann.get(field).int_at("estimated_days") == 0
-    expect coop.ann.get("{field}/days").json_at("items.0.is_estimated") == "false"
-    expect coop.ann.get(field).text_at("stage.name") == "emergence"
+    expect field.total() == "8.000" and field.show().int_at("estimated_days") == 0
+    expect field.days().json_at("items.0.is_estimated") == "false"
+    expect field.show().text_at("stage.name") == "emergence"
   })
 }
 
@@ -121,14 +121,14 @@ test "an estimate follows late and corrected readings at the neighbours" {
 
     far.report("2027-02-20", 10, 14)
     wait(past_the_hour)
-    expect coop.ann.get("{field}/days").text_at("items.0.estimated_from") == far.id
-    expect coop.total(field) == "2.000"
+    expect field.days().text_at("items.0.estimated_from") == far.id
+    expect field.total() == "2.000"
     near.report("2027-02-20", 10, 16)
-    expect coop.total(field) == "3.000"
+    expect field.total() == "3.000"
     far.report("2027-02-20", 20, 30)
-    expect coop.total(field) == "3.000"
+    expect field.total() == "3.000"
     near.report("2027-02-20", 10, 18)
-    expect coop.total(field) == "4.000"
+    expect field.total() == "4.000"
   })
 }
 
@@ -139,7 +139,7 @@ test "a new station starts with its neighbours' past days" {
     for date in ["2026-03-01", "2027-02-27"] { old_station.report(date, 12, 24) }
     wait(past_the_hour)
     field = coop.plant(add_station(coop.office, "New", 52.5), "2026-03-01")
-    expect coop.total(field) == "16.000" and coop.ann.get(field).int_at("estimated_days") == 2
+    expect field.total() == "16.000" and field.show().int_at("estimated_days") == 2
   })
 }
 
@@ -154,7 +154,7 @@ test "days that were missed while the service was down are filled an hour after 
     wait(day * 5)
     start([])
     wait(1h + 10s)
-    expect coop.total(field) == "16.000"
+    expect field.total() == "16.000"
   })
 }
 
@@ -195,7 +195,7 @@ test "correcting a neighbour's position brings on only the stages that the new t
 
     for (latitude, total) in [(52.4, "18.000"), (25.0, "15.000")] {
       move_station(coop.office, other, latitude)
-      expect coop.total(field) == total and coop.ann.get(field).json_at("stage") == "null"
+      expect field.total() == total and field.show().json_at("stage") == "null"
     }
   })
 }
@@ -215,6 +215,6 @@ test "a station that was added with a mistyped position is filled from its real 
     move_station(coop.office, home, 52.5)
 
     field = coop.plant(home, "2027-02-01")
-    expect coop.total(field) == "8.000" and coop.ann.get(field).json_at("stage") == "null"
+    expect field.total() == "8.000" and field.show().json_at("stage") == "null"
   })
 }

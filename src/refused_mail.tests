@@ -2,9 +2,8 @@
 import server/scenarios { Behavior, TestClient, checkpoint, day, set_peer, set_peer_behavior, wait }
 import ./farm { new_farm }
 import ./network { usual_network }
-import ./scene {
-  Cooperative, TestStation, add_station, field_json, new_grower, set_up, with_server,
-}
+import ./scene { Cooperative, TestStation, add_station, new_grower, set_up, with_server }
+import ./test_field { field_json }
 
 with scenarios
 
@@ -27,7 +26,7 @@ test "a warning that was refused for three days arrives once" {
     farm = new_farm()
     wait(5s)
     set_peer("smtp", :status(550))
-    farm.set_warn_days(farm.acre, 7)
+    farm.acre.set_warn_days(7)
     wait(day * 3)
 
     set_peer("smtp", :ok)

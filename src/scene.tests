@@ -8,6 +8,7 @@ import server/scenarios {
 import ./heat { Celsius }
 import ./main
 import ./samples
+import ./test_field { TestField, add_field, field_json }
 
 pub fn with_server(scene: fn()) {
   scenarios.run(
@@ -102,24 +103,10 @@ pub fn TestStation.report(self, date: Str, min: Celsius, max: Celsius) {
   expect @post(date, min, max).status() == 200
 }
 
-// `warn_days` is any JSON, so that a test can send a bad value. It's left out unless it's given.
-pub fn field_json(
-  name: Str,
-  station: Str,
-  variety: Str,
-  planted_on: Str,
-  warn_days: Str? = none,
-) -> Text {
-  var field = json.object()
-    .put("name", name)
-    .put("station", station)
-    .put("variety", variety)
-    .put("planted_on", planted_on)
-  if warn_days is some(value) { field = field.raw("warn_days", value) }
-  field.finish()
+// Reports the same temperatures for each date from `first` to `last`.
+pub fn TestStation.report_days(self, first: Str, last: Str, min: Celsius, max: Celsius) {
+  for date in samples.date(first).through(samples.date(last)) { @report("{date}", min, max) }
 }
-
-pub fn warning_json(warn_days: Str) -> Text { json.object().raw("warn_days", warn_days).finish() }
 
 // A cooperative with one variety, maize, and one grower, Ann.
 pub data Cooperative { office: TestClient, ann: TestClient, maize: Text }
@@ -133,9 +120,7 @@ pub fn set_up() -> Cooperative {
   }
 }
 
-// Adds a field of maize for Ann, and returns its path.
-pub fn Cooperative.plant(self, station: TestStation, on: Str) -> Text {
-  "/fields/{@ann.post("/fields", field_json("Long Acre", station.id, @maize, on)).text_at("id")}"
+// Adds a field of maize for Ann.
+pub fn Cooperative.plant(self, station: TestStation, on: Str) -> TestField {
+  add_field(@ann, field_json("Long Acre", station.id, @maize, on))
 }
-
-pub fn Cooperative.total(self, field: Str) -> Text { @ann.get(field).json_at("degree_days") }

@@ -66,10 +66,10 @@ test "an email gives the date that a stage came, as it stood when the field ente
       .has("- emergence, at 30 degree-days, on 2027-03-07")
 
     set_peer("smtp", :down)
-    farm.hill_reports("2027-03-05", "2027-03-09", 30, 30)
+    farm.hill.report_days("2027-03-05", "2027-03-09", 30, 30)
     farm.hill.report("2027-03-05", 10, 10)
     farm.hill.report("2027-03-10", 30, 30)
-    expect farm.dates(farm.acre, "reached_on") == ["2027-03-07", "2027-03-10", "-"]
+    expect farm.acre.stage_dates("reached_on") == ["2027-03-07", "2027-03-10", "-"]
 
     set_peer("smtp", :ok)
     wait(1m)
@@ -108,7 +108,7 @@ test "an email outlasts an outage and a power loss, unless its field is removed"
 
     set_peer("smtp", :down)
     _ = coop.plant(north, "2027-02-01")
-    expect coop.ann.delete(coop.plant(north, "2027-02-01")).status() == 204
+    coop.plant(north, "2027-02-01").remove()
     wait(1h)
     power_loss()
     start([])
@@ -160,13 +160,13 @@ test "whatever fails, an acknowledged day is kept, a retry counts once, and the 
       sent
     })
 
-    saved = coop.ann.get("{field}/days")
+    saved = field.days()
     for i, reply in replies {
       if reply.end is :status(200) { expect saved.contains(dates[i]) }
     }
 
     for date in dates { north.report(date, 20, 24) }
-    expect coop.total(field) == "24.000"
+    expect field.total() == "24.000"
 
     // A crash can repeat an email, but a mailbox can tell by its id that it's the same one.
     expect becomes_true(30m, () => not mail.emails().is_empty())

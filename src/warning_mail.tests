@@ -1,19 +1,20 @@
 import tasks
 import server/scenarios { OutgoingCall, checkpoint, day, power_loss, set_peer, start, wait }
-import ./farm { Farm, add_variety, date_at, new_farm }
+import ./farm { Farm, add_variety, new_farm }
 import ./heat { Celsius }
 import ./mailbox { open_mailbox }
 import ./samples
-import ./scene { add_station, field_json, move_station, set_up, with_server }
+import ./scene { add_station, move_station, set_up, with_server }
+import ./test_field { add_field, date_at, field_json }
 
 with scenarios
 
 test "a stage is warned of once, however its forecast or warn_days moves" {
   with_server(() => {
     farm = new_farm()
-    farm.set_warn_days(farm.acre, 3)
+    farm.acre.set_warn_days(3)
     expect farm.mail.warning_subjects() == []
-    farm.set_warn_days(farm.acre, 4)
+    farm.acre.set_warn_days(4)
     expect farm.mail.warning_subjects() == ["Acre is nearing spray"]
     expect farm.mail.warnings()[0].body.lines() == [
       "Acre (Wheat, planted on 2027-03-05) is nearing:",
@@ -26,20 +27,20 @@ test "a stage is warned of once, however its forecast or warn_days moves" {
 
     farm.hill.report("2027-03-03", 5, 9)
     farm.hill.report("2027-03-03", 16, 24)
-    for days in [0, 30] { farm.set_warn_days(farm.acre, days) }
+    for days in [0, 30] { farm.acre.set_warn_days(days) }
     start([])
-    farm.set_warn_days(farm.acre, 30)
+    farm.acre.set_warn_days(30)
     expect farm.mail.warning_subjects() == ["Acre is nearing spray"]
-    expect farm.coop.total(farm.acre) == "50.000"
-    expect farm.coop.ann.get(farm.acre).text_at("stage.name") == "emergence"
+    expect farm.acre.total() == "50.000"
+    expect farm.acre.show().text_at("stage.name") == "emergence"
   })
 }
 
 test "a stage that's entered gets no warning, though it's expected again" {
   with_server(() => {
     farm = new_farm()
-    farm.hill_reports("2027-03-05", "2027-03-07", 10, 10)
-    farm.set_warn_days(farm.acre, 7)
+    farm.hill.report_days("2027-03-05", "2027-03-07", 10, 10)
+    farm.acre.set_warn_days(7)
     expect farm.mail.warning_subjects() == []
   })
 }
@@ -64,7 +65,7 @@ test "a stage that's expected in the past gets no warning" {
   (last, planted_on) = each(("2027-02-28", "2027-02-24"), ("2027-03-08", "2027-02-28"))
   with_server(() => {
     farm = new_farm(first: "2027-02-22", last, planted_on)
-    farm.set_warn_days(farm.acre, 7)
+    farm.acre.set_warn_days(7)
     expect farm.mail.warning_subjects() == []
   })
 }
@@ -72,25 +73,25 @@ test "a stage that's expected in the past gets no warning" {
 // Hill has only sent 24 to 26 February, and Ann wants a week's notice of spray.
 fn farm_behind() -> Farm {
   farm = new_farm("2027-02-24", "2027-02-26", planted_on: "2027-02-24", spray_at: "200")
-  farm.set_warn_days(farm.acre, 7)
+  farm.acre.set_warn_days(7)
   farm
 }
 
 test "the warm start of a backlog doesn't use up a warning" {
   with_server(() => {
     farm = farm_behind()
-    farm.hill_reports("2027-02-27", "2027-03-02", 16, 24)
-    farm.hill_reports("2027-03-03", "2027-03-09", 10, 16)
+    farm.hill.report_days("2027-02-27", "2027-03-02", 16, 24)
+    farm.hill.report_days("2027-03-03", "2027-03-09", 10, 16)
     expect farm.mail.warning_subjects() == []
-    expect farm.coop.total(farm.acre) == "91.000" and farm.next_expected(farm.acre) == "2027-04-15"
+    expect farm.acre.total() == "91.000" and farm.acre.next_expected() == "2027-04-15"
   })
 }
 
 test "a backlog raises its warning once it's within two days of today" {
   with_server(() => {
     farm = farm_behind()
-    farm.hill_reports("2027-02-27", "2027-03-07", 16, 24)
-    expect farm.mail.warning_subjects() == [] and farm.next_expected(farm.acre) == "2027-03-15"
+    farm.hill.report_days("2027-02-27", "2027-03-07", 16, 24)
+    expect farm.mail.warning_subjects() == [] and farm.acre.next_expected() == "2027-03-15"
 
     farm.hill.report("2027-03-08", 16, 24)
     expect farm.mail.warning_subjects() == ["Acre is nearing spray"]
@@ -108,8 +109,8 @@ test "a warning is dropped if its field enters the stage before the relay is bac
     farm = new_farm()
     wait(5s)
     set_peer("smtp", :down)
-    farm.set_warn_days(farm.acre, 7)
-    if is_hot { farm.hill_reports("2027-03-07", "2027-03-10", 30, 30) }
+    farm.acre.set_warn_days(7)
+    if is_hot { farm.hill.report_days("2027-03-07", "2027-03-10", 30, 30) }
     wait(1h)
 
     mail = open_mailbox()
@@ -130,7 +131,7 @@ test "a day before planting can bring on a warning, at its own station or as an 
     farm = new_farm()
     slope = farm.plant("Slope", farm.ridge, farm.wheat, "2027-03-05")
     farm.hill.report("2027-03-03", 5, 9)
-    for field in [farm.acre, slope] { farm.set_warn_days(field, 4) }
+    for field in [farm.acre, slope] { field.set_warn_days(4) }
     expect farm.mail.warning_subjects() == []
 
     farm.hill.report("2027-03-03", 16, 24)
@@ -144,9 +145,9 @@ test "with warn_days 0 there's no warning, even of a stage that's expected today
     farm = new_farm()
     field = farm.plant("Like", farm.hill, add_variety(farm.coop, [("a", "60")]), "2027-03-05")
     farm.hill.report("2027-03-03", 17, 24)
-    farm.set_warn_days(field, 0)
-    expect farm.next_expected(field) == "2027-03-10" and farm.mail.warning_subjects() == []
-    farm.set_warn_days(field, 1)
+    field.set_warn_days(0)
+    expect field.next_expected() == "2027-03-10" and farm.mail.warning_subjects() == []
+    field.set_warn_days(1)
     expect farm.mail.warning_subjects() == ["Like is nearing a"]
   })
 }
@@ -154,11 +155,11 @@ test "with warn_days 0 there's no warning, even of a stage that's expected today
 test "time passing checks nothing, but setting the same warn_days does" {
   with_server(() => {
     farm = new_farm()
-    farm.set_warn_days(farm.acre, 3)
+    farm.acre.set_warn_days(3)
     wait(day)
     farm.hill.report("2027-03-09", 16, 24)
     expect farm.mail.warning_subjects() == []
-    farm.set_warn_days(farm.acre, 3)
+    farm.acre.set_warn_days(3)
     expect farm.mail.warning_subjects() == ["Acre is nearing spray"]
     expect farm.mail.warnings()[0].body.contains("0 estimated days and 1 unmeasured day.")
   })
@@ -169,8 +170,8 @@ test "a later stage's warning doesn't use up an earlier one's" {
     farm = new_farm(first: "2027-03-02", last: "2027-03-08")
     close = add_variety(farm.coop, [("a", "50"), ("b", "60")])
     field = farm.plant("Like", farm.hill, close, "2027-03-05")
-    farm.set_warn_days(field, 7)
-    expect farm.dates(field, "expected_on") == ["2027-03-09", "2027-03-10"]
+    field.set_warn_days(7)
+    expect field.stage_dates("expected_on") == ["2027-03-09", "2027-03-10"]
     expect farm.mail.warning_subjects() == ["Like is nearing b"]
 
     farm.hill.report("2027-03-09", 10, 10)
@@ -185,7 +186,7 @@ test "a day that enters one stage and nears another sends two emails" {
     close = add_variety(farm.coop, [("a", "70"), ("b", "90")])
     field = farm.plant("Like", farm.hill, close, "2027-03-05")
     farm.hill.report("2027-03-03", 5, 9)
-    farm.set_warn_days(field, 1)
+    field.set_warn_days(1)
 
     wait(day)
     mail = open_mailbox()
@@ -202,7 +203,7 @@ test "a corrected position is judged once all of its estimates are made again" {
     far.report("2027-03-08", 30, 30)
     far.report("2027-03-09", last_day, last_day)
     slope = farm.plant("Slope", farm.ridge, farm.wheat, "2027-03-05")
-    farm.set_warn_days(slope, 3)
+    slope.set_warn_days(3)
 
     // The hot day alone would bring spray within three days.
     move_station(farm.coop.office, farm.ridge, 52.9)
@@ -217,12 +218,12 @@ test "a warning outlasts an outage and a power loss as it was, unless its field 
     farm = new_farm()
     slope = farm.plant("Slope", farm.ridge, farm.wheat, "2027-03-09")
     set_peer("smtp", :down)
-    for field in [farm.acre, slope] { farm.set_warn_days(field, 30) }
-    expect farm.coop.ann.delete(farm.acre).status() == 204
+    for field in [farm.acre, slope] { field.set_warn_days(30) }
+    farm.acre.remove()
 
     // This enters the first of the two stages that it names.
     farm.hill.report("2027-03-10", 30, 30)
-    farm.set_warn_days(slope, 0)
+    slope.set_warn_days(0)
     power_loss()
     start([])
 
@@ -250,7 +251,7 @@ test "a warning is tried for 14 days, and no longer" {
   with_server(() => {
     farm = new_farm()
     set_peer("smtp", :down)
-    farm.set_warn_days(farm.acre, 7)
+    farm.acre.set_warn_days(7)
     wait(outage)
     set_peer("smtp", :ok)
     wait(day)
@@ -263,21 +264,20 @@ test "a warning is tried for 14 days, and no longer" {
 fn quick_farm() -> Farm {
   coop = set_up()
   hill = add_station(coop.office, "Hill", 52.0)
-  var farm = Farm { hill, ridge: hill, wheat: coop.maize, mail: open_mailbox(), coop }
-  farm.hill_reports("2027-02-25", "2027-02-28", 12, 16)
-  farm.acre = farm.plant("Acre", farm.hill, farm.wheat, "2027-03-01")
-  farm
+  hill.report_days("2027-02-25", "2027-02-28", 12, 16)
+  acre = add_field(coop.ann, field_json("Acre", hill.id, coop.maize, "2027-03-01"))
+  Farm { hill, ridge: hill, wheat: coop.maize, acre, mail: open_mailbox(), coop }
 }
 
 test "callers who act at the same time raise one warning" {
   with_server(() => {
     farm = quick_farm()
-    farm.set_warn_days(farm.acre, 3)
+    farm.acre.set_warn_days(3)
     expect farm.mail.warning_subjects() == []
 
     // Any one of these makes emergence due.
     _ = simulate(only: [], () => tasks.map_index(4, i => {
-      if i < 2 { farm.set_warn_days(farm.acre, 4) } else { farm.hill.report("2027-03-01", 16, 20) }
+      if i < 2 { farm.acre.set_warn_days(4) } else { farm.hill.report("2027-03-01", 16, 20) }
     }))
 
     expect farm.mail.warning_subjects() == ["Acre is nearing emergence"]
@@ -289,12 +289,12 @@ test "whatever fails, a stage gets one warning" {
   with_server(() => {
     farm = quick_farm()
     simulate(() => {
-      _ = farm.coop.ann.put("{farm.acre}/warning", `{"warn_days": 7}`)
+      _ = farm.coop.ann.put("{farm.acre.path}/warning", `{"warn_days": 7}`)
       wait(1s)
     })
 
     // A crash can repeat an email, but a mailbox can tell by its id that it's the same one.
-    farm.set_warn_days(farm.acre, 7)
+    farm.acre.set_warn_days(7)
     wait(30m)
     expect Set.of(farm.mail.warnings().map(call => call.header("message-id"))).size == 1
   })

@@ -7,8 +7,9 @@ import server/scenarios {
 import ./heat { Celsius }
 import ./model { BacklogWait, Email, Grower, Model, Step, day_numbered, opening }
 import ./scene {
-  Cooperative, TestStation, add_station, field_json, move_station, new_grower, set_up, with_server,
+  Cooperative, TestStation, add_station, move_station, new_grower, set_up, with_server,
 }
+import ./test_field { TestField, add_field, field_json, planting_json, warning_json }
 
 with scenarios
 
@@ -21,7 +22,7 @@ data Service {
   coop: Cooperative,
   growers: List<TestClient>,
   stations: List<TestStation> = [],
-  fields: List<Text> = [],  // their paths
+  fields: List<TestField> = [],
   plain: Model,
 }
 
@@ -35,23 +36,25 @@ fn Service.take_step(edit self, step: Step) {
     :add_field(grower, station, planted) => {
       name = "Field {@fields.size}"
       body = field_json(name, @stations[station % count].id, @coop.maize, "{day_numbered(planted)}")
-      @fields.push("/fields/{@growers[Int(grower)].post("/fields", body).text_at("id")}")
+      @fields.push(add_field(@growers[Int(grower)], body))
     }
     :remove_field(number) => {
       field = @plain.fields[number % @fields.size]
-      reply = @growers[Int(field.grower)].delete(@fields[number % @fields.size])
+      reply = @growers[Int(field.grower)].delete(@fields[number % @fields.size].path)
       expect reply.status() == if field.is_removed { 404 } else { 204 }
     }
     :set_planting(number, planted) => {
       field = @plain.fields[number % @fields.size]
-      body = json.object().put("planted_on", day_numbered(planted)).finish()
-      reply = @growers[Int(field.grower)].put("{@fields[number % @fields.size]}/planting", body)
+      body = planting_json("{day_numbered(planted)}")
+      reply =
+        @growers[Int(field.grower)].put("{@fields[number % @fields.size].path}/planting", body)
       expect reply.status() == if field.is_removed { 404 } else { 200 }
     }
     :set_warning(number, days) => {
       field = @plain.fields[number % @fields.size]
-      setting = json.object().put("warn_days", days).finish()
-      reply = @growers[Int(field.grower)].put("{@fields[number % @fields.size]}/warning", setting)
+      setting = warning_json("{days}")
+      reply =
+        @growers[Int(field.grower)].put("{@fields[number % @fields.size].path}/warning", setting)
       expect reply.status() == if field.is_removed { 404 } else { 200 }
     }
     :post(station, on, a, b) => {
@@ -74,7 +77,7 @@ fn Service.take_step(edit self, step: Step) {
 
 fn Service.check_fields(self) {
   for i, field in @plain.fields {
-    shown = @growers[Int(field.grower)].get(@fields[i])
+    shown = @fields[i].show()
     expect shown.status() == if field.is_removed { 404 } else { 200 }
     if field.is_removed { continue }
 
@@ -93,7 +96,7 @@ fn Service.check_fields(self) {
 
 fn Service.check_calendar(self, number: Size, shown: Reply) {
   field = @plain.fields[number]
-  calendar = @growers[Int(field.grower)].get("{@fields[number]}/stages")
+  calendar = @fields[number].stages()
   for stage in 0..3 {
     expect calendar.json_at("stages.{stage}.is_entered") == "{stage < field.stages_reached}"
     expect calendar.json_at("stages.{stage}.reached_on") == as_json(@plain.reached_on(field, stage))
@@ -116,7 +119,7 @@ fn as_json(on: Int?) -> Text { json.quote("{day_numbered(on else return "null")}
 fn Service.check_days_are_accounted_for(self, number: Size, shown: Reply) {
   field = @plain.fields[number]
   awaited = "{day_numbered(@plain.days_over())}"
-  listed = @growers[Int(field.grower)].get("{@fields[number]}/days")
+  listed = @fields[number].days()
   var measured = 0
   for row in 0..listed.int_at("items.size") {
     is_overdue = listed.text_at("items.{row}.date") < awaited
