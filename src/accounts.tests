@@ -1,7 +1,7 @@
 import json
 import server/scenarios { anonymous }
 import ./main
-import ./scene { maize, mailed_code, new_grower, with_server }
+import ./scene { maize_json, mailed_code, new_grower, with_server }
 
 with scenarios
 
@@ -11,7 +11,7 @@ test "an invited grower logs in, and can't do the office's work" {
     ann = new_grower(office, "ann")
     expect office.get("/growers").contains("ann@example.com")
     expect ann.get("/varieties").status() == 200
-    expect ann.post("/varieties", maize).status() == 403
+    expect ann.post("/varieties", maize_json()).status() == 403
     expect ann.post("/growers", `{"email": "bo@example.com"}`).status() == 403
     expect ann.get("/growers").status() == 403
 

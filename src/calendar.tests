@@ -1,5 +1,5 @@
 import server/scenarios
-import ./farm { add_variety, new_farm }
+import ./farm { new_farm }
 import ./scene { add_station, move_station, with_server }
 import ./test_field { date_at }
 
@@ -37,8 +37,8 @@ test "a stage that was entered is expected again while the total is below it" {
 test "the dates that stages came follow late readings, estimates and corrections" {
   with_server(() => {
     farm = new_farm(first: "2027-03-06")
-    close = add_variety(farm.coop, [("a", "20"), ("b", "25"), ("c", "30"), ("d", "40.001")])
-    slope = farm.plant("Slope", farm.ridge, close, "2027-03-05")
+    close = farm.add_wheat([("a", "20"), ("b", "25"), ("c", "30"), ("d", "40.001")])
+    slope = farm.coop.plant(farm.ridge, "2027-03-05", "Slope", close)
     expect slope.stage_dates("reached_on") == ["2027-03-07", "2027-03-08", "2027-03-08", "-"]
 
     farm.hill.report("2027-03-05", 30, 30)
@@ -58,8 +58,8 @@ test "the dates that stages came follow late readings, estimates and corrections
 test "a forecast goes up to 60 days past the latest day" {
   with_server(() => {
     farm = new_farm()
-    late = add_variety(farm.coop, [("a", "650"), ("b", "650.001"), ("c", "9223372036854775.807")])
-    field = farm.plant("Like", farm.hill, late, "2027-03-05")
+    late = farm.add_wheat([("a", "650"), ("b", "650.001"), ("c", "9223372036854775.807")])
+    field = farm.coop.plant(farm.hill, "2027-03-05", "Like", late)
     expect field.stage_dates("expected_on") == ["2027-05-08", "-", "-"]
   })
 }
@@ -67,7 +67,7 @@ test "a forecast goes up to 60 days past the latest day" {
 test "the pace counts days before planting, and isn't rounded" {
   with_server(() => {
     farm = new_farm()
-    like = farm.plant("Like", farm.hill, add_variety(farm.coop, [("a", "110")]), "2027-03-05")
+    like = farm.coop.plant(farm.hill, "2027-03-05", "Like", farm.add_wheat([("a", "110")]))
     farm.hill.report("2027-03-03", 5, 9)
     expect farm.acre.total() == "50.000"
     expect farm.acre.next_expected() == "2027-03-15"
@@ -85,7 +85,7 @@ test "a forecast goes by estimates too, and starts no sooner than planting" {
   )
   with_server(() => {
     farm = new_farm()
-    expect farm.plant("Slope", farm.ridge, farm.wheat, planted_on).next_expected() == expected
+    expect farm.coop.plant(farm.ridge, planted_on, "Slope").next_expected() == expected
   })
 }
 
@@ -110,7 +110,7 @@ test "a stage may be expected in the past, if readings are behind" {
 test "nothing is expected after a cold week, or after the last stage" {
   with_server(() => {
     farm = new_farm()
-    _ = farm.plant("Done", farm.hill, add_variety(farm.coop, [("a", "50")]), "2027-03-05")
+    _ = farm.coop.plant(farm.hill, "2027-03-05", "Done", farm.add_wheat([("a", "50")]))
     listed = farm.coop.ann.get("/fields")
     expect date_at(listed, "items.0.next_stage_expected_on") == "2027-03-14"
     expect date_at(listed, "items.1.next_stage_expected_on") == "-"

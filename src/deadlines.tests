@@ -4,6 +4,7 @@ import server/scenarios { day, kill, move_clock, start, wait }
 import ./network { Network, silent_network, usual_network }
 import ./scene { TestStation, add_station, log_in, server_time, wait_until, with_server }
 import ./samples
+import ./test_field { listed_dates }
 
 with scenarios
 
@@ -91,7 +92,7 @@ fn after_wrong_clock(days_ahead: Int, meanwhile: fn(Network)) -> Network {
   wait(15s)
   move_clock(day * -days_ahead)
 
-  net.coop.ann = log_in("ann")  // Her session may have expired.
+  net.log_in_again()
   net
 }
 
@@ -138,7 +139,7 @@ test "a start under a wrong clock neither skips the wait nor puts estimates off 
     wait(30s)
     move_clock(error * -1)
 
-    net.coop.ann = log_in("ann")
+    net.log_in_again()
     added = add_station(log_in("office"), "New", 52.3)
     wait_until("2027-03-11", "14:59")
     expect net.ridge.field.progress() == ("24.000", none)
@@ -218,8 +219,7 @@ fn Watch.records(self) -> List<List<Date>> {
   wait(10s)
   office = log_in("office")
   @stations.map(station => {
-    listed = office.get("/stations/{station.id}/days")
-    List.filled_by(listed.int_at("items.size"), i => samples.date(listed.text_at("items.{i}.date")))
+    listed_dates(office.get("/stations/{station.id}/days")).map(date => samples.date(date))
   })
 }
 

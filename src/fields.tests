@@ -49,7 +49,7 @@ test "wherever a field is shown, it counts the overdue days that no station meas
     coop = set_up()
     north = add_station(coop.office, "North", 52.5)
     wait_until("2027-03-10", "13:00")
-    added = coop.ann.post("/fields", field_json("Long Acre", north.id, coop.maize, "2027-03-07"))
+    added = coop.ann.post("/fields", field_json("Long Acre", north.id, coop.variety, "2027-03-07"))
     expect added.int_at("unmeasured_days") == 3
 
     fields = ["2027-03-10", "2027-03-20", "9999-12-31"].map(date => coop.plant(north, date))
@@ -70,9 +70,9 @@ test "a field needs a station, a variety and a date that's on record" {
     coop = set_up()
     north = add_station(coop.office, "North", 52.5)
     for body in [
-      field_json("Long Acre", "unknown", coop.maize, "2027-02-01"),
+      field_json("Long Acre", "unknown", coop.variety, "2027-02-01"),
       field_json("Long Acre", north.id, "unknown", "2027-02-01"),
-      field_json("Long Acre", north.id, coop.maize, "2026-02-28"),
+      field_json("Long Acre", north.id, coop.variety, "2026-02-28"),
     ] {
       expect coop.ann.post("/fields", body).status() == 400
     }
@@ -89,7 +89,7 @@ test "warn_days is a whole number from 0 to 30, which is 0 unless it's given" {
     expect field.show().int_at("warn_days") == 0
 
     for good in [0, 30, 7] {
-      details = field_json("Long Acre", north.id, coop.maize, "2027-02-01", warn_days: "{good}")
+      details = field_json("Long Acre", north.id, coop.variety, "2027-02-01", warn_days: "{good}")
       expect coop.ann.post("/fields", details).int_at("warn_days") == good
       reply = coop.ann.put("{field.path}/warning", warning_json("{good}"))
       expect reply.status() == 200 and reply.int_at("warn_days") == good
@@ -98,7 +98,7 @@ test "warn_days is a whole number from 0 to 30, which is 0 unless it's given" {
 
     before = coop.ann.get("/fields").body
     for bad in ["-1", "31", "2.5", `"7"`, "null", "true"] {
-      details = field_json("Long Acre", north.id, coop.maize, "2027-02-01", warn_days: bad)
+      details = field_json("Long Acre", north.id, coop.variety, "2027-02-01", warn_days: bad)
       expect coop.ann.post("/fields", details).status() == 400
       expect coop.ann.put("{field.path}/warning", warning_json(bad)).status() == 400
     }
@@ -113,7 +113,7 @@ test "a field goes on after its variety has left the list" {
     coop = set_up()
     north = add_station(coop.office, "North", 52.5)
     field = coop.plant(north, "2027-02-01")
-    expect coop.office.delete("/varieties/{coop.maize}").status() == 204
+    expect coop.office.delete("/varieties/{coop.variety}").status() == 204
     north.report("2027-02-28", 12, 24)
     expect field.total() == "8.000"
   })
@@ -144,7 +144,7 @@ test "a removed grower's fields are deleted, and nobody else's are" {
     north = add_station(coop.office, "North", 52.5)
     field = coop.plant(north, "2027-02-01")
     bo = scene.invite(coop.office, "bo")
-    body = field_json("Bo's", north.id, coop.maize, "2027-02-01")
+    body = field_json("Bo's", north.id, coop.variety, "2027-02-01")
     expect scene.log_in("bo").post("/fields", body).status() == 201
 
     expect coop.office.delete("/growers/{bo}").status() == 204
@@ -159,12 +159,12 @@ test "nobody else can tell that Ann has a field, or that it has advanced" {
     coop = set_up()
     bo = new_grower(coop.office, "bo")
     north = add_station(coop.office, "North", 52.5)
-    expect bo.post("/fields", field_json("Bo's", north.id, coop.maize, "2027-02-01")).status()
+    expect bo.post("/fields", field_json("Bo's", north.id, coop.variety, "2027-02-01")).status()
       == 201
     _ = worlds.secretly(
       owner: coop.ann,
       outsiders: [bo, coop.office, north.modem, anonymous()],
-      () => coop.ann.post("/fields", field_json("Long Acre", north.id, coop.maize, "2027-02-01")),
+      () => coop.ann.post("/fields", field_json("Long Acre", north.id, coop.variety, "2027-02-01")),
     )
 
     north.report("2027-02-10", 30, 30)

@@ -2,7 +2,7 @@
 import server/access_test { Customer }
 import server/request_search
 import server/scenarios
-import ./scene { add_station, invite, log_in, maize, with_server }
+import ./scene { add_station, add_variety, invite, log_in, maize_json, with_server }
 import ./test_field { field_json }
 
 with scenarios
@@ -13,7 +13,7 @@ fn set_up_customer(name: Str) -> Customer {
   _ = invite(office, name)
   (grower, spare) = (log_in(name), log_in(name))
 
-  variety = office.post("/varieties", maize).text_at("id")
+  variety = add_variety(office, maize_json())
   station = add_station(office, "North", 52.5)
   station.report("2027-02-20", 30, 30)
   body = field_json("{name}'s field", station.id, variety, "2027-02-01")

@@ -2,25 +2,23 @@
 import server/scenarios { Checkpoint, checkpoint, day, wait }
 import ./heat { Celsius }
 import ./mailbox { Mailbox, open_mailbox }
-import ./scene { Cooperative, TestStation, add_station, log_in, new_grower, wait_until }
+import ./scene {
+  Cooperative, TestStation, add_station, log_in, new_grower, set_up_growing, variety_json,
+  wait_until,
+}
 import ./test_field { TestField, add_field, field_json }
 
-// A station, and Ann's field there.
+// A station, and Ann's field of beans there, which has the same name.
 pub data Site { station: TestStation, field: TestField }
 
 pub data Network { coop: Cooperative, hill: Site, ridge: Site, valley: Site, mail: Mailbox }
-
-const beans =
-  `{"name": "Beans", "base": 10, "cap": 30, "stages": [{"name": "spray", "threshold": 30}]}`
 
 pub const silent_days: List<Text> = ["2027-03-07", "2027-03-08", "2027-03-09"]
 
 // Goes to 13:00 on 10 March. No station has posted, and each has a field from 7 March.
 pub fn silent_network() -> Network {
   wait_until("2027-03-10", "13:00")
-  office = log_in("office")
-  variety = office.post("/varieties", beans).text_at("id")
-  coop = Cooperative { office, ann: new_grower(office, "ann"), maize: variety }
+  coop = set_up_growing(variety_json("Beans", [("spray", "30")]))
   Network {
     hill: add_site(coop, "Hill", 52.0),
     ridge: add_site(coop, "Ridge", 52.1),
@@ -41,8 +39,7 @@ pub fn usual_network() -> Network {
 
 fn add_site(coop: Cooperative, name: Str, latitude: F64) -> Site {
   station = add_station(coop.office, name, latitude)
-  body = field_json(name, station.id, coop.maize, silent_days[0])
-  Site { field: add_field(coop.ann, body), station }
+  Site { field: coop.plant(station, silent_days[0], name), station }
 }
 
 pub fn Site.send_backlog(self, min: Celsius, max: Celsius) {
@@ -52,4 +49,12 @@ pub fn Site.send_backlog(self, min: Celsius, max: Celsius) {
 // Returns the counts at Hill, Ridge and Valley.
 pub fn Network.unmeasured_days(self) -> List<Int> {
   [@hill, @ridge, @valley].map(site => site.field.show().int_at("unmeasured_days"))
+}
+
+// Ann's session may expire when the clock moves.
+pub fn Network.log_in_again(edit self) {
+  @coop.ann = log_in("ann")
+  @hill.field.grower = @coop.ann
+  @ridge.field.grower = @coop.ann
+  @valley.field.grower = @coop.ann
 }

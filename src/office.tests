@@ -27,7 +27,7 @@ test "the old office becomes a grower, and its stations' keys outlast its remova
     former = coop.office
     former_id = former.get("/growers").text_at("items.0.id")
     hill = add_station(former, "Hill", 52.0)
-    body = field_json("Yard", hill.id, coop.maize, "2027-02-01")
+    body = field_json("Yard", hill.id, coop.variety, "2027-02-01")
     field = add_field(former, body)
 
     start_as("successor")
@@ -68,7 +68,7 @@ test "the log says why a start changed no roles" {
 test "naming a former office undoes a mistyped handover" {
   with_server(() => {
     coop = set_up()
-    body = field_json("Yard", add_station(coop.office, "Hill", 52.0).id, coop.maize, "2027-02-01")
+    body = field_json("Yard", add_station(coop.office, "Hill", 52.0).id, coop.variety, "2027-02-01")
     field = add_field(coop.office, body)
 
     start_as("ofice")

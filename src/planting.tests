@@ -1,7 +1,7 @@
 // Correcting a field's planting date.
 import tasks
 import server/scenarios { OutgoingCall, Reply, checkpoint, power_loss, set_peer, start, wait }
-import ./farm { Farm, new_farm }
+import ./farm { Farm, new_farm, new_plot }
 import ./mailbox { open_mailbox }
 import ./scene { add_station, new_grower, set_up, with_server }
 import ./test_field { add_field, field_json, listed_dates, planting_json }
@@ -42,9 +42,9 @@ test "a new date changes no other field, and no station's days" {
   with_server(() => {
     farm = settled_farm()
     bo = new_grower(farm.coop.office, "bo")
-    like = bo.post("/fields", field_json("Acre", farm.hill.id, farm.wheat, "2027-03-05"))
+    like = bo.post("/fields", field_json("Acre", farm.hill.id, farm.coop.variety, "2027-03-05"))
     others = [
-      farm.plant("Other", farm.hill, farm.wheat, "2027-03-05").path,
+      farm.coop.plant(farm.hill, "2027-03-05", "Other").path,
       "/stations/{farm.hill.id}/days",
       "/stations/{farm.ridge.id}/days",
     ]
@@ -95,7 +95,7 @@ test "a new date that takes the field to a stage sends the usual email" {
 test "a new date that brings a stage near sends a warning, but only once" {
   with_server(() => {
     farm = settled_farm()
-    details = field_json("Slope", farm.ridge.id, farm.wheat, "2027-03-20", warn_days: "3")
+    details = field_json("Slope", farm.ridge.id, farm.coop.variety, "2027-03-20", warn_days: "3")
     slope = add_field(farm.coop.ann, details)
     expect farm.mail.subjects() == []
 
@@ -115,7 +115,7 @@ test "a new date that brings a stage near sends a warning, but only once" {
 test "setting the date that a field already has checks for warnings" {
   with_server(() => {
     farm = settled_farm()
-    slope = farm.plant("Slope", farm.ridge, farm.wheat, "2027-03-10")
+    slope = farm.coop.plant(farm.ridge, "2027-03-10", "Slope")
     slope.set_warn_days(1)
     wait(24h)
     expect farm.mail.subjects() == []
@@ -129,7 +129,7 @@ test "a date in the future leaves the field with no days" {
   (on, expected) = each(("2027-03-15", "2027-03-17"), ("9999-12-31", "-"))
   with_server(() => {
     farm = settled_farm()
-    slope = farm.plant("Slope", farm.ridge, farm.wheat, "2027-03-08")
+    slope = farm.coop.plant(farm.ridge, "2027-03-08", "Slope")
     expect slope.total() == "20.000" and slope.show().json_at("stage") == "null"
 
     reply = slope.set_planting(on)
@@ -227,58 +227,48 @@ test "only its grower can set a field's date, and only to one that's on record" 
   })
 }
 
-// A simulation runs its scene many times, so this farm doesn't wait for 10 March. Acre is maize,
-// planted on 28 February, and Hill's last four days each add 5 degree-days.
-fn quick_farm() -> Farm {
-  coop = set_up()
-  hill = add_station(coop.office, "Hill", 52.0)
-  hill.report_days("2027-02-25", "2027-02-28", 15, 15)
-  acre = add_field(coop.ann, field_json("Acre", hill.id, coop.maize, "2027-02-28"))
-  Farm { hill, ridge: hill, wheat: coop.maize, acre, mail: open_mailbox(), coop }
-}
-
 test "the total matches the date that's shown, when two dates and a reading come at once" {
   with_server(() => {
-    farm = quick_farm()
+    plot = new_plot(15, 15, planted_on: "2027-02-28")  // Each day adds 5.
     dates = ["2027-02-25", "2027-02-27"]
     _ = simulate(only: [], () => tasks.map_index(3, i => {
       if dates.get(i) is some(on) {
-        expect farm.coop.ann.put("{farm.acre.path}/planting", planting_json(on))
+        expect plot.acre.grower.put("{plot.acre.path}/planting", planting_json(on))
             .text_at("planted_on")
           == on
       } else {
-        farm.hill.report("2027-02-26", 18, 18)
+        plot.hill.report("2027-02-26", 18, 18)
       }
     }))
 
-    shown = farm.acre.show()
+    shown = plot.acre.show()
     expect (shown.text_at("planted_on"), shown.json_at("degree_days")) is ("2027-02-25", "23.000")
       | ("2027-02-27", "10.000")
     wait(1m)
-    expect farm.mail.subjects() == ["Acre has reached emergence"]
-    expect farm.mail.emails()[0].body.contains("planted on 2027-02-25")
+    expect plot.mail.subjects() == ["Acre has reached emergence"]
+    expect plot.mail.emails()[0].body.contains("planted on 2027-02-25")
   })
 }
 
 test "whatever fails, a date is saved with its total and its email, or not at all" {
   set_time_limit(5m)
   with_server(() => {
-    farm = quick_farm()
+    plot = new_plot(15, 15, planted_on: "2027-02-28")  // Each day adds 5.
     reply = simulate(() => {
-      sent = farm.coop.ann.put("{farm.acre.path}/planting", planting_json("2027-02-25"))
+      sent = plot.acre.grower.put("{plot.acre.path}/planting", planting_json("2027-02-25"))
       wait(1s)
       sent
     })
 
-    shown = farm.acre.show()
+    shown = plot.acre.show()
     is_saved = shown.text_at("planted_on") == "2027-02-25"
     expect is_saved or reply.end is not :status(200)
     expect shown.json_at("degree_days") == if is_saved { "20.000" } else { "5.000" }
 
     // A crash can repeat an email, but it's the same one, even once the date has changed again.
-    farm.acre.set_planting("2027-02-27")
+    plot.acre.set_planting("2027-02-27")
     wait(30m)
-    emails = farm.mail.emails()
+    emails = plot.mail.emails()
     expect Set.of(emails.map(call => call.header("message-id"))).size
       == if is_saved { 1 } else { 0 }
     expect emails.all(call => call.body.contains("planted on 2027-02-25"))

@@ -70,7 +70,7 @@ table Kind    | planted_on: Str | warn_days: Int {
 }
 
 fn Cooperative.cause(self, kind: Kind, grower: TestClient, station: TestStation) {
-  details = field_json("Acre", station.id, @maize, kind.planted_on, warn_days: "{kind.warn_days}")
+  details = field_json("Acre", station.id, @variety, kind.planted_on, warn_days: "{kind.warn_days}")
   expect grower.post("/fields", details).status() == 201
 }
 
@@ -80,7 +80,7 @@ fn refuse(code: Int, kind: Kind, count: Int) {
     coop = set_up()
     bo = new_grower(coop.office, "bo")
     hill = add_station(coop.office, "Hill", 52.0)
-    for on in 25..=28 { hill.report("2027-02-{on}", 16, 16) }
+    hill.report_days("2027-02-25", "2027-02-28", 16, 16)
 
     since = checkpoint()
     set_peer_behavior("smtp", Behavior { response: :status(code), path: "ann@example.com" })

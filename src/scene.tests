@@ -1,5 +1,6 @@
 // Steps that the scenes share. A scene runs the real server on a simulated network, disk and clock,
-// starting on 2027-03-01 just after 09:00 UTC.
+// starting on 2027-03-01 just after 09:00 UTC. test_field.tests and mailbox.tests have more steps,
+// and farm.tests and network.tests have the starting points that are built from them.
 import json
 import server/scenarios {
   Reply, TestClient, anonymous, as_user, becomes_true, checkpoint, last_as_reply,
@@ -27,6 +28,8 @@ pub fn server_time() -> Moment { Moment.from_ms(checkpoint().at) }
 
 // `time` is the hour and the minute in UTC, as in "13:00".
 pub fn wait_until(date: Str, time: Str) { wait(samples.at("{date}T{time}:00Z") - server_time()) }
+
+// ## Accounts
 
 pub fn log_in(name: Str) -> TestClient {
   login = json.object().put("email", "{name}@example.com").put("password", "{name} password")
@@ -63,13 +66,27 @@ pub fn new_grower(office: TestClient, name: Str) -> TestClient {
   log_in(name)
 }
 
-pub const maize = """
-  \{"name": "Maize", "base": 10, "cap": 30, "stages": [
-    \{"name": "emergence", "threshold": 20},
-    \{"name": "silking", "threshold": 50},
-    \{"name": "maturity", "threshold": 60}
-  ]}
-  """
+// ## Varieties
+
+// Its base is 10 and its cap 30. Each stage is a name and a threshold.
+pub fn variety_json(name: Str, stages: [(Text, Text)]) -> Text {
+  listed = stages.map(((stage, threshold)) => {
+    json.object().put("name", stage).raw("threshold", threshold).finish()
+  })
+
+  json.object().put("name", name).put("base", 10).put("cap", 30).raw_list("stages", listed).finish()
+}
+
+pub fn maize_json() -> Text {
+  variety_json("Maize", [("emergence", "20"), ("silking", "50"), ("maturity", "60")])
+}
+
+// Returns its id.
+pub fn add_variety(office: TestClient, body: Str) -> Text {
+  office.post("/varieties", body).text_at("id")
+}
+
+// ## Stations
 
 // `modem` is a client that has the station's key.
 pub data TestStation { id: Text, name: Text, modem: TestClient }
@@ -108,19 +125,25 @@ pub fn TestStation.report_days(self, first: Str, last: Str, min: Celsius, max: C
   for date in samples.date(first).through(samples.date(last)) { @report("{date}", min, max) }
 }
 
-// A cooperative with one variety, maize, and one grower, Ann.
-pub data Cooperative { office: TestClient, ann: TestClient, maize: Text }
+// ## The cooperative
 
-pub fn set_up() -> Cooperative {
+// It has one grower, Ann. `variety` is the id of what she usually plants.
+pub data Cooperative { office: TestClient, ann: TestClient, variety: Text }
+
+pub fn set_up() -> Cooperative { set_up_growing(maize_json()) }
+
+pub fn set_up_growing(variety: Str) -> Cooperative {
   office = log_in("office")
-  Cooperative {
-    office,
-    ann: new_grower(office, "ann"),
-    maize: office.post("/varieties", maize).text_at("id"),
-  }
+  Cooperative { office, ann: new_grower(office, "ann"), variety: add_variety(office, variety) }
 }
 
-// Adds a field of maize for Ann.
-pub fn Cooperative.plant(self, station: TestStation, on: Str) -> TestField {
-  add_field(@ann, field_json("Long Acre", station.id, @maize, on))
+// Adds a field for Ann.
+pub fn Cooperative.plant(
+  self,
+  station: TestStation,
+  on: Str,
+  name: Str = "Long Acre",
+  variety: Str? = none,
+) -> TestField {
+  add_field(@ann, field_json(name, station.id, variety else @variety, on))
 }

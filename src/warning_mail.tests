@@ -1,6 +1,6 @@
 import tasks
 import server/scenarios { OutgoingCall, checkpoint, day, power_loss, set_peer, start, wait }
-import ./farm { Farm, add_variety, new_farm }
+import ./farm { Farm, new_farm, new_plot }
 import ./heat { Celsius }
 import ./mailbox { open_mailbox }
 import ./samples
@@ -48,7 +48,7 @@ test "a stage that's entered gets no warning, though it's expected again" {
 test "a new field's stages that are due share one email" {
   with_server(() => {
     farm = new_farm()
-    details = field_json("Slope", farm.ridge.id, farm.wheat, "2027-03-10", warn_days: "9")
+    details = field_json("Slope", farm.ridge.id, farm.coop.variety, "2027-03-10", warn_days: "9")
     added = farm.coop.ann.post("/fields", details)
     expect added.json_at("degree_days") == "0.000" and added.json_at("stage") == "null"
     expect date_at(added, "next_stage_expected_on") == "2027-03-12"
@@ -129,7 +129,7 @@ test "a warning is dropped if its field enters the stage before the relay is bac
 test "a day before planting can bring on a warning, at its own station or as an estimate" {
   with_server(() => {
     farm = new_farm()
-    slope = farm.plant("Slope", farm.ridge, farm.wheat, "2027-03-05")
+    slope = farm.coop.plant(farm.ridge, "2027-03-05", "Slope")
     farm.hill.report("2027-03-03", 5, 9)
     for field in [farm.acre, slope] { field.set_warn_days(4) }
     expect farm.mail.warning_subjects() == []
@@ -143,7 +143,7 @@ test "a day before planting can bring on a warning, at its own station or as an 
 test "with warn_days 0 there's no warning, even of a stage that's expected today" {
   with_server(() => {
     farm = new_farm()
-    field = farm.plant("Like", farm.hill, add_variety(farm.coop, [("a", "60")]), "2027-03-05")
+    field = farm.coop.plant(farm.hill, "2027-03-05", "Like", farm.add_wheat([("a", "60")]))
     farm.hill.report("2027-03-03", 17, 24)
     field.set_warn_days(0)
     expect field.next_expected() == "2027-03-10" and farm.mail.warning_subjects() == []
@@ -168,8 +168,8 @@ test "time passing checks nothing, but setting the same warn_days does" {
 test "a later stage's warning doesn't use up an earlier one's" {
   with_server(() => {
     farm = new_farm(first: "2027-03-02", last: "2027-03-08")
-    close = add_variety(farm.coop, [("a", "50"), ("b", "60")])
-    field = farm.plant("Like", farm.hill, close, "2027-03-05")
+    close = farm.add_wheat([("a", "50"), ("b", "60")])
+    field = farm.coop.plant(farm.hill, "2027-03-05", "Like", close)
     field.set_warn_days(7)
     expect field.stage_dates("expected_on") == ["2027-03-09", "2027-03-10"]
     expect farm.mail.warning_subjects() == ["Like is nearing b"]
@@ -183,8 +183,8 @@ test "a later stage's warning doesn't use up an earlier one's" {
 test "a day that enters one stage and nears another sends two emails" {
   with_server(() => {
     farm = new_farm()
-    close = add_variety(farm.coop, [("a", "70"), ("b", "90")])
-    field = farm.plant("Like", farm.hill, close, "2027-03-05")
+    close = farm.add_wheat([("a", "70"), ("b", "90")])
+    field = farm.coop.plant(farm.hill, "2027-03-05", "Like", close)
     farm.hill.report("2027-03-03", 5, 9)
     field.set_warn_days(1)
 
@@ -202,7 +202,7 @@ test "a corrected position is judged once all of its estimates are made again" {
     far = add_station(farm.coop.office, "Far", 53.0)
     far.report("2027-03-08", 30, 30)
     far.report("2027-03-09", last_day, last_day)
-    slope = farm.plant("Slope", farm.ridge, farm.wheat, "2027-03-05")
+    slope = farm.coop.plant(farm.ridge, "2027-03-05", "Slope")
     slope.set_warn_days(3)
 
     // The hot day alone would bring spray within three days.
@@ -216,7 +216,7 @@ test "a corrected position is judged once all of its estimates are made again" {
 test "a warning outlasts an outage and a power loss as it was, unless its field is removed" {
   with_server(() => {
     farm = new_farm()
-    slope = farm.plant("Slope", farm.ridge, farm.wheat, "2027-03-09")
+    slope = farm.coop.plant(farm.ridge, "2027-03-09", "Slope")
     set_peer("smtp", :down)
     for field in [farm.acre, slope] { field.set_warn_days(30) }
     farm.acre.remove()
@@ -259,43 +259,33 @@ test "a warning is tried for 14 days, and no longer" {
   })
 }
 
-// A simulation runs its scene many times, so this farm doesn't wait for 10 March. Its crop is
-// maize, whose emergence is expected in four days, on 5 March.
-fn quick_farm() -> Farm {
-  coop = set_up()
-  hill = add_station(coop.office, "Hill", 52.0)
-  hill.report_days("2027-02-25", "2027-02-28", 12, 16)
-  acre = add_field(coop.ann, field_json("Acre", hill.id, coop.maize, "2027-03-01"))
-  Farm { hill, ridge: hill, wheat: coop.maize, acre, mail: open_mailbox(), coop }
-}
-
 test "callers who act at the same time raise one warning" {
   with_server(() => {
-    farm = quick_farm()
-    farm.acre.set_warn_days(3)
-    expect farm.mail.warning_subjects() == []
+    plot = new_plot(12, 16, planted_on: "2027-03-01")  // Emergence is expected on 5 March.
+    plot.acre.set_warn_days(3)
+    expect plot.mail.warning_subjects() == []
 
     // Any one of these makes emergence due.
     _ = simulate(only: [], () => tasks.map_index(4, i => {
-      if i < 2 { farm.acre.set_warn_days(4) } else { farm.hill.report("2027-03-01", 16, 20) }
+      if i < 2 { plot.acre.set_warn_days(4) } else { plot.hill.report("2027-03-01", 16, 20) }
     }))
 
-    expect farm.mail.warning_subjects() == ["Acre is nearing emergence"]
+    expect plot.mail.warning_subjects() == ["Acre is nearing emergence"]
   })
 }
 
 test "whatever fails, a stage gets one warning" {
   set_time_limit(5m)
   with_server(() => {
-    farm = quick_farm()
+    plot = new_plot(12, 16, planted_on: "2027-03-01")  // Emergence is expected on 5 March.
     simulate(() => {
-      _ = farm.coop.ann.put("{farm.acre.path}/warning", `{"warn_days": 7}`)
+      _ = plot.acre.grower.put("{plot.acre.path}/warning", `{"warn_days": 7}`)
       wait(1s)
     })
 
     // A crash can repeat an email, but a mailbox can tell by its id that it's the same one.
-    farm.acre.set_warn_days(7)
+    plot.acre.set_warn_days(7)
     wait(30m)
-    expect Set.of(farm.mail.warnings().map(call => call.header("message-id"))).size == 1
+    expect Set.of(plot.mail.warnings().map(call => call.header("message-id"))).size == 1
   })
 }

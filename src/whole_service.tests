@@ -35,7 +35,8 @@ fn Service.take_step(edit self, step: Step) {
       move_station(@coop.office, @stations[station % count], F64(50 + latitude))
     :add_field(grower, station, planted) => {
       name = "Field {@fields.size}"
-      body = field_json(name, @stations[station % count].id, @coop.maize, "{day_numbered(planted)}")
+      body =
+        field_json(name, @stations[station % count].id, @coop.variety, "{day_numbered(planted)}")
       @fields.push(add_field(@growers[Int(grower)], body))
     }
     :remove_field(number) => {
