@@ -5,7 +5,7 @@ import server/scenarios {
   TestClient, checkpoint, kill, listen_at, run_command, start, start_command,
 }
 import ./main
-import ./scene { add_station, log_in, set_up, with_server }
+import ./scene { account_id, add_station, log_in, set_up, with_server }
 import ./state { database }
 import ./test_field { add_field, field_json }
 
@@ -177,14 +177,7 @@ type Events = List<Event> where it.size <= 8
 data Account { id: Text, session: TestClient }
 
 fn signed_in(office: TestClient, person: Person) -> Account {
-  listed = office.get("/growers")
-  for i in 0..listed.int_at("items.size") {
-    if listed.text_at("items.{i}.email") == "{person.name}@example.com" {
-      return Account { id: listed.text_at("items.{i}.id"), session: log_in(person.name) }
-    }
-  }
-
-  panic("they have an account")
+  Account { id: account_id(office, person.name), session: log_in(person.name) }
 }
 
 // After each event, the one office is the last that a good start named, of those that it added or

@@ -2,7 +2,9 @@
 import server/scenarios { Behavior, TestClient, checkpoint, day, set_peer, set_peer_behavior, wait }
 import ./farm { new_farm }
 import ./network { usual_network }
-import ./scene { Cooperative, TestStation, add_station, new_grower, set_up, with_server }
+import ./scene {
+  Cooperative, TestStation, account_id, add_station, new_grower, set_up, with_server,
+}
 import ./test_field { field_json }
 
 with scenarios
@@ -55,6 +57,22 @@ test "a refused email is given up after its 14 days" {
     net.valley.station.report("2027-03-09", 30, 30)
     wait(day * 14 + 6h)
 
+    set_peer("smtp", :ok, optional: true)
+    wait(day)
+    expect net.mail.subjects() == []
+  })
+}
+
+test "a refused email is dropped once its grower is removed" {
+  with_server(() => {
+    net = usual_network()
+    set_peer("smtp", :status(550))
+    net.valley.station.report("2027-03-09", 30, 30)
+    expect net.valley.field.progress() == ("36.000", "spray")
+    wait(1h)
+
+    office = net.coop.office
+    expect office.delete("/growers/{account_id(office, "ann")}").status() == 204
     set_peer("smtp", :ok, optional: true)
     wait(day)
     expect net.mail.subjects() == []

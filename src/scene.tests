@@ -6,7 +6,7 @@ import server/scenarios {
   Reply, TestClient, anonymous, as_user, becomes_true, checkpoint, last_as_reply,
   mail_relay_address, wait,
 }
-import ./heat { Celsius }
+import ./heat { Celsius, Hundredths }
 import ./main
 import ./samples
 import ./test_field { TestField, add_field, field_json }
@@ -66,6 +66,17 @@ pub fn new_grower(office: TestClient, name: Str) -> TestClient {
   log_in(name)
 }
 
+pub fn account_id(office: TestClient, name: Str) -> Text {
+  listed = office.get("/growers")
+  for i in 0..listed.int_at("items.size") {
+    if listed.text_at("items.{i}.email") == "{name}@example.com" {
+      return listed.text_at("items.{i}.id")
+    }
+  }
+
+  panic("they have an account")
+}
+
 // ## Varieties
 
 // Its base is 10 and its cap 30. Each stage is a name and a threshold.
@@ -111,7 +122,7 @@ pub fn new_modem(office: TestClient, station: Str) -> TestClient {
   as_user("modem").with_header("authorization", "Bearer {key}")
 }
 
-pub fn TestStation.post(self, date: Str, min: Celsius, max: Celsius) -> Reply {
+pub fn TestStation.post(self, date: Str, min: Hundredths, max: Hundredths) -> Reply {
   @modem.post("/readings", json.object().put("date", date).put("min", min).put("max", max).finish())
 }
 

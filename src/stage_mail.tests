@@ -5,6 +5,7 @@ import server/scenarios {
 import ./crop { Crop }
 import ./farm { new_farm }
 import ./mailbox { open_mailbox }
+import ./network { usual_network }
 import ./samples
 import ./scene { add_station, new_grower, set_up, with_server }
 
@@ -54,6 +55,34 @@ test "one email lists the stages that are passed together, and says what was est
       "Its total came to 60 degree-days.",
       "That includes 1 day estimated from a neighbouring station.",
     ]
+  })
+}
+
+test "a reading emails each field that it advances, and only a neighbour's mentions estimates" {
+  with_server(() => {
+    net = usual_network()
+    net.hill.station.report("2027-03-09", 24, 24)
+    expect net.mail.subjects().sorted() == ["Hill has reached spray", "Ridge has reached spray"]
+    for email in net.mail.emails() {
+      lines = email.body.lines()
+      expect lines.has("- spray, at 30 degree-days, on 2027-03-09")
+      expect lines.has("That includes 3 days estimated from a neighbouring station.")
+        == email.header("subject").starts_with("Ridge")
+    }
+  })
+}
+
+test "removing a field and adding it again starts its stages afresh" {
+  with_server(() => {
+    net = usual_network()
+    valley = net.valley.station
+    valley.report("2027-03-09", 24, 24)
+    expect net.mail.subjects() == ["Valley has reached spray"]
+
+    net.valley.field.remove()
+    expect net.coop.plant(valley, "2027-03-09", "Valley").progress() == ("14.000", none)
+    valley.report("2027-03-10", 26, 26)
+    expect net.mail.subjects() == ["Valley has reached spray", "Valley has reached spray"]
   })
 }
 

@@ -1,5 +1,6 @@
 import server/scenarios { day, wait }
-import ./scene { add_station, log_in, new_grower, with_server }
+import ./network { usual_network }
+import ./scene { add_station, log_in, new_grower, station_json, with_server }
 
 with scenarios
 
@@ -41,5 +42,17 @@ test "a station's key doesn't work as a person's session" {
     north = add_station(log_in("office"), "North", 52.5)
     expect north.modem.get("/stations").status() == 401
     expect north.modem.post("/stations/{north.id}/key", `{}`).status() == 401
+  })
+}
+
+test "renaming a station changes no field, and sends no email" {
+  with_server(() => {
+    net = usual_network()
+    renamed = net.coop.office.put("/stations/{net.hill.station.id}", station_json("Top", 52.0))
+    expect renamed.status() == 200 and renamed.text_at("name") == "Top"
+    expect net.ridge.field.total() == "24.000"
+    expect net.ridge.field.sources() == List.filled(3, net.hill.station.id)
+    expect net.hill.field.show().text_at("name") == "Hill"
+    expect net.mail.subjects() == []
   })
 }
