@@ -30,6 +30,7 @@ fn add_routes(edit router: http.Router<Text>, sender: smtp.Address) {
   stations.add_routes(edit router)
   readings.add_routes(edit router)
   fields.add_routes(edit router)
+  router.background(() => state.keep_deadlines())
   router.background(() => accounts.mail_codes(sender.as_str()))
   router.background(() => stage_mail.send_queued(sender))
   router.background(() => warning_mail.send_queued(sender))
@@ -52,7 +53,7 @@ pub fn main() {
   sender = settings.parsed("MAIL_FROM", smtp.Address.parse, "an email address")
     else fail settings.invalid("MAIL_FROM", "it isn't set")
   _ = settings.parsed("OFFICE_EMAIL", smtp.Address.parse_international, "an email address")
-  backlog_wait = readings.backlog_wait_from_env()
+  backlog_wait = state.backlog_wait_from_env()
 
   http_config = http.Config {
     max_body: 65_536,

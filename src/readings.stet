@@ -1,4 +1,4 @@
-// Each station's record: the readings that it posts, and the deadlines after which a day is filled.
+// The routes for each station's record: the readings that it posts, and the days that it has.
 import error
 import json { Json }
 import settings
@@ -6,22 +6,12 @@ import tasks
 import time { Date }
 import server/api_keys
 import server/http { Request, Response, SignedIn }
-import server/jobs
-import server/rules
 import server/verbs { Verbs }
 import ./dates
 import ./heat { Celsius, Temperatures }
 import ./paging { Page, Wanted }
-import ./state { State, database, longest_wait }
+import ./state { BacklogWait, State, database }
 import ./weather { Day }
-
-// How long the other stations get to send a date, once its first reading has come late.
-pub data BacklogWait { duration: Duration }
-
-pub fn backlog_wait_from_env() -> BacklogWait {
-  seconds = settings.int("BACKLOG_WAIT", min: 0, max: longest_wait.seconds()) else 3_600
-  BacklogWait { duration: Duration.from_seconds(seconds) }
-}
 
 pub fn add_routes(edit router: http.Router<Text>) {
   router.read("GET /stations/:id/days", list)
@@ -30,44 +20,6 @@ pub fn add_routes(edit router: http.Router<Text>) {
   router.with(http.Options { caller_kinds: ["team_key"], cpu: 5s }, group => {
     group.write("POST /readings", post)
   })
-
-  router.background(() => end_waits())
-}
-
-// Ends each date's wait when it's due, until the server stops. No station could post while the
-// service was down, so first they get the whole wait. That's timed by the steady clock, since the
-// machine's own may be put right just after a start.
-fn end_waits() {
-  backlog_wait = settings.Given<BacklogWait>.get().duration
-  database.change(rules.no_caller(), (state, tx) => {
-    state.restart_mistimed_waits(tx.now, backlog_wait)
-    state.extend_waits(tx.now, backlog_wait)
-  })
-
-  if tasks.sleep(backlog_wait) is not :woke { return }
-
-  // If the clock was ahead at the start, so are the holds that were made then.
-  database.change(rules.no_caller(), (state, tx) => {
-    state.restart_mistimed_waits(tx.now, backlog_wait)
-  })
-
-  _ = tasks.all(() => close_days(), () => end_holds())
-}
-
-fn close_days() {
-  jobs.when_due(
-    database,
-    state => state.stations.times(it => it.deadline),
-    (state, _, id) => { state.close_awaited_day(id) },
-  )
-}
-
-fn end_holds() {
-  jobs.when_due(
-    database,
-    state => state.holds.times(it => it.end),
-    (state, _, date) => { state.end_hold(date) },
-  )
 }
 
 pub data DayView {

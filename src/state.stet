@@ -1,8 +1,12 @@
 // The stored data, and the rules that every change to it has to follow.
-part tracking, holds, corrections, calendar, warnings, totals, stages, filling, privacy
+part tracking, deadlines, corrections, calendar, warnings, totals, stages, filling, privacy
 
 import error
+import settings
+import tasks
 import time { Date }
+import server/jobs
+import server/rules
 import server/saved_state { Tx }
 import server/store
 import ./crop { Crop }
@@ -14,8 +18,7 @@ import ./stage_mail
 import ./warning_mail
 import ./weather { DatedDay, Day, Neighbour, is_in_order }
 
-// `awaited_day` is the first day that it's still too soon to count as missed. It doesn't go back
-// with the clock.
+// `awaited_day` is the first date that it hasn't closed. That doesn't go back with the clock.
 pub data Station { name: Name, position: Position, first_day: Date, awaited_day: Date }
 
 pub fn Station.check_on_record(self, date: Date) {
@@ -32,9 +35,7 @@ pub StationIndexes is store.Indexes<Text, Station> {
   }
 }
 
-// A date is held when its first reading comes late, or the service starts while it's awaited. It's
-// estimated for no station until the hold ends, so that they have time to send their backlogs. A
-// date that was closed too soon, by a clock that was ahead, is held until its noon.
+// A held date is estimated for no station. deadlines.stet says when a hold begins and ends.
 pub data Hold { ends_at: Moment }
 
 pub data HoldIndexes { end: store.Due }
@@ -150,7 +151,8 @@ pub State is saved_state.Stored {
       match (old_hold, new_hold) {
         (none, _) => true
         (some(was), none) => was.ends_at <= tx.now
-        (some(was), some(now)) => was.ends_at <= now.ends_at or was.ends_at > tx.now + longest_wait
+        (some(was), some(now)) =>
+          was.ends_at <= now.ends_at or was.ends_at > tx.now + longest_backlog_wait
       }
     })
 

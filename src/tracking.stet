@@ -1,8 +1,7 @@
 // Fills the days that stations miss, and keeps each field's crop in step with its station's days.
 part of state
 
-// Adds a station, whose record starts with its neighbours' days from the past year. It doesn't
-// get ahead of the others, which stop waiting for no day just after a start.
+// Adds a station, whose record starts with its neighbours' days from the past year.
 pub fn State.add_station(edit self, id: Str, name: Name, position: Position, now: Moment) {
   claim @stations.row(id) is some(added)
     and added.first_day == dates.first_day_on_record(now)
@@ -19,12 +18,11 @@ pub fn State.add_station(edit self, id: Str, name: Name, position: Position, now
   claim if (old self).missed_days_are_filled() { @missed_days_are_filled() }
 
   first_day = dates.first_day_on_record(now)
-  still_awaited = @earliest_awaited_day()
+  others_await = @earliest_awaited_day()
   @stations.insert(id, Station { name, position, first_day, awaited_day: first_day })
-  while dates.missed_at(@station(id).awaited_day) <= now {
+  while new_station_closes(@station(id).awaited_day, others_await, now) {
     invariant @has_days_of(old self) and @has_fields_of(old self)
 
-    if still_awaited is some(date) and date <= @station(id).awaited_day { break }
     @close_awaited_day(id)
   }
 }
@@ -35,8 +33,8 @@ pub fn State.station(self, id: Str) -> Station {
 }
 
 // Saves a station's reading, in place of anything that it had for that date. It may be a better
-// source for the stations that missed that date, so their estimates are made again. But if it's the
-// date's first reading and it's late, the date is held for `backlog_wait`.
+// source for the stations that missed that date, so their estimates are made again. But a date's
+// first reading may begin a hold, which puts that off.
 pub fn State.record_reading(
   edit self,
   id: Str,
@@ -50,8 +48,8 @@ pub fn State.record_reading(
   claim identical(@stations, old @stations)
   claim @has_days_of(old self) and @fields.has_same_origin(old @fields)
 
-  // A date's first reading holds it for the whole wait if it's late, or until its noon if a wrong
-  // clock has closed it. No other reading changes its hold.
+  // A date's first reading holds it for the backlog wait if it's late, or until its deadline if a
+  // wrong clock has closed it. No other reading changes its hold.
   spec held_until = (old @holds).row(date)?.ends_at else now
   claim @holds.differs_only_at(old @holds, date)
   claim @holds.row(date)
@@ -72,7 +70,7 @@ pub fn State.record_reading(
     }
   }
 
-  // Before the date's noon, no station gets its first estimate of it, whatever the clock once said.
+  // No station gets its first estimate of a date before the deadline, whatever the clock once said.
   claim if (old self).missed_days_are_filled() and now < dates.missed_at(date) {
     every other: Text {
       other == id or (old @days).row((other, date)) is not none or @days.row((other, date)) is none
@@ -98,31 +96,8 @@ pub fn State.record_reading(
     totals_still_add_up(old self, self, date)
   }
 
-  if not @has_any_reading(date) {
-    noon = dates.missed_at(date)
-    if backlog_wait > 0s and noon <= now { @hold(date, now + backlog_wait) }
-
-    // Only a clock that was once ahead can have closed a date before its noon.
-    if now < noon and @is_closed_anywhere(date) { @hold(date, noon) }
-  }
-
+  if not @has_any_reading(date) { @hold_for_first_reading(date, now, backlog_wait) }
   @put_day(id, date, Day { temperatures })
-  @fill_all(date)
-}
-
-// Stops waiting for backlogs, and fills the date at each station that still lacks it.
-pub fn State.end_hold(edit self, date: Date) {
-  claim @holds.row(date) is none and @holds.differs_only_at(old @holds, date)
-  claim @has_readings_of(old self, date)
-  claim @has_days_of(old self) and @fields.has_same_origin(old @fields)
-  claim if (old self).missed_days_are_filled() { @missed_days_are_filled() }
-
-  claim @follows_days(old self, date)
-  claim if (old self).totals_add_up() { @totals_add_up() } by {
-    totals_still_add_up(old self, self, date)
-  }
-
-  @holds.remove(date)
   @fill_all(date)
 }
 
@@ -157,47 +132,6 @@ fn State.fill_all(edit self, date: Date) {
   }
 }
 
-// Stops waiting for a station's awaited day, and fills it if no reading has come.
-pub fn State.close_awaited_day(edit self, id: Str) {
-  spec closed = (old self).station(id).awaited_day
-
-  // Only that day can change, and never a real reading. The station then awaits the next one.
-  claim every key: DayKey {
-    key == (id, closed) or @days.row(key) == (old @days).row(key)
-  }
-
-  claim every day: Date { @has_readings_of(old self, day) }
-  claim @stations.differs_only_at(old @stations, id)
-  claim @stations.row(id) is some(now)
-    and (old @stations).row(id) is some(was)
-    and closed.plus_days(1) == now.awaited_day
-    and identical(now, Station { ..was, awaited_day: now.awaited_day })
-
-  claim if (old self).missed_days_are_filled() { @missed_days_are_filled() }
-
-  claim @follows_days(old self, closed) and @leaves_fields_elsewhere(old self, id)
-  claim if (old self).totals_add_up() { @totals_add_up() } by {
-    totals_still_add_up(old self, self, closed)
-  }
-
-  station = @station(id)
-  date = station.awaited_day
-  awaited_day = date.plus_days(1) else panic("the clock is before the year 10000")
-  proof no_date_is_between(date, awaited_day)
-  @stations.put(id, Station { ..station, awaited_day })
-  if @has_missed(id, date) {
-    neighbours = @stations_that_measured(date)
-    @fill(id, date, neighbours)
-    prove @are_neighbours(neighbours, date)
-    prove neighbours.is_empty() or @has_nearest_source((id, date))
-  }
-}
-
-fn State.reading(self, id: Str, date: Date) -> Temperatures? {
-  day = try @days.get((id, date))
-  if day.is_estimated() { none } else { day.temperatures }
-}
-
 fn State.has_any_reading(self, date: Date) -> Bool {
   claim result != @nobody_measured(date)
 
@@ -208,13 +142,9 @@ fn State.has_any_reading(self, date: Date) -> Bool {
   false
 }
 
-fn State.has_missed(self, id: Str, date: Date) -> Bool {
-  claim result == @is_missed((id, date))
-
-  station = @station(id)
-  station.first_day <= date < station.awaited_day
-    and @reading(id, date) is none
-    and not @holds.has(date)
+fn State.reading(self, id: Str, date: Date) -> Temperatures? {
+  day = try @days.get((id, date))
+  if day.is_estimated() { none } else { day.temperatures }
 }
 
 // Returns them in the order that they were added, which settles a tie for the nearest.
