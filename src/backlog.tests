@@ -25,7 +25,7 @@ test "the first station to send its backlog doesn't decide the others' stages" {
     expect hill.field.progress() == ("15.000", none) and ridge.field.progress() == ("0.000", none)
     expect net.unmeasured_days() == [0, 3, 0]
 
-    // A restart begins the hour again, but a repeated backlog doesn't.
+    // A restart begins the hold again, but a repeated backlog doesn't.
     kill()
     start([])
     wait(30m)
@@ -42,7 +42,7 @@ test "the first station to send its backlog doesn't decide the others' stages" {
   })
 }
 
-test "a station that returns after the hour may have had a stage called early" {
+test "a station that returns after the hold may have had a stage called early" {
   with_server(() => {
     net = silent_network()
     net.valley.send_backlog(16, 26)
@@ -55,7 +55,7 @@ test "a station that returns after the hour may have had a stage called early" {
   })
 }
 
-test "an hour and a noon that pass in downtime are caught up an hour after the start" {
+test "a hold and a deadline that pass in downtime are caught up an hour after the start" {
   with_server(() => {
     net = silent_network()
     net.hill.send_backlog(10, 20)
@@ -70,7 +70,7 @@ test "an hour and a noon that pass in downtime are caught up an hour after the s
   })
 }
 
-test "a date that one station sent in time gets no extra hour" {
+test "a date that one station sent in time isn't held" {
   with_server(() => {
     net = silent_network()
     wait_until("2027-03-11", "11:55")
@@ -82,7 +82,7 @@ test "a date that one station sent in time gets no extra hour" {
   })
 }
 
-test "with no wait, a backlog fills the other stations at once" {
+test "with no backlog wait, a backlog fills the other stations at once" {
   with_server(() => {
     start(["BACKLOG_WAIT=0"])
     net = silent_network()
@@ -91,7 +91,7 @@ test "with no wait, a backlog fills the other stations at once" {
   })
 }
 
-test "a start with another wait may lengthen a date's, but doesn't shorten it" {
+test "a start with another backlog wait may lengthen a hold, but doesn't shorten it" {
   seconds = each(90, 86_400)
   with_server(() => {
     start(["BACKLOG_WAIT={seconds}"])
@@ -107,7 +107,7 @@ test "a start with another wait may lengthen a date's, but doesn't shorten it" {
   })
 }
 
-test "the service doesn't start unless the wait is whole seconds, up to a day" {
+test "the service doesn't start unless the backlog wait is whole seconds, up to a day" {
   with_server(() => {
     kill()
     for value in ["-1", "86401", "soon", "1.5", "1h"] {

@@ -8,8 +8,8 @@ pub fn has_begun_anywhere(date: Date, now: Moment) -> Bool { date.start_of_day()
 // a station can serve a crop that's already in the ground.
 pub fn first_day_on_record(now: Moment) -> Date { time.date(now - 24h * 365) }
 
-// Returns when a day with no reading counts as missed, which is when it has ended everywhere.
-pub fn missed_at(date: Date) -> Moment { date.start_of_day() + 24h + 12h }
+// Returns noon UTC on the next day, when the date has ended everywhere.
+pub fn deadline(date: Date) -> Moment { date.start_of_day() + 24h + 12h }
 
-// Returns the first day that doesn't count as missed yet.
+// Returns the first date whose deadline is still to come.
 pub fn first_awaited_day(now: Moment) -> Date { time.date(now - 12h) }

@@ -100,7 +100,7 @@ fn State.close_awaited_day(edit self, id: Str) {
 // which close none just after a start.
 fn new_station_closes(date: Date, others_await: Date?, now: Moment) -> Bool {
   is_ahead = others_await is some(earliest) and earliest <= date
-  dates.missed_at(date) <= now and not is_ahead
+  dates.deadline(date) <= now and not is_ahead
 }
 
 // Returns the first date that some station has yet to close, if there are any stations.
@@ -116,7 +116,7 @@ fn State.earliest_awaited_day(self) -> Date? {
 
 // If a date's first reading is late, the other stations may be about to send their backlogs too.
 fn State.hold_for_first_reading(edit self, date: Date, now: Moment, backlog_wait: Duration) {
-  deadline = dates.missed_at(date)
+  deadline = dates.deadline(date)
   if backlog_wait > 0s and deadline <= now { @hold(date, now + backlog_wait) }
 
   // Only a clock that was once ahead can have closed a date before its deadline.
@@ -136,7 +136,7 @@ fn State.hold_for_start(edit self, now: Moment, backlog_wait: Duration) {
   next = dates.first_awaited_day(now)
   first = min(@earliest_awaited_day() else next, next)
   for date in @holds.all().keys() + first.through(dates.first_awaited_day(ends_at)) {
-    if dates.missed_at(date) < ends_at and not @has_any_estimate(date) { @hold(date, ends_at) }
+    if dates.deadline(date) < ends_at and not @has_any_estimate(date) { @hold(date, ends_at) }
   }
 }
 
@@ -205,7 +205,7 @@ fn State.restart_mistimed_holds(edit self, now: Moment, backlog_wait: Duration) 
 
   for date in @holds.all().keys() {
     if @holds.get(date) is some(hold) and hold.ends_at > now + longest_backlog_wait {
-      @holds.put(date, Hold { ends_at: max(now + backlog_wait, dates.missed_at(date)) })
+      @holds.put(date, Hold { ends_at: max(now + backlog_wait, dates.deadline(date)) })
     }
   }
 }

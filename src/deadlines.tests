@@ -9,7 +9,7 @@ import ./test_field { listed_dates }
 with scenarios
 
 // Only Valley has sent 10 March when the service stops. It's back at 14:00 on the 11th.
-fn down_over_noon(settings: [Text]) -> Network {
+fn down_over_deadline(settings: [Text]) -> Network {
   net = usual_network()
   wait_until("2027-03-11", "01:00")
   net.valley.station.report("2027-03-10", 16, 26)
@@ -23,7 +23,7 @@ fn down_over_noon(settings: [Text]) -> Network {
 
 test "a station that posts as soon as the service is back has no stage called early" {
   with_server(() => {
-    net = down_over_noon([])
+    net = down_over_deadline([])
     net.hill.station.report("2027-03-10", 10, 12)
     expect net.hill.field.progress() == ("25.000", none)
 
@@ -36,9 +36,9 @@ test "a station that posts as soon as the service is back has no stage called ea
   })
 }
 
-test "a station that stays silent is estimated once the service has been back for the wait" {
+test "a silent station is estimated once the service has been back for the backlog wait" {
   with_server(() => {
-    net = down_over_noon([])
+    net = down_over_deadline([])
     wait_until("2027-03-11", "14:59")
     for site in [net.hill, net.ridge] { expect site.field.progress() == ("24.000", none) }
     wait_until("2027-03-11", "15:01")
@@ -46,15 +46,15 @@ test "a station that stays silent is estimated once the service has been back fo
   })
 }
 
-test "with no wait, a noon that passed while the service was down takes effect at once" {
+test "with no backlog wait, a deadline that passed in downtime takes effect at once" {
   with_server(() => {
-    net = down_over_noon(["BACKLOG_WAIT=0"])
+    net = down_over_deadline(["BACKLOG_WAIT=0"])
     for site in [net.hill, net.ridge] { expect site.field.progress() == ("35.000", "spray") }
   })
 }
 
-test "an extra hour lasts until the service has been back for the whole wait" {
-  (stopped, back, still_waiting, filled) =
+test "a hold lasts until the service has been back for the whole backlog wait" {
+  (stopped, back, still_held, filled) =
     each(("13:10", "15:10", "16:09", "16:11"), ("13:30", "13:30", "14:29", "14:31"))
   with_server(() => {
     net = silent_network()
@@ -67,7 +67,7 @@ test "an extra hour lasts until the service has been back for the whole wait" {
     wait(1m)
     net.hill.send_backlog(10, 20)
     expect net.hill.field.progress() == ("15.000", none)
-    wait_until("2027-03-10", still_waiting)
+    wait_until("2027-03-10", still_held)
     expect net.ridge.field.progress() == ("0.000", none)
     wait_until("2027-03-10", filled)
     expect net.ridge.field.progress() == ("15.000", none)
@@ -76,7 +76,7 @@ test "an extra hour lasts until the service has been back for the whole wait" {
 
 test "a date that was already being estimated follows a correction straight after a start" {
   with_server(() => {
-    net = down_over_noon([])
+    net = down_over_deadline([])
     net.hill.station.report("2027-03-09", 10, 20)
     expect net.ridge.field.progress() == ("21.000", none)
   })
@@ -96,7 +96,7 @@ fn after_wrong_clock(days_ahead: Int, meanwhile: fn(Network)) -> Network {
   net
 }
 
-test "a day isn't estimated before its noon because the clock was once ahead" {
+test "a day isn't estimated before its deadline because the clock was once ahead" {
   with_server(() => {
     net = after_wrong_clock(each(3, 100), _ => {})
     if each(false, true) { start([]) }
@@ -115,7 +115,7 @@ test "a day isn't estimated before its noon because the clock was once ahead" {
   })
 }
 
-test "an extra hour that began under a wrong clock ends after the next start, at its date's noon" {
+test "a hold that began under a wrong clock ends after the next start, at its date's deadline" {
   with_server(() => {
     net = after_wrong_clock(each(3, 100), wrong => wrong.hill.station.report("2027-03-10", 10, 12))
     start([])
@@ -127,7 +127,7 @@ test "an extra hour that began under a wrong clock ends after the next start, at
   })
 }
 
-test "a start under a wrong clock neither skips the wait nor puts estimates off for long" {
+test "a start under a wrong clock neither skips the backlog wait nor holds a date for long" {
   error = day * each(-100, -1, 100)
   with_server(() => {
     var net = usual_network()
@@ -171,20 +171,20 @@ type DaysAgo = Int where 0 <= it <= 2
 type Event = send(Sender, DaysAgo) | pass(Span) | down(Span, Wait) | new_station
 type Events = List<Event> where it.size <= 12
 
-// The stations, and when the rules say that each date's wait ends.
+// The stations, and when the rules say that each date is first estimated.
 data Watch {
   stations: List<TestStation> = [],
   sent: List<(Int, Date)> = [],
   backlog_wait: Duration = 1h,
-  put_off: Map<Date, Moment> = Map(),
+  held_until: Map<Date, Moment> = Map(),
 }
 
-fn noon_after(date: Date) -> Moment { date.start_of_day() + 36h }
+fn deadline_of(date: Date) -> Moment { date.start_of_day() + 36h }
 
-fn Watch.wait_ends(self, date: Date) -> Moment { @put_off.get(date) else noon_after(date) }
+fn Watch.estimated_at(self, date: Date) -> Moment { @held_until.get(date) else deadline_of(date) }
 
-fn Watch.wait_from_now(edit self, date: Date) {
-  @put_off[date] = max(@wait_ends(date), server_time() + @backlog_wait)
+fn Watch.hold_from_now(edit self, date: Date) {
+  @held_until[date] = max(@estimated_at(date), server_time() + @backlog_wait)
 }
 
 fn Watch.was_sent(self, date: Date) -> Bool { @sent.any(((_, on)) => on == date) }
@@ -197,18 +197,18 @@ fn Watch.play(edit self, event: Event) {
   match event {
     :send(sender, days_ago) => {
       date = time.date(server_time() - day * days_ago)
-      if not @was_sent(date) and noon_after(date) <= server_time() { @wait_from_now(date) }
+      if not @was_sent(date) and deadline_of(date) <= server_time() { @hold_from_now(date) }
       @stations[sender].report("{date}", 10, 20)
       @sent.push((sender, date))
     }
     :pass(span) => wait(span.length, jumps: 10)
     :down(span, setting) => {
-      waiting = dates_in_play().filter(date => server_time() < @wait_ends(date))
+      pending = dates_in_play().filter(date => server_time() < @estimated_at(date))
       kill()
       wait(span.length, jumps: 1)
       start(["BACKLOG_WAIT={setting.length.seconds()}"])
       @backlog_wait = setting.length
-      for date in waiting { @wait_from_now(date) }
+      for date in pending { @hold_from_now(date) }
     }
     :new_station => @stations.push(add_station(log_in("office"), "Station", 52.0))
   }
@@ -223,11 +223,11 @@ fn Watch.records(self) -> List<List<Date>> {
   })
 }
 
-// Each station has the dates that it sent, and just those others whose wait has ended.
+// Each station has the dates that it sent, and just those others that are due an estimate.
 fn Watch.check(self) {
   for number, record in @records() {
     expect record == dates_in_play().filter(date => {
-      @sent.has((number, date)) or (@was_sent(date) and @wait_ends(date) <= server_time())
+      @sent.has((number, date)) or (@was_sent(date) and @estimated_at(date) <= server_time())
     })
   }
 }
@@ -249,14 +249,14 @@ fn watch(events: [Event]) {
   })
 }
 
-test "a date is estimated just when its noon, its extra hour and each start's wait are over" (
+test "a date is estimated just when its deadline has passed and its holds have ended" (
   events: Events,
 ) {
   set_time_limit(120s)
   watch([Event.send(0, 1)] + events)
 }
 
-test "a new station or a shorter wait doesn't end the wait that a start gave a noon" {
+test "a new station or a shorter backlog wait doesn't end a start's hold" {
   next = each(Event.new_station, :down(:no_time, :no_wait))
   watch([:down(:hours, :an_hour), :send(0, 1), :pass(:most_of_an_hour), next, :pass(:a_while)])
 }
@@ -264,7 +264,7 @@ test "a new station or a shorter wait doesn't end the wait that a start gave a n
 type FewEvents = List<Event> where it.size <= 4
 type DaysAhead = Int where -3 <= it <= 9
 
-test "once the clock is right, no date is first estimated before its noon, or long after a start" (
+test "once the clock is right, no first estimate comes before its deadline, or long after a start" (
   days_ahead: DaysAhead,
   while_wrong: FewEvents,
   once_right: FewEvents,
@@ -283,14 +283,14 @@ test "once the clock is right, no date is first estimated before its noon, or lo
     for event in [Event.send(0, 0)] + once_right {
       watched.play(event)
       for date in watched.records()[2] {
-        expect made_while_wrong.has(date) or noon_after(date) <= server_time()
+        expect made_while_wrong.has(date) or deadline_of(date) <= server_time()
       }
     }
 
     watched.play(:down(:no_time, :an_hour))
     wait(day)
     expect watched.records()[2] == dates_in_play().filter(date => {
-      made_while_wrong.has(date) or (watched.was_sent(date) and noon_after(date) <= server_time())
+      made_while_wrong.has(date) or (watched.was_sent(date) and deadline_of(date) <= server_time())
     })
   })
 }

@@ -68,7 +68,7 @@ pub data Model {
   readings: Map<(Int, Int), (Int, Int)> = Map(),  // by station and day
   fields: List<ModelField> = [],
   minutes: Int = 9 * 60,        // since 2027-03-01 began
-  held: List<(Int, Int)> = [],  // each day that's in its extra hour, and when that ends
+  held: List<(Int, Int)> = [],  // each day that's held, and when that ends
   emails: List<Email> = [],
   records: Map<Int, Record> = Map(),  // each station's, as the last change left it
   back_at: Int = 0,  // when the latest downtime ends, which is when its changes are made
@@ -197,21 +197,21 @@ pub fn Model.take_step(edit self, step: Step) {
   @advance_all()
 }
 
-// Each day that was waiting when the service stopped gets an hour from its start. With no wait,
-// there's only the catching up.
+// Each day that was awaited or held when the service stopped is held for an hour from its start.
+// With no backlog wait, there's only the catching up.
 pub fn Model.stay_down(edit self, days: Int) {
   if @backlog_wait is :no_wait { return @catch_up(days) }
 
   awaited = @days_over()
   @minutes += days * 24 * 60
   until = @minutes + @backlog_wait.minutes
-  var waiting = @held.map(((day, _)) => day)
-  for day in awaited..days_over_at(until) { waiting.push_unique(day) }
-  @held = waiting.sorted().map(day => (day, until))
+  var pending = @held.map(((day, _)) => day)
+  for day in awaited..days_over_at(until) { pending.push_unique(day) }
+  @held = pending.sorted().map(day => (day, until))
 }
 
-// The noons are caught up at the end, before any mail goes. So a warning from the first is dropped
-// if the second enters its stages.
+// The deadlines are caught up at the end, before any mail goes. So a warning from the first is
+// dropped if the second enters its stages.
 fn Model.catch_up(edit self, days: Int) {
   sent = @emails.size
   @back_at = @minutes + days * 24 * 60
@@ -224,7 +224,7 @@ fn Model.catch_up(edit self, days: Int) {
   }
 }
 
-// Each noon, and each end of an extra hour, is a change of its own, with its own emails.
+// Each deadline, and each end of a hold, is a change of its own, with its own emails.
 fn Model.pass(edit self, minutes: Int) {
   for _ in 0..minutes by tick {
     @minutes += tick

@@ -31,7 +31,7 @@ pub data StationIndexes { deadline: store.Due }
 
 pub StationIndexes is store.Indexes<Text, Station> {
   fn add_keys(edit self, _id: Text, station: Station) {
-    @deadline.add(dates.missed_at(station.awaited_day))
+    @deadline.add(dates.deadline(station.awaited_day))
   }
 }
 
@@ -140,12 +140,12 @@ pub State is saved_state.Stored {
 
     estimates_wait = days.all_changes(before.days, ((_, date), old_day, new_day) => {
       match (old_day, new_day) {
-        (none, some(day)) if day.is_estimated() => dates.missed_at(date) <= tx.now
+        (none, some(day)) if day.is_estimated() => dates.deadline(date) <= tx.now
         else => true
       }
     })
 
-    tx.guard_rule("no day is first estimated before its noon", estimates_wait)
+    tx.guard_rule("no day is first estimated before its deadline", estimates_wait)
 
     holds_last = holds.all_changes(before.holds, (_, old_hold, new_hold) => {
       match (old_hold, new_hold) {

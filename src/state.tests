@@ -95,13 +95,14 @@ test "a warning can't be forgotten, or raised for a stage that's entered" {
   expect not keeps_rules(before, after, "ann", Moment.epoch())
 }
 
-test "a day can't be first estimated before its noon" {
-  noon = at("2027-02-02T12:00:00Z")
+test "a day can't be first estimated before its deadline" {
+  deadline = at("2027-02-02T12:00:00Z")
   before = State {}
   var after = copy before
   temperatures = Temperatures { min: 4, max: 12 }
   after.days.put(first_of_february, Day { temperatures, estimated_from: "south" })
-  expect keeps_rules(before, after, "", noon) and not keeps_rules(before, after, "", noon - 1ms)
+  expect keeps_rules(before, after, "", deadline)
+    and not keeps_rules(before, after, "", deadline - 1ms)
 }
 
 test "a hold can be lengthened, but not cut short within a day of its end" {
@@ -194,7 +195,7 @@ fn State.take_step(edit self, edit now: Moment, plain: Model, step: Step) {
 
 fn State.run_jobs(edit self, now: Moment) {
   for id in @stations.all().keys() {
-    if dates.missed_at(@station(id).awaited_day) <= now { @close_awaited_day(id) }
+    if dates.deadline(@station(id).awaited_day) <= now { @close_awaited_day(id) }
   }
 
   for (held, hold) in @holds.all().to_list() {

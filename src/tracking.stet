@@ -5,7 +5,7 @@ part of state
 pub fn State.add_station(edit self, id: Str, name: Name, position: Position, now: Moment) {
   claim @stations.row(id) is some(added)
     and added.first_day == dates.first_day_on_record(now)
-    and (now < dates.missed_at(added.awaited_day) or any other: Text {
+    and (now < dates.deadline(added.awaited_day) or any other: Text {
       (old @stations).row(other) is some(behind) and behind.awaited_day <= added.awaited_day
     })
 
@@ -55,10 +55,10 @@ pub fn State.record_reading(
   claim @holds.row(date)
     == if not (old self).nobody_measured(date) {
       (old @holds).row(date)
-    } else if backlog_wait > 0s and dates.missed_at(date) <= now {
+    } else if backlog_wait > 0s and dates.deadline(date) <= now {
       some(Hold { ends_at: max(now + backlog_wait, held_until) })
-    } else if now < dates.missed_at(date) and not (old self).everyone_awaits(date) {
-      some(Hold { ends_at: max(dates.missed_at(date), held_until) })
+    } else if now < dates.deadline(date) and not (old self).everyone_awaits(date) {
+      some(Hold { ends_at: max(dates.deadline(date), held_until) })
     } else {
       (old @holds).row(date)
     }
@@ -71,7 +71,7 @@ pub fn State.record_reading(
   }
 
   // No station gets its first estimate of a date before the deadline, whatever the clock once said.
-  claim if (old self).missed_days_are_filled() and now < dates.missed_at(date) {
+  claim if (old self).missed_days_are_filled() and now < dates.deadline(date) {
     every other: Text {
       other == id or (old @days).row((other, date)) is not none or @days.row((other, date)) is none
     }

@@ -263,7 +263,7 @@ test "forecasts and warnings agree with the model after every event" (
   play(backlog_wait, mild_week + events)
 }
 
-test "a warning comes from the end of an extra hour, or from the noon job" {
+test "a warning comes from the end of a hold, or from a deadline" {
   later: List<Event> = each(
     [:step(:post(1, 2, 12, 12)), :step(:forty_minutes), :step(:forty_minutes)],
     [:step(:next_day)],
@@ -284,7 +284,7 @@ test "catching up after downtime raises a warning, which the next day may overta
   play(:no_wait, mild_week + to_afternoon + later)
 }
 
-test "emails come from a late reading, the noon job, downtime, a move and a new field" {
+test "emails come from a late reading, a deadline, downtime, a move and a new field" {
   play(each(BacklogWait.all), [
     :step(:post(2, 1, 30, 30)),
     :step(:post(2, 2, 30, 30)),
@@ -304,7 +304,7 @@ test "emails come from a late reading, the noon job, downtime, a move and a new 
   ])
 }
 
-test "an extra hour covers a new station and a move, and can end on either side of noon" {
+test "a hold covers a new station and a move, and can end on either side of a deadline" {
   play(:an_hour, [
     :step(:post(2, 0, 30, 30)),
     :step(:add_station(3)),
@@ -321,7 +321,7 @@ test "an extra hour covers a new station and a move, and can end on either side 
   ])
 }
 
-test "a planting date is corrected around an extra hour, a move and the noon job" {
+test "a planting date is corrected around a hold, a move and a deadline" {
   play(
     each(BacklogWait.all),
     mild_week + [

@@ -48,14 +48,14 @@ try:
     add_field(office, 0, 409)
     finished("fields")
 
-    # Every other station missed this day, so the end of its wait advances every field.
+    # Every other station missed this day, so the end of its hold advances every field.
     post(keys[0], 363, 25, 25)
     deadline = time.monotonic() + 60
     while call("GET", f"/stations/{stations[-1]}/days?limit=1", token=office)["items"][0]["date"] != days_ago(363):
-        assert time.monotonic() < deadline, "the day wasn't filled when its wait ended"
+        assert time.monotonic() < deadline, "the day wasn't filled when its hold ended"
         post(keys[0], 2, 12, 24)
         time.sleep(0.1)
-    finished("a reading while a wait ends and changes every field")
+    finished("a reading while a hold ends and changes every field")
     check_totals(growers, 8 * HISTORY + 15)
     finished("lists of fields")
 

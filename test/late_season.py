@@ -61,7 +61,7 @@ try:
 
     post(key, 5, 12, 24)
     wait_until(lambda: has_sent(10_000), repeat_a_reading)
-    finished("a reading while a wait ends, and advances and warns every field")
+    finished("a reading while a hold ends, and advances and warns every field")
 
     post(key, 5, 30, 30)
     finished("one reading that advances and warns every field")
