@@ -177,21 +177,3 @@ spec fn State.may_depend_on(self, id: Str, key: DayKey) -> Bool {
   @measured((id, date)) is not none
     and not is_nearer(here.position, chosen.position, rival.position)
 }
-
-spec fn State.can_be_estimated(self, key: DayKey) -> Bool {
-  @is_missed(key) and any other: Text {
-    @stations.row(other) is not none and @measured((other, key.1)) is not none
-  }
-}
-
-spec fn State.is_best_estimate(self, key: DayKey) -> Bool {
-  @is_missed(key) and @days.row(key) is not none and @is_filled(key) and @has_nearest_source(key)
-}
-
-spec fn State.is_counted_afresh(self, was: Field, now: Field?) -> Bool {
-  now is some(field)
-    and was.is_same_planting(field)
-    and field.adds_up(@days.contents())
-    and field.crop.has_advanced_from(was.crop.stages_reached)
-    and field.crop.stages_reached >= was.crop.stages_reached
-}

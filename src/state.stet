@@ -1,5 +1,6 @@
 // The stored data, and the rules that every change to it has to follow.
-part tracking, deadlines, corrections, calendar, warnings, totals, stages, filling, privacy
+part tracking, deadlines, corrections, calendar, warnings, privacy
+part field_terms, filling_terms, total_terms
 
 import error
 import settings

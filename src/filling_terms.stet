@@ -55,6 +55,18 @@ spec fn is_nearer(here: Position, a: Position, b: Position) -> Bool {
   distance(here, a) is some(to_a) and distance(here, b) is some(to_b) and to_a < to_b
 }
 
+// Whether a day is missed, and some station measured it.
+spec fn State.can_be_estimated(self, key: DayKey) -> Bool {
+  @is_missed(key) and any other: Text {
+    @stations.row(other) is not none and @measured((other, key.1)) is not none
+  }
+}
+
+// Whether a missed day has an estimate, from the nearest station that measured it.
+spec fn State.is_best_estimate(self, key: DayKey) -> Bool {
+  @is_missed(key) and @days.row(key) is not none and @is_filled(key) and @has_nearest_source(key)
+}
+
 // Whether every missed day is filled from the nearest station that measured it, and every other day
 // is a real reading of a known station.
 spec fn State.missed_days_are_filled(self) -> Bool {

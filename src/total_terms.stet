@@ -83,6 +83,15 @@ spec fn moved_by_day(was: Field, now: Field?, date: Date, day: Day?, replaced: D
     and (if was.crop.is_up_to_date() { field.crop.has_advanced_from(was.crop.stages_reached) })
 }
 
+// Whether a field now has just what its station's days add, and the stages that follow from that.
+spec fn State.is_counted_afresh(self, was: Field, now: Field?) -> Bool {
+  now is some(field)
+    and was.is_same_planting(field)
+    and field.adds_up(@days.contents())
+    and field.crop.has_advanced_from(was.crop.stages_reached)
+    and field.crop.stages_reached >= was.crop.stages_reached
+}
+
 // ## Lemmas
 
 proof fn calendar_has_each_date_once(date: Date) {
