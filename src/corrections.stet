@@ -133,34 +133,6 @@ fn State.estimate_again(edit self, date: Date, ids: [Text], edit changed: Set<Te
   }
 }
 
-fn State.count_fields_afresh(edit self, stations: Set<Text>) {
-  claim identical(@stations, old @stations) and identical(@days, old @days)
-  claim @fields.has_same_origin(old @fields)
-  claim every id: Text {
-    match (old @fields).row(id) {
-      some(was) if stations.has(was.station) => @is_counted_afresh(was, @fields.row(id))
-      untouched => @fields.row(id) == untouched
-    }
-  }
-
-  ids = @fields.all().keys()
-  for done, id in ids {
-    invariant every other: Text {
-      match (old @fields).row(other) {
-        some(was) if ids[..done].has(other) and stations.has(was.station) =>
-          (old self).is_counted_afresh(was, @fields.row(other))
-        untouched => @fields.row(other) == untouched
-      }
-    }
-
-    if @fields.get(id) is some(found) and stations.has(found.station) {
-      var field = found
-      @count_afresh(edit field)
-      @fields.put(id, field)
-    }
-  }
-}
-
 // ## Terms for the claims
 
 spec fn is_listed(estimates: Map<Date, List<Text>>, key: DayKey) -> Bool {

@@ -1,6 +1,19 @@
-// Proves that what a grower is told about a field doesn't depend on other growers' fields. Nothing
-// calls this code.
+// Only its grower can see a field.
 part of state
+
+// Another grower's field gets 404, as if it didn't exist.
+pub fn State.field_of(self, grower: Str, id: Str) -> Field {
+  claim succeeds == (@fields.row(id)?.grower == grower)
+  claim if succeeds { result.grower == grower and @fields.row(id) == result }
+
+  field = error.found(@fields.get(id))
+  if field.grower != grower { fail error.not_found() }
+  field
+}
+
+// ## The proof
+// What a grower is told about a field doesn't depend on other growers' fields. Nothing calls this
+// code.
 
 type Outcome = found(Field) | refused(error.Error)
 

@@ -1,5 +1,5 @@
 // The stored data, and the rules that every change to it has to follow.
-part tracking, deadlines, corrections, calendar, warnings, privacy
+part records, deadlines, filling, corrections, totals, field_edits, privacy, calendar, warnings
 part field_terms, filling_terms, total_terms
 
 import error
@@ -92,6 +92,14 @@ pub type State {
 pub State is store.Tables
 
 pub const database = saved_state.Database<State>.new()
+
+// For an id that the service itself has stored.
+pub fn State.station(self, id: Str) -> Station {
+  @stations.get(id) else panic("stations are never removed")
+}
+
+// For an id that was found in this same state.
+pub fn State.field(self, id: Str) -> Field { @fields.get(id) else panic("that field is there") }
 
 const max_varieties = 1_000
 const max_stations = 500
