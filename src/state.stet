@@ -1,6 +1,6 @@
 // The stored data, and the rules that every change to it has to follow.
 part records, deadlines, filling, corrections, totals, field_edits, privacy, calendar, warnings
-part field_terms, filling_terms, total_terms
+part change_rules, field_terms, filling_terms, total_terms
 
 import error
 import settings
@@ -101,11 +101,6 @@ pub fn State.station(self, id: Str) -> Station {
 // For an id that was found in this same state.
 pub fn State.field(self, id: Str) -> Field { @fields.get(id) else panic("that field is there") }
 
-const max_varieties = 1_000
-const max_stations = 500
-const max_fields = 10_000
-const max_fields_per_grower = 500
-
 pub State is saved_state.Stored {
   keeps_members = true
   keeps_jobs = true
@@ -123,109 +118,11 @@ pub State is saved_state.Stored {
 
   fn rules(before: State, after: State, edit tx: Tx) {
     // A new table won't compile until it's listed here.
-    State { varieties, former_offices: _, stations, days, holds, fields } = after
+    State { varieties: _, former_offices: _, stations: _, days: _, holds: _, fields: _ } = after
 
-    stages_hold = fields.all_changes(before.fields, (_, old_field, new_field) => {
-      match (old_field, new_field) {
-        (some(was), some(now)) => now.crop.stages_reached >= was.crop.stages_reached
-        else => true
-      }
-    })
-
-    kept_stages = tx.keeps_rule("a crop's stage never moves backwards", stages_hold)
-    proved require kept_stages
-
-    readings_hold = days.all_changes(before.days, (_, old_day, new_day) => {
-      match (old_day, new_day) {
-        (none, _) => true
-        (some(_), none) => false
-        (some(was), some(now)) => was.is_estimated() or not now.is_estimated()
-      }
-    })
-
-    kept_readings =
-      tx.keeps_rule("no day is lost, and no estimate replaces a reading", readings_hold)
-    proved require kept_readings
-
-    estimates_wait = days.all_changes(before.days, ((_, date), old_day, new_day) => {
-      match (old_day, new_day) {
-        (none, some(day)) if day.is_estimated() => dates.deadline(date) <= tx.now
-        else => true
-      }
-    })
-
-    tx.guard_rule("no day is first estimated before its deadline", estimates_wait)
-
-    holds_last = holds.all_changes(before.holds, (_, old_hold, new_hold) => {
-      match (old_hold, new_hold) {
-        (none, _) => true
-        (some(was), none) => was.ends_at <= tx.now
-        (some(was), some(now)) =>
-          was.ends_at <= now.ends_at or was.ends_at > tx.now + longest_backlog_wait
-      }
-    })
-
-    tx.guard_rule("a hold that ends within a day is never cut short", holds_last)
-
-    // A station's reading edits other people's fields, but only the heat in them.
-    owners_hold = fields.all_changes(before.fields, (_, old_field, new_field) => {
-      match (old_field, new_field) {
-        (some(was), some(now)) => was.is_same_field(now)
-        (some(field), none) | (none, some(field)) => field.grower == tx.user_id
-        (none, none) => true
-      }
-    })
-
-    kept_owners = tx.keeps_rule("only its grower adds or removes a field", owners_hold)
-    proved require kept_owners
-
-    plantings_hold = fields.all_changes(before.fields, (_, old_field, new_field) => {
-      match (old_field, new_field) {
-        (some(was), some(now)) =>
-          was.crop.planted_on == now.crop.planted_on or was.grower == tx.user_id
-        else => true
-      }
-    })
-
-    kept_plantings = tx.keeps_rule("only its grower sets a field's planting date", plantings_hold)
-    proved require kept_plantings
-
-    settings_hold = fields.all_changes(before.fields, (_, old_field, new_field) => {
-      match (old_field, new_field) {
-        (some(was), some(now)) => was.warn_days == now.warn_days or was.grower == tx.user_id
-        else => true
-      }
-    })
-
-    tx.guard_rule("only its grower sets a field's warn_days", settings_hold)
-
-    warnings_hold = fields.all_changes(before.fields, (_, old_field, new_field) => {
-      now = new_field else return true
-      earlier = old_field?.warned else []
-      earlier.all(stage => now.warned.has(stage))
-        and now.warned.all(stage => earlier.has(stage) or stage >= now.crop.stages_reached)
-    })
-
-    tx.guard_rule("no warning is forgotten, or raised for a stage that's entered", warnings_hold)
-
-    tx.guard_rule(
-      "varieties are within their quota",
-      varieties.size() <= max_varieties,
-      message: "There are too many varieties.",
-    )
-
-    tx.guard_rule(
-      "stations are within their quota",
-      stations.size() <= max_stations,
-      message: "There are too many stations.",
-    )
-
-    tx.guard_rule(
-      "fields are within their quotas",
-      fields.size() <= max_fields
-        and fields.count_by(it => it.grower, tx.user_id) <= max_fields_per_grower,
-      message: "There are too many fields.",
-    )
+    check_day_rules(before, after, edit tx)
+    check_field_rules(before, after, edit tx)
+    check_quotas(after, edit tx)
 
     // These are about rows that a change may not read, so they're proved and never run.
     if not tx.skips_proof {
