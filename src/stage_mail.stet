@@ -3,14 +3,12 @@ import json { Json }
 import smtp
 import time { Date }
 import server/jobs
-import server/mail
 import server/saved_state { Tx }
-import ./field_mail { in_words, recipient }
+import ./field_mail { Notice, heading, in_words, queue, stage_line }
 import ./heat { DegreeDays }
 import ./state { Field, State, database }
 
-// A field's move from one count of stages to a higher one. It has the figures from that moment, so
-// that every try sends the same email.
+// A field's move from one count of stages to a higher one.
 data Advance {
   field: Text,
   from: Size,
@@ -30,17 +28,19 @@ Advances is jobs.Queue {
   Value = Advance
 }
 
+pub fn send_queued(sender: smtp.Address) { field_mail.send_queued(Advances {}, sender) }
+
 // Queues an email for each field that a change has advanced. It's saved with that change, so a
 // crash can't lose it.
 pub fn queue_for_change(before: State, after: State, edit tx: Tx) {
   // No advance goes untold, and nobody is told of anything else.
   claim every id: Text {
     if has_advanced(before, after, id) {
-      any queue(_, _, advance) returned _ { advance.field == id }
+      any queue<Advance>(_, _, _, advance) returned _ { advance.field == id }
     }
   }
 
-  claim before queue(_, grower, advance) { is_news(before, after, grower, advance) }
+  claim before queue<Advance>(_, _, grower, advance) { is_news(before, after, grower, advance) }
 
   ids = advanced_fields(before, after).keys()
   reached = after.reached_dates_of(ids)
@@ -48,7 +48,7 @@ pub fn queue_for_change(before: State, after: State, edit tx: Tx) {
     from = before.fields.get(id)?.crop.stages_reached else 0
     if after.fields.get(id) is some(Field { grower, crop, .. }) and crop.stages_reached > from {
       dates = reached.get(id) else panic("it's one of the ids")
-      queue(edit tx, grower, Advance {
+      queue(Advances {}, edit tx, grower, Advance {
         field: id,
         from,
         to: crop.stages_reached,
@@ -59,13 +59,6 @@ pub fn queue_for_change(before: State, after: State, edit tx: Tx) {
       })
     }
   }
-}
-
-// A claim can't read the arguments of the library's `add`, so it reads this function's.
-fn queue(edit tx: Tx, grower: Str, advance: Advance) {
-  claim jobs.Queue.add called
-
-  Advances {}.add(edit tx, grower, advance)
 }
 
 // The first part says that both states are from one change, which `add_to_change` proves.
@@ -109,44 +102,32 @@ fn advanced_fields(before: State, after: State) -> Set<Text> {
 
 fn stages_of(field: Field?) -> Size { field?.crop.stages_reached else 0 }
 
-// Sends the queued emails until the server stops.
-pub fn send_queued(sender: smtp.Address) {
-  Advances {}.run_calls(database, field_mail.pace, job => send(sender, job), field_mail.retries())
-}
+Advance is Notice {
+  fn field_id(self) -> Text {
+    claim result == @field
 
-fn send(sender: smtp.Address, job: jobs.Job<Advance>) {
-  // The job is finished only once the relay has taken the email, or there's nobody to tell.
-  claim if succeeds { mail.try_send returned :done(_) or recipient returned none }
-
-  // It goes to that field's grower alone.
-  claim before mail.try_send(_, email) {
-    last recipient(job.value.field) returned some((_, grower))
-      and email.to.size == 1
-      and smtp.Address.parse_international(grower.name) == email.to[0].address
+    @field
   }
 
-  (field, grower) = recipient(job.value.field) else return
-  (subject, text) = wording(field, job.value)
-  field_mail.send(sender, grower, job.idempotency_key, subject, text)
-}
+  fn is_overtaken(self, _field: Field) -> Bool {
+    claim not result
 
-// Returns the email's subject and text.
-fn wording(field: Field, advance: Advance) -> (Text, Text) {
-  stages = field.crop.variety.stages[advance.from..advance.to]
-  latest = stages.last() else panic("an advance has at least one stage")
-
-  var text = "{field_mail.heading(field, advance.planted_on)} has reached:\n\n"
-  for i, stage in stages {
-    text.add("- {stage.name}, at {in_words(stage.threshold)}")
-    if advance.reached_on.get(i) is some(date) { text.add(", on {date}") }
-    text.add("\n")
+    false
   }
 
-  text.add("\nIts total came to {in_words(advance.total)}.\n")
-  if advance.estimated_days > 0 {
-    days = advance.estimated_days.with_noun("day", "days")
-    text.add("That includes {days} estimated from a neighbouring station.\n")
-  }
+  fn wording(self, field: Field) -> (Text, Text) {
+    stages = field.crop.variety.stages[@from..@to]
+    latest = stages.last() else panic("an advance has at least one stage")
 
-  ("{field.name} has reached {latest.name}", text)
+    var text = "{heading(field, @planted_on)} has reached:\n\n"
+    for i, stage in stages { text.add(stage_line(stage, "on", @reached_on.get(i))) }
+
+    text.add("\nIts total came to {in_words(@total)}.\n")
+    if @estimated_days > 0 {
+      days = @estimated_days.with_noun("day", "days")
+      text.add("That includes {days} estimated from a neighbouring station.\n")
+    }
+
+    ("{field.name} has reached {latest.name}", text)
+  }
 }

@@ -112,7 +112,7 @@ test "an email that an older release queued goes as it was, without dates" {
   saved = `{"field":"acre","from":0,"to":1,"total":25.000,"estimated_days":0}`
   crop = Crop(samples.maize(), samples.date("2027-02-26"))
   field = Field { grower: "ann", name: "Acre", station: "hill", crop }
-  (_, text) = wording(field, json.decode<Advance>(saved))
+  (_, text) = json.decode<Advance>(saved).wording(field)
   expect text.lines() == [
     "Acre (Maize, planted on 2027-02-26) has reached:",
     "",
@@ -125,7 +125,7 @@ test "an email that an older release queued goes as it was, without dates" {
 test "an email that an older release queued gives the date that its field was added with" {
   saved = `{"field":"acre","from":0,"to":1,"total":25.000,"estimated_days":0,`
     + `"reached_on":["2027-02-28"]}`
-  (_, text) = wording(samples.corrected_field(), json.decode<Advance>(saved))
+  (_, text) = json.decode<Advance>(saved).wording(samples.corrected_field())
   expect text.starts_with("Acre (Maize, planted on 2027-02-26) has reached:")
 }
 

@@ -242,7 +242,7 @@ test "a warning outlasts an outage and a power loss as it was, unless its field 
 test "a warning that an older release queued gives the date that its field was added with" {
   saved = `{"field":"acre","stages":[[0,"2027-03-02"]],"total":15.000,`
     + `"estimated_days":0,"unmeasured_days":0}`
-  (_, text) = wording(samples.corrected_field(), json.decode<Warning>(saved))
+  (_, text) = json.decode<Warning>(saved).wording(samples.corrected_field())
   expect text.starts_with("Acre (Maize, planted on 2027-02-26) is nearing:")
 }
 
