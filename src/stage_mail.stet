@@ -45,39 +45,19 @@ pub fn queue_for_change(before: State, after: State, edit tx: Tx) {
   ids = advanced_fields(before, after).keys()
   reached = after.reached_dates_of(ids)
   for id in ids {
-    from = before.fields.get(id)?.crop.stages_reached else 0
-    if after.fields.get(id) is some(Field { grower, crop, .. }) and crop.stages_reached > from {
-      dates = reached.get(id) else panic("it's one of the ids")
-      queue(Advances {}, edit tx, grower, Advance {
-        field: id,
-        from,
-        to: crop.stages_reached,
-        total: crop.total,
-        estimated_days: crop.estimated_days,
-        reached_on: dates[from..crop.stages_reached],
-        planted_on: crop.planted_on,
-      })
-    }
+    Field { grower, crop, .. } = after.field(id)
+    from = stages_reached(before, id)
+    dates = reached.get(id) else panic("it's one of the ids")
+    queue(Advances {}, edit tx, grower, Advance {
+      field: id,
+      from,
+      to: crop.stages_reached,
+      total: crop.total,
+      estimated_days: crop.estimated_days,
+      reached_on: dates[from..crop.stages_reached],
+      planted_on: crop.planted_on,
+    })
   }
-}
-
-// The first part says that both states are from one change, which `add_to_change` proves.
-spec fn has_advanced(before: State, after: State, id: Str) -> Bool {
-  after.fields.has_same_origin(before.fields)
-    and after.fields.row(id) is some(field)
-    and field.crop.stages_reached > (before.fields.row(id)?.crop.stages_reached else 0)
-}
-
-// Whether a change has made just this advance, in one of this grower's fields.
-spec fn is_news(before: State, after: State, grower: Str, advance: Advance) -> Bool {
-  after.fields.row(advance.field) is some(field)
-    and grower == field.grower
-    and advance.from == (before.fields.row(advance.field)?.crop.stages_reached else 0)
-    and advance.from < advance.to
-    and advance.to == field.crop.stages_reached
-    and advance.total == field.crop.total
-    and advance.estimated_days == field.crop.estimated_days
-    and advance.planted_on == field.crop.planted_on
 }
 
 fn advanced_fields(before: State, after: State) -> Set<Text> {
@@ -85,22 +65,29 @@ fn advanced_fields(before: State, after: State) -> Set<Text> {
     if has_advanced(before, after, id) { result.has(id) }
   }
 
+  claim are_in_later_stages(before, after, result)
+
   var found = Set<Text>()
-  _ = after.fields.all_changes(before.fields, (id, was, now) => {
-    if stages_of(now) > stages_of(was) { found.add(id) }
+  _ = after.fields.all_changes(before.fields, (id, _, _) => {
+    invariant are_in_later_stages(before, after, found)
+
+    if stages_reached(after, id) > stages_reached(before, id) { found.add(id) }
     true
   })
 
   // A proof only knows that `all_changes` visits every row if its closure edits nothing.
   has_all = after.fields.all_changes(before.fields, (id, was, now) => {
-    stages_of(now) <= stages_of(was) or found.has(id)
+    (now?.crop.stages_reached else 0) <= (was?.crop.stages_reached else 0) or found.has(id)
   })
 
   if not has_all { panic("each changed field was visited") }
   found
 }
 
-fn stages_of(field: Field?) -> Size { field?.crop.stages_reached else 0 }
+// A field that isn't there has reached none.
+fn stages_reached(state: State, id: Str) -> Size {
+  state.fields.read(id, field => field.crop.stages_reached) else 0
+}
 
 Advance is Notice {
   fn field_id(self) -> Text {
@@ -129,5 +116,35 @@ Advance is Notice {
     }
 
     ("{field.name} has reached {latest.name}", text)
+  }
+}
+
+// ## Terms for the claims
+
+// The first part says that both states are from one change, which `add_to_change` proves.
+spec fn has_advanced(before: State, after: State, id: Str) -> Bool {
+  after.fields.has_same_origin(before.fields)
+    and after.fields.row(id) is some(field)
+    and field.crop.stages_reached > (before.fields.row(id)?.crop.stages_reached else 0)
+}
+
+// Whether a change has made just this advance, in one of this grower's fields.
+spec fn is_news(before: State, after: State, grower: Str, advance: Advance) -> Bool {
+  after.fields.row(advance.field) is some(field)
+    and grower == field.grower
+    and advance.from == (before.fields.row(advance.field)?.crop.stages_reached else 0)
+    and advance.from < advance.to
+    and advance.to == field.crop.stages_reached
+    and advance.total == field.crop.total
+    and advance.estimated_days == field.crop.estimated_days
+    and advance.planted_on == field.crop.planted_on
+}
+
+spec fn are_in_later_stages(before: State, after: State, ids: Set<Text>) -> Bool {
+  every id: Text {
+    if ids.has(id) {
+      after.fields.row(id) is some(field)
+        and field.crop.stages_reached > (before.fields.row(id)?.crop.stages_reached else 0)
+    }
   }
 }
