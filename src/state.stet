@@ -54,11 +54,15 @@ pub data Field {
   station: Text,
   crop: Crop,
   warn_days: WarnDays = 0,
-  warned: List<Size> = [],       // the stages that have had a warning, which can come in any order
-  corrected_from: Date? = none,  // the planting date that it was added with, once that's been set
+  warned: List<Size> = [],  // the stages that have had a warning, which can come in any order
+
+  // The planting date that it was added with, once that's been corrected. It's kept only for
+  // `first_planted_on`, and so only for emails that an older release queued.
+  corrected_from: Date? = none,
 }
 
-// Returns the planting date that the field was added with.
+// Returns the planting date that the field was added with. Only an email that an older release
+// queued needs this, since each newer one has its own copy of the date.
 pub fn Field.first_planted_on(self) -> Date { @corrected_from else @crop.planted_on }
 
 // Compares what's fixed for as long as a field exists.
