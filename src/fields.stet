@@ -5,6 +5,7 @@ import json { Json }
 import time { Date }
 import server/http { Created, Reply, Request, Response, SignedIn }
 import server/members
+import server/saved_state
 import server/verbs { Verbs }
 import ./crop { Crop }
 import ./heat { DegreeDays, Name, Stage, Variety }
@@ -134,6 +135,21 @@ fn calendar_of(state: State, field: Field) -> Calendar {
   Calendar { stages }
 }
 
+// Every route that adds or edits a field goes through this. `change` returns the field's id, and
+// the field is then checked for warnings and sent as the reply.
+fn save_field(
+  grower: SignedIn<Text>,
+  request: Request,
+  status: http.Success,
+  change: saved_state.Edit<State, Text>,
+) -> Response {
+  database.write(request, grower, (state, tx) => {
+    id = change(edit state, edit tx)
+    warning_mail.warn_if_due(edit state, edit tx, id)
+    http.json_of(status, view(state, id, state.field_of(tx.user_id, id), tx.now))
+  })
+}
+
 data NewField is Json {
   name: Name,
   station: Text,
@@ -143,7 +159,7 @@ data NewField is Json {
 }
 
 fn add(grower: SignedIn<Text>, request: Request, new: NewField) -> Response {
-  database.write(request, grower, (state, tx) => {
+  save_field(grower, request, 201, (state, tx) => {
     station = error.check_field("station", state.stations.get(new.station), "isn't a station's id")
     variety = error.check_field("variety", state.varieties.get(new.variety), "isn't a variety's id")
     station.check_on_record(new.planted_on)
@@ -158,18 +174,16 @@ fn add(grower: SignedIn<Text>, request: Request, new: NewField) -> Response {
       warn_days: new.warn_days,
     })
 
-    warning_mail.warn_if_due(edit state, edit tx, id)
-    Created(view(state, id, state.field_of(tx.user_id, id), tx.now)).respond()
+    id
   })
 }
 
 data Planting is Json { planted_on: Date }
 
 fn set_planting(grower: SignedIn<Text>, request: Request, id: Str, sent: Planting) -> Response {
-  database.write(request, grower, (state, tx) => {
+  save_field(grower, request, 200, (state, tx) => {
     state.set_planted_on(tx.user_id, id, sent.planted_on)
-    warning_mail.warn_if_due(edit state, edit tx, id)
-    http.json_of(200, view(state, id, state.field_of(tx.user_id, id), tx.now))
+    id
   })
 }
 
@@ -181,10 +195,9 @@ fn set_warning(
   id: Str,
   sent: WarningSetting,
 ) -> Response {
-  database.write(request, grower, (state, tx) => {
+  save_field(grower, request, 200, (state, tx) => {
     state.set_warn_days(tx.user_id, id, sent.warn_days)
-    warning_mail.warn_if_due(edit state, edit tx, id)
-    http.json_of(200, view(state, id, state.field_of(tx.user_id, id), tx.now))
+    id
   })
 }
 
