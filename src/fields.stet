@@ -3,7 +3,7 @@ import error
 import format { Flat }
 import json { Json }
 import time { Date }
-import server/http { Created, Reply, Request, Response, SignedIn }
+import server/http { Request, Response, SignedIn }
 import server/members
 import server/saved_state
 import server/verbs { Verbs }

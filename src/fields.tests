@@ -1,5 +1,5 @@
 import tasks
-import server/scenarios { anonymous, becomes_true, day, stored_rows, wait }
+import server/scenarios { anonymous, becomes_true, stored_rows, wait }
 import server/two_worlds
 import ./scene { add_station, new_grower, set_up, wait_until, with_server }
 import ./test_field { field_json, warning_json }

@@ -8,7 +8,7 @@ spec fn State.measured(self, key: DayKey) -> Temperatures? {
   if day.estimated_from is none { day.temperatures } else { none }
 }
 
-// Whether the service has stopped waiting for this day, and has no real reading for it.
+// Whether a day is closed at its station, isn't held and has no real reading.
 spec fn State.is_missed(self, key: DayKey) -> Bool {
   (id, date) = key
   @stations.row(id) is some(station)

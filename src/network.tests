@@ -1,12 +1,10 @@
-// The three stations that the scenes about waiting for readings start from.
-import server/scenarios { Checkpoint, checkpoint, day, wait }
+// The three stations that the scenes about deadlines and holds start from, as do some others.
 import ./heat { Celsius }
 import ./mailbox { Mailbox, open_mailbox }
 import ./scene {
-  Cooperative, TestStation, add_station, log_in, new_grower, set_up_growing, variety_json,
-  wait_until,
+  Cooperative, TestStation, add_station, log_in, set_up_growing, variety_json, wait_until,
 }
-import ./test_field { TestField, add_field, field_json }
+import ./test_field { TestField }
 
 // A station, and Ann's field of beans there, which has the same name.
 pub data Site { station: TestStation, field: TestField }

@@ -1,9 +1,9 @@
 // Correcting a field's planting date.
 import tasks
-import server/scenarios { OutgoingCall, Reply, checkpoint, power_loss, set_peer, start, wait }
+import server/scenarios { power_loss, set_peer, start, wait }
 import ./farm { Farm, new_farm, new_plot }
 import ./mailbox { open_mailbox }
-import ./scene { add_station, new_grower, set_up, with_server }
+import ./scene { new_grower, with_server }
 import ./test_field { add_field, field_json, listed_dates, planting_json }
 
 with scenarios
@@ -233,9 +233,8 @@ test "the total matches the date that's shown, when two dates and a reading come
     dates = ["2027-02-25", "2027-02-27"]
     _ = simulate(only: [], () => tasks.map_index(3, i => {
       if dates.get(i) is some(on) {
-        expect plot.acre.grower.put("{plot.acre.path}/planting", planting_json(on))
-            .text_at("planted_on")
-          == on
+        reply = plot.acre.grower.put("{plot.acre.path}/planting", planting_json(on))
+        expect reply.text_at("planted_on") == on
       } else {
         plot.hill.report("2027-02-26", 18, 18)
       }

@@ -2,7 +2,6 @@
 import error
 import json { Json }
 import settings
-import tasks
 import time { Date }
 import server/api_keys
 import server/http { Request, Response, SignedIn }

@@ -6,7 +6,7 @@ import server/jobs
 import server/saved_state { Tx }
 import ./field_mail { Notice, heading, in_words, queue, stage_line }
 import ./heat { DegreeDays }
-import ./state { Field, State, database }
+import ./state { Field, State }
 
 // A field's move from one count of stages to a higher one.
 data Advance {

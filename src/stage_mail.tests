@@ -1,7 +1,5 @@
 import tasks
-import server/scenarios {
-  Checkpoint, becomes_true, checkpoint, day, last_as_reply, power_loss, set_peer, start, wait,
-}
+import server/scenarios { becomes_true, day, last_as_reply, power_loss, set_peer, start, wait }
 import ./crop { Crop }
 import ./farm { new_farm }
 import ./mailbox { open_mailbox }

@@ -1,4 +1,5 @@
-// The stored data, and the rules that every change to it has to follow.
+// The stored data, and the rules that every change to it has to follow. Each part has one job.
+// Those that end in _terms define what the claims say, and only proofs use them.
 part records, deadlines, filling, corrections, totals, field_edits, privacy, calendar, warnings
 part change_rules, field_terms, filling_terms, total_terms
 

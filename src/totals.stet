@@ -96,7 +96,7 @@ fn State.count_fields_afresh(edit self, stations: Set<Text>) {
 }
 
 // Returns how many of a field's dates are past their deadline, and have neither a reading nor an
-// estimate. It goes by the clock, since the job at noon may be behind.
+// estimate. It goes by the clock, since the job that closes dates may be behind.
 pub fn State.unmeasured_days(self, field: Field, now: Moment) -> Int {
   Field { station, crop, .. } = field
   awaited = dates.first_awaited_day(now)

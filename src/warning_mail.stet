@@ -6,7 +6,7 @@ import server/jobs
 import server/saved_state { Tx }
 import ./field_mail { Notice, heading, in_words, queue, stage_line }
 import ./heat { DegreeDays }
-import ./state { DueStage, Field, State, database }
+import ./state { DueStage, Field, State }
 
 // The stages of one field that fell due together.
 data Warning {

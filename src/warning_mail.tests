@@ -1,11 +1,11 @@
 import tasks
-import server/scenarios { OutgoingCall, checkpoint, day, power_loss, set_peer, start, wait }
+import server/scenarios { day, power_loss, set_peer, start, wait }
 import ./farm { Farm, new_farm, new_plot }
 import ./heat { Celsius }
 import ./mailbox { open_mailbox }
 import ./samples
-import ./scene { add_station, move_station, set_up, with_server }
-import ./test_field { add_field, date_at, field_json }
+import ./scene { add_station, move_station, with_server }
+import ./test_field { date_at, field_json }
 
 with scenarios
 
